@@ -1,0 +1,58 @@
+// Moving averages over the points of the grid.
+import ./cells { Cell }
+import ./readings { Value }
+
+// How many points on each side of a point are averaged with it.
+pub data Window { before: Size, after: Size }
+
+// What a cell adds to a total. An average that has an unknown cell in it doesn't use its total.
+fn amount(cell: Cell) -> Value { cell.value() else 0 }
+
+// The average of these cells, to the nearest millionth, with the weakest of their labels.
+pub spec fn is_average(average: Cell, of: [Cell]) -> Bool {
+  if of.count(cell => cell is :unknown) > 0 { return average is :unknown }
+  value = average.value() else return false
+  (average is :filled(_)) == (of.count(cell => cell is :filled(_)) > 0)
+    and -of.size < 2 * (value * of.size - of.sum(cell => amount(cell))) <= of.size
+}
+
+// Returns the average around each cell that has its whole window in `cells`.
+pub fn Window.averages(self, cells: [Cell]) -> List<Cell> {
+  require cells.size >= @before + @after
+  claim result.size == cells.size - @before - @after
+  claim every at, average in result { is_average(average, cells[at..at + @before + @after + 1]) }
+
+  width = @before + @after + 1
+  var averages = List<Cell>(), total: i128 = 0, unknown = 0, filled = 0
+  for at, cell in cells {
+    invariant averages.size == max(at - width + 1, 0)
+    invariant total == cells[averages.size..at].sum(each => amount(each))
+    invariant unknown == cells[averages.size..at].count(each => each is :unknown)
+    invariant filled == cells[averages.size..at].count(each => each is :filled(_))
+    invariant every i, average in averages { is_average(average, cells[i..i + width]) }
+
+    total += amount(cell)
+    unknown += Int(cell is :unknown)
+    filled += Int(cell is :filled(_))
+    if at + 1 < width { continue }
+
+    oldest = cells[averages.size]
+    mean = rounded_mean(total, width)
+    averages.push(
+      if unknown > 0 { :unknown } else if filled > 0 { :filled(mean) } else { :measured(mean) }
+    )
+    total -= amount(oldest)
+    unknown -= Int(oldest is :unknown)
+    filled -= Int(oldest is :filled(_))
+  }
+
+  averages
+}
+
+// A tie is rounded up.
+fn rounded_mean(total: i128, count: Int) -> Value {
+  require count > 0
+  claim -count < 2 * (result * count - total) <= count
+
+  Int((2 * total + count).floor_div(2 * count))
+}

@@ -16,11 +16,26 @@ pub spec fn is_average(average: Cell, of: [Cell]) -> Bool {
     and -of.size < 2 * (value * of.size - of.sum(cell => amount(cell))) <= of.size
 }
 
+// The one cell that `is_average` allows.
+spec fn average_of(cells: [Cell]) -> Cell {
+  if cells.size == 0 or cells.count(cell => cell is :unknown) > 0 { return :unknown }
+  mean = (2 * cells.sum(cell => amount(cell)) + cells.size).floor_div(2 * cells.size)
+  value = Value.of(mean) else return :unknown
+  if cells.count(cell => cell is :filled(_)) > 0 { :filled(value) } else { :measured(value) }
+}
+
+// The averages around each cell, with each one worked out afresh.
+pub spec fn averaged(window: Window, cells: [Cell]) -> [Cell] {
+  spread = window.before + window.after
+  range_list(0, max(cells.size - spread, 0)).map(at => average_of(cells[at..at + spread + 1]))
+}
+
 // Returns the average around each cell that has its whole window in `cells`.
 pub fn Window.averages(self, cells: [Cell]) -> List<Cell> {
   require cells.size >= @before + @after
   claim result.size == cells.size - @before - @after
   claim every at, average in result { is_average(average, cells[at..at + @before + @after + 1]) }
+  claim result == averaged(self, cells)
 
   width = @before + @after + 1
   var averages = List<Cell>(), total: i128 = 0, unknown = 0, filled = 0
@@ -30,6 +45,8 @@ pub fn Window.averages(self, cells: [Cell]) -> List<Cell> {
     invariant unknown == cells[averages.size..at].count(each => each is :unknown)
     invariant filled == cells[averages.size..at].count(each => each is :filled(_))
     invariant every i, average in averages { is_average(average, cells[i..i + width]) }
+
+    invariant every i, average in averages { average == average_of(cells[i..i + width]) }
 
     total += amount(cell)
     unknown += Int(cell is :unknown)

@@ -18,8 +18,30 @@ pub fn Neighbors.surround(self, time: Int) -> Bool {
     and (if @after is some(after) { time < after.time } else { true })
 }
 
+// What `cell_at` returns, in exact arithmetic.
+pub spec fn cell_for(fill: Fill, time: Int, neighbors: Neighbors) -> Cell {
+  before = neighbors.before else return :unknown
+  if before.time == time { return :measured(before.value) }
+  if fill is :hold(limit) and time - before.time <= limit { return :filled(before.value) }
+  if fill is :linear(limit)
+      and neighbors.after is some(after)
+      and 0 < after.time - before.time <= limit {
+    value = Value.of(on_line(before, after, time)) else return :unknown
+    return :filled(value)
+  }
+
+  :unknown
+}
+
+spec fn on_line(before: Reading, after: Reading, time: Int) -> Int {
+  gap = after.time - before.time
+  if gap <= 0 { return before.value }
+  before.value + (2 * (after.value - before.value) * (time - before.time) + gap).floor_div(2 * gap)
+}
+
 pub fn Fill.cell_at(self, time: Int, neighbors: Neighbors) -> Cell {
   require neighbors.surround(time)
+  claim result == cell_for(self, time, neighbors)
 
   // A cell is measured exactly when there's a reading at its time, and then it has that value.
   claim (result is :measured(_)) == (neighbors.before is some(before) and before.time == time)
@@ -55,8 +77,10 @@ pub fn Fill.cell_at(self, time: Int, neighbors: Neighbors) -> Cell {
   }
 }
 
+// A tie is rounded up.
 fn interpolate(before: Reading, after: Reading, time: Int) -> Value {
   require before.time < time < after.time
+  claim result == on_line(before, after, time)
   claim min(before.value, after.value) <= result <= max(before.value, after.value)
 
   // It's on the line between the readings, to the nearest millionth.
@@ -64,10 +88,9 @@ fn interpolate(before: Reading, after: Reading, time: Int) -> Value {
   spec exact = before.value * (after.time - time) + after.value * (time - before.time)
   claim -gap <= 2 * (result * gap - exact) <= gap
 
-  rise = after.value - before.value
-  share = rise.mul_div(time - before.time, after.time - before.time, :half_even)
-    else panic("a share of the rise is no larger than the rise")
-  before.value + share
+  rise = i128(after.value - before.value)
+  length = i128(after.time - before.time)
+  before.value + Int((2 * rise * (time - before.time) + length).floor_div(2 * length))
 }
 
 // How far before a point, and how far after it, a reading can be and still affect its cell.

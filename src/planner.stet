@@ -1,8 +1,8 @@
 // Works backward through a column's operators to find the data that it needs, and then forward to
 // turn that data into cells.
-import ./averages { Window }
+import ./averages { Window, averaged }
 import ./cells { Cell }
-import ./filling { Fill, Neighbors }
+import ./filling { Fill, Neighbors, cell_for }
 import ./grid { Points, Times }
 import ./query { Column }
 
@@ -36,12 +36,42 @@ pub fn needs(column: Column, wanted: Points) -> Needs {
   }
 }
 
+pub spec fn spread(windows: [Window]) -> Int { windows.sum(window => window.before + window.after) }
+
+// The cells that are left after each of these averages in turn.
+pub spec fn smoothed(windows: [Window], cells: [Cell]) -> [Cell] {
+  claim result.size == max(cells.size - spread(windows), 0)
+
+  last = windows.last() else return cells
+  averaged(last, smoothed(windows[..windows.size - 1], cells))
+}
+
+pub spec fn filled(fill: Fill, points: Points, neighbors: [Neighbors]) -> [Cell] {
+  range_list(0, neighbors.size)
+    .map(at => cell_for(fill, (points.first + at) * points.step, neighbors[at]))
+}
+
+pub spec fn evaluated(column: Column, needed: Points, neighbors: [Neighbors]) -> [Cell] {
+  smoothed(column.windows, filled(column.fill, needed, neighbors))
+}
+
 // Returns a column's cells, given the neighbors of each point that it needs.
 pub fn evaluate(column: Column, needed: Points, neighbors: [Neighbors]) -> List<Cell> {
   require neighbors.size == needed.count
+  claim result == evaluated(column, needed, neighbors)
 
-  var cells =
-    List.filled_by(needed.count, at => column.fill.cell_at(needed.time_at(at), neighbors[at]))
-  for window in column.windows { cells = window.averages(cells) }
+  var cells = List<Cell>()
+  for at, around in neighbors {
+    invariant cells == filled(column.fill, needed, neighbors)[..at]
+
+    cells.push(column.fill.cell_at(needed.time_at(at), around))
+  }
+
+  for done, window in column.windows {
+    invariant cells == smoothed(column.windows[..done], filled(column.fill, needed, neighbors))
+
+    cells = window.averages(cells)
+  }
+
   cells
 }

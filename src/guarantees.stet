@@ -1,0 +1,113 @@
+// The rules that compare two runs of the planner. Nothing here is built into the program.
+import ./averages { Window, averaged }
+import ./cells { Cell }
+import ./filling { Neighbors, cell_for }
+import ./grid { Points, Times }
+import ./planner { evaluated, filled, needs, smoothed, spread }
+import ./query { Column }
+import ./readings { Reading }
+
+// The neighbors of a time among all of a series' readings.
+spec fn nearest(readings: [Reading], time: Int) -> Neighbors {
+  Neighbors {
+    before: readings.last_where(reading => reading.time <= time),
+    after: readings.first_where(reading => reading.time > time),
+  }
+}
+
+// What's left of them if only these times are read.
+spec fn within(times: Times, neighbors: Neighbors) -> Neighbors {
+  Neighbors {
+    before: if neighbors.before is some(before) and before.time >= times.earliest {
+      before
+    } else {
+      none
+    },
+    after: if neighbors.after is some(after) and after.time <= times.latest { after } else { none },
+  }
+}
+
+// Whether `found` has the neighbors of each point, as far as they lie within the planned times.
+// This is what a scan of the tables has to return.
+spec fn is_scan(found: [Neighbors], readings: [Reading], points: Points, times: Times) -> Bool {
+  found.size == points.count and every at, neighbors in found {
+    neighbors == within(times, nearest(readings, (points.first + at) * points.step))
+  }
+}
+
+// The plan reaches far enough: each point is filled just as if the whole series had been read.
+pub proof fn the_plan_reaches_far_enough(
+  column: Column,
+  wanted: Points,
+  readings: [Reading],
+  time: Int,
+) {
+  spec plan = needs(column, wanted)
+
+  require plan.points.first * wanted.step
+    <= time
+    <= (plan.points.first + plan.points.count - 1) * wanted.step
+
+  claim cell_for(column.fill, time, within(plan.times, nearest(readings, time)))
+    == cell_for(column.fill, time, nearest(readings, time))
+}
+
+// Asking for a shorter period gives exactly the same cells as cutting them from a longer one,
+// though each reads only what its own plan asks for.
+pub proof fn a_shorter_period_is_a_cut(
+  column: Column,
+  readings: [Reading],
+  long: Points,
+  skipped: Size,
+  count: Size,
+  long_scan: [Neighbors],
+  short_scan: [Neighbors],
+) {
+  require skipped + count <= long.count
+
+  spec long_plan = needs(column, long)
+  spec short_plan = needs(column, long.part(skipped, count))
+
+  require is_scan(long_scan, readings, long_plan.points, long_plan.times)
+  require is_scan(short_scan, readings, short_plan.points, short_plan.times)
+
+  claim evaluated(column, short_plan.points, short_scan)
+    == evaluated(column, long_plan.points, long_scan)[skipped..skipped + count]
+
+  spec long_cells = filled(column.fill, long_plan.points, long_scan)
+  spec short_cells = filled(column.fill, short_plan.points, short_scan)
+  prove short_plan.points.first == long_plan.points.first + skipped
+  prove short_cells.size == count + spread(column.windows)
+  prove long_cells.size == long.count + spread(column.windows)
+  prove every at in 0..short_cells.size { short_cells[at] == long_cells[skipped + at] } by {
+    spec time = (short_plan.points.first + at) * long.step
+    prove time == (long_plan.points.first + (skipped + at)) * long.step
+    prove short_scan[at] == within(short_plan.times, nearest(readings, time))
+    prove long_scan[skipped + at] == within(long_plan.times, nearest(readings, time))
+    the_plan_reaches_far_enough(column, long, readings, time)
+    the_plan_reaches_far_enough(column, long.part(skipped, count), readings, time)
+  }
+
+  prove short_cells == long_cells[skipped..skipped + count + spread(column.windows)]
+  smoothing_a_cut(column.windows, long_cells, skipped, count)
+}
+
+proof fn smoothing_a_cut(windows: [Window], cells: [Cell], skipped: Int, count: Int) {
+  require skipped >= 0, count >= 0, skipped + count + spread(windows) <= cells.size
+  claim smoothed(windows, cells[skipped..skipped + count + spread(windows)])
+    == smoothed(windows, cells)[skipped..skipped + count]
+
+  if windows.last() is some(last) {
+    earlier = windows[..windows.size - 1]
+    smoothing_a_cut(earlier, cells, skipped, count + last.before + last.after)
+    averaging_a_cut(last, smoothed(earlier, cells), skipped, count)
+  }
+}
+
+proof fn averaging_a_cut(window: Window, cells: [Cell], skipped: Int, count: Int) {
+  spec end = skipped + count + window.before + window.after
+
+  require skipped >= 0, count >= 0, end <= cells.size
+
+  claim averaged(window, cells[skipped..end]) == averaged(window, cells)[skipped..skipped + count]
+}

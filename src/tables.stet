@@ -1,0 +1,78 @@
+// A table is a file with a run of one series' readings, and is never changed once it's written.
+// Each reading is stored as two varints: the change in time, and the change in value.
+import crc
+import leb128
+import ./readings { Reading, Time, Value }
+
+// What the catalog knows about a table. It's enough to tell whether a query needs the file.
+pub data Summary {
+  id: Size,
+  count: Size,
+  first: Time,
+  last: Time,
+  lowest: Value,
+  highest: Value,
+  checksum: u32,  // This is kept outside the file, so that one table can't pass for another.
+}
+
+pub fn Summary.file_name(self) -> Text { "{@id.zero_pad(8)}.table" }
+
+pub fn is_file_name(name: Str) -> Bool {
+  name.strip_suffix(".table") is some(id) and id.parse_digits(10) is not none
+}
+
+// The readings have to be in order.
+pub fn encode(id: Size, readings: [Reading]) -> (Summary, List<u8>) {
+  require readings.size > 0
+
+  var contents = List<u8>(), previous = Reading { time: 0, value: 0 }
+  for reading in readings {
+    leb128.put_zigzag(edit contents, reading.time - previous.time)
+    leb128.put_zigzag(edit contents, reading.value - previous.value)
+    previous = reading
+  }
+
+  (summarize(id, readings, crc.crc32c(0, contents)), contents)
+}
+
+// Returns none unless this is the table that the summary describes.
+pub fn decode(summary: Summary, contents: [u8]) -> List<Reading>? {
+  checksum = crc.crc32c(0, contents)
+  if checksum != summary.checksum { return none }
+  var readings = List<Reading>(), previous = Reading { time: 0, value: 0 }, at = 0
+  while at < contents.size {
+    time = try Time.of(try add_change(previous.time, contents, edit at))
+    value = try Value.of(try add_change(previous.value, contents, edit at))
+    if readings.size > 0 and time <= previous.time { return none }
+    previous = Reading { time, value }
+    readings.push(previous)
+  }
+
+  if readings.is_empty() or summarize(summary.id, readings, checksum) != summary { return none }
+  readings
+}
+
+inline fn add_change(previous: Int, contents: [u8], edit at: Int) -> Int? {
+  previous.checked_add(leb128.from_zigzag(try leb128.read(contents, edit at)))
+}
+
+fn summarize(id: Size, readings: [Reading], checksum: u32) -> Summary {
+  require readings.size > 0
+  claim every reading in readings { result.lowest <= reading.value <= result.highest }
+
+  var lowest = readings[0].value, highest = readings[0].value
+  for reading in readings {
+    lowest = min(lowest, reading.value)
+    highest = max(highest, reading.value)
+  }
+
+  Summary {
+    id,
+    count: readings.size,
+    first: readings[0].time,
+    last: readings[readings.size - 1].time,
+    lowest,
+    highest,
+    checksum,
+  }
+}

@@ -1,0 +1,159 @@
+// Keeps readings in a folder, as a file named catalog and the tables in tables/.
+//
+// A change writes new tables, syncs them, replaces the catalog, and only then removes the tables
+// that it replaced. So a crash at any point leaves either the old catalog or the new one, with all
+// of its tables. Writers take turns by locking the folder. Readers share a lock on tables/, which
+// only holds off the removals, so a slow query never holds up a logger.
+import file_trees
+import io
+import ./catalog { Catalog }
+import ./readings { Reading, merge, put_in_order }
+import ./tables { Summary }
+
+// A larger table costs more to rewrite for one new reading, and a smaller one makes more files.
+const readings_per_table = 16_384
+
+pub type StoreError = not_a_store | not_empty | damaged(file: Text)
+
+// The readings to add to each series, in any order.
+pub type Batch = Map<Text, List<Reading>>
+
+// The store as it was when it was opened, whatever is added later.
+pub type Snapshot { pub readonly catalog: Catalog, table_folder: io.Folder, _lock: io.Lock }
+
+// Makes an empty store, unless there's one already.
+pub fn create(path: Path) {
+  folder = io.Folder.open_or_create(path)
+  _turn = folder.lock()
+  if folder.exists("catalog") {
+    _ = read_catalog(folder)
+    return folder.sync()  // An earlier run may have been stopped just before this.
+  }
+
+  // These could be tables whose catalog was lost, and the next change would remove them.
+  folder.make_folders("tables")
+  if not folder.list_names("tables").is_empty() { fail StoreError.not_empty }
+  save_catalog(folder, Catalog {})
+}
+
+pub fn open(path: Path) -> Snapshot {
+  folder = io.Folder.open_to_read(path)
+  table_folder = open_table_folder(folder)
+  lock = table_folder.lock(shared: true)  // This comes first, or the catalog's tables could go.
+  Snapshot { catalog: read_catalog(folder), table_folder, _lock: lock }
+}
+
+pub fn Snapshot.read(self, summary: Summary) -> List<Reading> { read_table(@table_folder, summary) }
+
+// Adds the whole batch or none of it. It's durable once this returns.
+pub fn add(path: Path, take batch: Batch, capacity: Size = readings_per_table) {
+  require capacity > 0
+  claim if succeeds { save_catalog returned _ }
+  claim before save_catalog(_, _) { io.Folder.sync_all returned _ and io.Folder.sync returned _ }
+  claim before io.Folder.remove(_, _, _) { save_catalog returned _ }
+
+  folder = io.Folder.open_to_edit(path)
+  _turn = folder.lock()
+  table_folder = open_table_folder(folder)
+  var contents = read_catalog(folder)
+  var writer = TableWriter { folder: table_folder, capacity, next_id: contents.next_id }
+  for name, edit fresh in batch {
+    put_in_order(edit fresh)
+    edit summaries = contents.series.get_or_insert(name, [])
+    summaries = writer.add_to_series(summaries, fresh)
+  }
+
+  table_folder.sync_all(writer.written)
+  table_folder.sync()
+  contents.next_id = writer.next_id
+  save_catalog(folder, contents)
+
+  // The readings are safe by now, and the next change removes whatever this one leaves.
+  remove_unused(table_folder, contents) catch e {
+    if e.reason is not :busy { Log.line("gapfill: old tables weren't removed: {e}") }
+  }
+}
+
+type TableWriter { folder: read io.Folder, capacity: Size, next_id: Size, written: List<Text> = [] }
+
+// Rewrites the tables that these ordered readings fall in, and returns the series' new list.
+fn TableWriter.add_to_series(edit self, stored: [Summary], fresh: [Reading]) -> List<Summary> {
+  if stored.is_empty() { return @write(fresh) }
+  var summaries = List<Summary>(), rest = fresh
+  for at, summary in stored {
+    // A table takes every reading that comes before the next table.
+    count = if stored.get(at + 1) is some(next) {
+      rest.partition_point(reading => reading.time < next.first)
+    } else {
+      rest.size
+    }
+
+    if count == 0 {
+      summaries.push(summary)
+    } else {
+      summaries.append(@write(merge(read_table(@folder, summary), rest[..count])))
+      rest = rest[count..]
+    }
+  }
+
+  summaries
+}
+
+// Splits the readings evenly. Filling each table in turn would leave a tiny one behind whenever a
+// late reading lands in a full table.
+fn TableWriter.write(edit self, readings: [Reading]) -> List<Summary> {
+  var summaries = List<Summary>(), rest = readings
+  for tables_left in reverse 1..=readings.size.ceil_div(@capacity) {
+    count = rest.size.ceil_div(tables_left)
+    (summary, contents) = tables.encode(@next_id, rest[..count])
+    @folder.save(summary.file_name(), contents, durable: false)
+    @written.push(summary.file_name())
+    @next_id += 1
+    summaries.push(summary)
+    rest = rest[count..]
+  }
+
+  summaries
+}
+
+// Fails with :busy if a snapshot is open, since that may still need them.
+fn remove_unused(table_folder: io.Folder, contents: Catalog) {
+  _no_readers = table_folder.lock(wait: 0s)
+  var used = Set<Text>()
+  for _, summaries in contents.series { used.extend(summaries.map(summary => summary.file_name())) }
+  for name in table_folder.list_names() {
+    if file_trees.is_unfinished(name) or (tables.is_file_name(name) and not used.has(name)) {
+      table_folder.remove(name, durable: false)
+    }
+  }
+}
+
+fn open_table_folder(folder: io.Folder) -> io.Folder {
+  folder.subfolder("tables") catch io.Error { reason: :missing, .. } {
+    fail if folder.exists("catalog") {
+      StoreError.damaged("tables")
+    } else {
+      StoreError.not_a_store
+    }
+  }
+}
+
+fn read_catalog(folder: io.Folder) -> Catalog {
+  contents = folder.read("catalog") catch io.Error { reason: :missing, .. } {
+    is_new = folder.list_names("tables").is_empty()
+    fail if is_new { StoreError.not_a_store } else { StoreError.damaged("catalog") }
+  }
+
+  catalog.decode(contents) else fail StoreError.damaged("catalog")
+}
+
+fn save_catalog(folder: io.Folder, contents: Catalog) { folder.save("catalog", contents.encode()) }
+
+fn read_table(table_folder: io.Folder, summary: Summary) -> List<Reading> {
+  name = summary.file_name()
+  contents = table_folder.read(name) catch io.Error { reason: :missing, .. } {
+    fail StoreError.damaged("tables/{name}")
+  }
+
+  tables.decode(summary, contents) else fail StoreError.damaged("tables/{name}")
+}

@@ -1,0 +1,84 @@
+import system { FakeDisk }
+import ./readings { Value }
+
+with Fs, Disk, FileInfo, FileControl = FakeDisk.new()
+
+type Sensor = air | compost
+type FewTimes = Int where 0 <= it < 30
+
+fn batch_of(entries: [(Sensor, FewTimes, Value)]) -> Batch {
+  var batch: Batch = Map()
+  for (sensor, time, value) in entries {
+    batch.get_or_insert(sensor.name, []).push(Reading { time, value })
+  }
+
+  batch
+}
+
+fn Snapshot.all_of(self, sensor: Sensor) -> List<Reading> {
+  summaries = @catalog.series.get(sensor.name) else return []
+  summaries.flat_map(summary => @read(summary))
+}
+
+test "the store agrees with a plain map" (batches: List<List<(Sensor, FewTimes, Value)>>) {
+  create("farm")
+  var model = Map<(Sensor, Int), Value>()
+  for entries in batches {
+    add("farm", batch_of(entries), capacity: 4)
+    for (sensor, time, value) in entries { model[(sensor, time)] = value }
+  }
+
+  snapshot = open("farm")
+  for sensor in Sensor.all {
+    var expected = List<Reading>()
+    for time in 0..30 {
+      if model.get((sensor, time)) is some(value) { expected.push(Reading { time, value }) }
+    }
+
+    expect snapshot.all_of(sensor) == expected
+  }
+
+  // No table is left over, too large, or needlessly small.
+  lists = snapshot.catalog.series.values()
+  expect io.list_names("farm/tables").size == lists.sum(list => list.size)
+  expect lists.all(
+    list => list.all(each => each.count <= 4 and (each.count >= 2 or list.size == 1))
+  )
+}
+
+test "a snapshot keeps its tables, and doesn't hold up a writer" {
+  create("farm")
+  add("farm", batch_of([(:air, 1, 10)]))
+  if true {
+    snapshot = open("farm")
+    add("farm", batch_of([(:air, 1, 20)]))
+    expect snapshot.all_of(:air) == [Reading { time: 1, value: 10 }]
+  }
+
+  add("farm", batch_of([(:compost, 1, 30)]))
+  expect io.list_names("farm/tables") == ["00000002.table", "00000003.table"]
+}
+
+test "tables aren't given up when their catalog is lost" {
+  create("farm")
+  add("farm", batch_of([(:air, 1, 10)]))
+  io.remove("farm/catalog")
+  expect add("farm", batch_of([(:air, 2, 20)])) fails StoreError.damaged("catalog")
+  expect create("farm") fails StoreError.not_empty
+  expect io.list_names("farm/tables") == ["00000001.table"]
+}
+
+test "a power cut leaves all of a batch or none, and all of one that was acknowledged" {
+  create("farm")
+  add("farm", batch_of([(:air, 1, 10), (:air, 5, 50), (:air, 9, 90)]), capacity: 2)
+  Disk.power_loss_after = each(0..24)
+  var is_acknowledged = true
+  add("farm", batch_of([(:air, 3, 30), (:compost, 1, 11)]), capacity: 2) catch _ {
+    is_acknowledged = false
+  }
+
+  Disk.restart(each(0..10))
+  snapshot = open("farm")
+  values = (snapshot.all_of(:air) + snapshot.all_of(:compost)).map(reading => reading.value)
+  expect values == [10, 30, 50, 90, 11] or (values == [10, 50, 90] and not is_acknowledged)
+}

@@ -1,0 +1,89 @@
+// Reads a CSV file of readings, a line at a time.
+import csv
+import ./notation { Mistake, parse_name, parse_time, parse_value }
+import ./readings { Reading }
+import ./store { Batch }
+
+// Where each part of a reading is in a row.
+data Layout { time: Size, series: Size, value: Size, width: Size }
+
+pub unique type Importer {
+  rows: csv.LineReader = csv.line_reader(','),
+  has_decimal_commas: Bool = false,
+  layout: Layout? = none,
+  line_number: Int = 0,
+  batch: Batch = Map(),
+}
+
+pub fn Importer.new() -> Importer { Importer {} }
+
+pub fn Importer.add_line(edit self, line: [u8]) {
+  @line_number += 1
+
+  // Spreadsheets separate cells by semicolons where numbers have a decimal comma, as in Poland.
+  if @line_number == 1 and line.has(';') {
+    @rows = csv.line_reader(';')
+    @has_decimal_commas = true
+  }
+
+  match @rows.add_line(line) {
+    :need_input => {}
+    :invalid(problem) => fail @on_this_line("{problem.message()}")
+    :row => @add_row() catch e { fail @on_this_line(e.message) }
+  }
+}
+
+pub fn Importer.finish(take self) -> Batch {
+  if @rows.is_mid_row() { fail @on_this_line("a quote isn't closed") }
+  if @layout is none { fail Mistake { message: "the input is empty" } }
+  take @batch
+}
+
+fn Importer.add_row(edit self) {
+  row = @rows.row
+  layout = @layout else {
+    @layout = read_header(row)
+    return
+  }
+
+  if row.size != layout.width {
+    fail Mistake { message: "expected {layout.width} cells, but found {row.size}" }
+  }
+
+  number = row[layout.value].trim()
+  if number.is_empty() { return }  // The sensor had nothing to say, which leaves a gap.
+  reading = Reading {
+    time: parse_time(row[layout.time].trim()),
+    value: if @has_decimal_commas {
+      parse_value(number.replace(",", "."))
+    } else {
+      parse_value(number)
+    },
+  }
+
+  name = row[layout.series].trim()
+  if edit @batch.get(name) is some(series) {
+    series.push(reading)
+  } else {
+    @batch[parse_name(name)] = [reading]
+  }
+}
+
+fn read_header(row: [Text]) -> Layout {
+  Layout {
+    time: find_column(row, "time"),
+    series: find_column(row, "series"),
+    value: find_column(row, "value"),
+    width: row.size,
+  }
+}
+
+fn find_column(header: [Text], name: Str) -> Size {
+  names = header.map(cell => cell.trim().lower_ascii())
+  if names.find(name) is some(at) and names.count(each => each == name) == 1 { return at }
+  fail Mistake { message: "the header needs one column named {name}" }
+}
+
+fn Importer.on_this_line(self, message: Str) -> Mistake {
+  Mistake { message: "line {@line_number}: {message}" }
+}

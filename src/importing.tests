@@ -1,0 +1,32 @@
+fn read_all(text: Str) -> Batch {
+  var importer = Importer.new()
+  for line in text.lines() { importer.add_line(line) }
+  importer.finish()
+}
+
+fn complaint(text: Str) -> Text {
+  _ = read_all(text) catch e { return e.message }
+  "accepted"
+}
+
+const air_at_one_second: Batch =
+  Map.of_pairs([("air", [Reading { time: 1_000_000, value: 17_500_000 }])])
+
+test "columns are found by name, and blank lines and values are passed over" {
+  text =
+    "Value,note,series,time\n17.5,\"a,b\", air ,1970-01-01T00:00:01Z\n\n,,air,1970-01-01T00:00:02Z"
+  expect read_all(text) == air_at_one_second
+}
+
+test "a file with semicolons may have decimal commas" {
+  expect read_all("time;series;value\n1970-01-01T01:00:01+01:00;air;17,5") == air_at_one_second
+}
+
+test complaint {
+  ""                       => "the input is empty"
+  "time,series"            => "line 1: the header needs one column named value"
+  "time,series,value,time" => "line 1: the header needs one column named time"
+  "time,series,value\n1970-01-01T00:00:00Z,air,17,5" => "line 2: expected 3 cells, but found 4"
+  "time,series,value\n\n1970-01-01T00:00:00Z,air,wet" => "line 3: 'wet' isn't a number"
+  "time,series,value\n1970-01-01T00:00:00Z,air,\"1" => "line 2: a quote isn't closed"
+}

@@ -1,0 +1,56 @@
+// How names, times and values are written, in files and on the command line.
+import decimal
+import time
+import unicode
+import ./readings { Time, Value }
+
+const places = 6
+
+// Something that the user wrote can't be used. The message says why.
+pub data Mistake { message: Text }
+
+// A name needs no quotes in CSV or in a query, and a spreadsheet won't take it for a formula.
+pub fn parse_name(text: Str) -> Text {
+  chars = text.char_list()
+  is_name = chars.first() is some(first)
+    and unicode.is_letter(first)
+    and chars.all(c => unicode.is_letter(c) or c is '0'..='9' | '_' | '.' | '-')
+  if not is_name {
+    fail Mistake {
+      message: "'{text}' isn't a name, which is a letter and then letters, digits, _, . or -",
+    }
+  }
+
+  text
+}
+
+pub fn parse_time(text: Str) -> Time {
+  if time.parse(text) is some(moment) and Time.of(moment.micros()) is some(parsed) { return parsed }
+  fail Mistake { message: "'{text}' isn't a time such as 2027-01-07T06:30:00+01:00" }
+}
+
+pub fn format_time(at: Time) -> Text { "{time.Timestamp.of(Moment.epoch() + 1us * at)}" }
+
+// Loggers often print numbers like 21.299999237, so extra places are rounded and not refused.
+pub fn parse_value(text: Str) -> Value {
+  number = decimal.split(text) else fail Mistake { message: "'{text}' isn't a number" }
+  if (decimal.read(text, places) else rounded(number)) is some(units)
+      and Value.of(units) is some(value) {
+    return value
+  }
+
+  fail Mistake { message: "{text} is out of range, which is -1e12 to 1e12" }
+}
+
+// Returns the millionths in a number that has more places than that, or none if it's too large.
+fn rounded(number: decimal.Written) -> Int? {
+  (digits, exponent) = number.significant()
+  kept = digits.size + exponent + places
+  if kept < 0 { return 0 }
+  first_dropped = try digits.get(kept)
+  whole = try "0{digits[..kept]}".to_int()
+  size = try whole.checked_add(Int(first_dropped >= '5'))
+  if number.is_negative { -size } else { size }
+}
+
+pub fn format_value(value: Value) -> Text { decimal.text(value, places).without_trailing_zeros() }

@@ -1,0 +1,28 @@
+test parse_value {
+  "21.5"         => 21_500_000
+  "-.25"         => -250_000
+  "1e12"         => 1_000_000_000_000_000_000
+  "21.299999237" => 21_299_999
+  "0.0000005"    => 1
+  "-0.9999995"   => -1_000_000
+  "4e-9999"      => 0
+}
+
+test "what isn't a number in range is refused" {
+  text = each("", "NaN", "inf", "1,5", "1000000000000.000001", "-1e13", "1e99999", "1 2")
+  expect parse_value(text) fails Mistake { .. }
+}
+
+test "a value reads back" (value: Value) { expect parse_value(format_value(value)) == value }
+
+test "a time reads back" (at: Time) { expect parse_time(format_time(at)) == at }
+
+expect format_value(100_000_000) == "100"
+expect format_value(-50_000) == "-0.05"
+expect format_time(parse_time("2027-01-07T06:30:00+01:00")) == "2027-01-07T05:30:00Z"
+expect parse_time("2027-01-07T06:30:00") fails Mistake { .. }
+expect parse_name("hala2.wilgotność") == "hala2.wilgotność"
+
+test "a name can't break a query or a CSV file" {
+  expect parse_name(each("", "2a", "-a", "a b", "a,b", "a|b", "a=b", "a\"")) fails Mistake { .. }
+}

@@ -1,12 +1,26 @@
 // The catalog says which tables make up each series. Replacing it is what commits a change.
 import bytes { Bytes }
 import crc
+import ./readings { Time, Value }
 import ./tables { Summary }
 
 // A series' tables are in time order and never overlap, so each time belongs to at most one.
 pub data Catalog { next_id: Size = 1, series: Map<Text, List<Summary>> = Map() }
 
 Catalog is Bytes { is_saved = true }
+
+pub data Total { count: Int, first: Time, last: Time, lowest: Value, highest: Value }
+
+pub fn Catalog.total_of(self, name: Str) -> Total? {
+  summaries = try @series.get(name)
+  Total {
+    count: summaries.sum(summary => summary.count),
+    first: try summaries.first()?.first,
+    last: try summaries.last()?.last,
+    lowest: try summaries.map(summary => summary.lowest).min(),
+    highest: try summaries.map(summary => summary.highest).max(),
+  }
+}
 
 const signature = "gapfill 1\n"
 

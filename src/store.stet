@@ -15,6 +15,14 @@ const readings_per_table = 16_384
 
 pub type StoreError = not_a_store | not_empty | damaged(file: Text)
 
+pub fn StoreError.message(self) -> Text {
+  match self {
+    :not_a_store => "there's no store in that folder. To make one, run gapfill init"
+    :not_empty => "that folder has files in tables/, but no catalog"
+    :damaged(file) => "the store's {file} is damaged or missing"
+  }
+}
+
 // The readings to add to each series, in any order.
 pub type Batch = Map<Text, List<Reading>>
 
@@ -37,7 +45,10 @@ pub fn create(path: Path) {
 }
 
 pub fn open(path: Path) -> Snapshot {
-  folder = io.Folder.open_to_read(path)
+  folder = io.Folder.open_to_read(path) catch io.Error { reason: :missing, .. } {
+    fail StoreError.not_a_store
+  }
+
   table_folder = open_table_folder(folder)
   lock = table_folder.lock(shared: true)  // This comes first, or the catalog's tables could go.
   Snapshot { catalog: read_catalog(folder), table_folder, _lock: lock }
@@ -52,7 +63,10 @@ pub fn add(path: Path, take batch: Batch, capacity: Size = readings_per_table) {
   claim before save_catalog(_, _) { io.Folder.sync_all returned _ and io.Folder.sync returned _ }
   claim before io.Folder.remove(_, _, _) { save_catalog returned _ }
 
-  folder = io.Folder.open_to_edit(path)
+  folder = io.Folder.open_to_edit(path) catch io.Error { reason: :missing, .. } {
+    fail StoreError.not_a_store
+  }
+
   _turn = folder.lock()
   table_folder = open_table_folder(folder)
   var contents = read_catalog(folder)

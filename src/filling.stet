@@ -1,9 +1,7 @@
 // Works out the value at a point of the grid from the readings on each side of it.
 import ./cells { Cell }
-import ./readings { Reading, Value }
-
-// A length of time in microseconds. None is longer than the 10,000 years that a Time can cover.
-pub type Span = Int where 0 < it <= 315_569_520_000_000_000
+import ./grid { Times }
+import ./readings { Reading, Span, Value }
 
 pub type Fill =
   | exact         // Use only a reading that's exactly on the point.
@@ -16,6 +14,14 @@ pub data Neighbors { before: Reading? = none, after: Reading? = none }
 pub fn Neighbors.surround(self, time: Int) -> Bool {
   (if @before is some(before) { before.time <= time } else { true })
     and (if @after is some(after) { time < after.time } else { true })
+}
+
+// What's left of them if only these times are read.
+pub fn Neighbors.within(self, times: Times) -> Neighbors {
+  Neighbors {
+    before: if @before is some(before) and before.time >= times.earliest { before } else { none },
+    after: if @after is some(after) and after.time <= times.latest { after } else { none },
+  }
 }
 
 // What `cell_at` returns, in exact arithmetic.

@@ -1,7 +1,6 @@
 // The grid has a point at each multiple of its step, counted from the start of 1970 in UTC. It
 // mustn't be counted from the start of a period, or two periods would have different points.
-import ./filling { Span }
-import ./readings { Time }
+import ./readings { Span, Time }
 
 // A run of points. Point number n is at the time n * step.
 pub data Points { step: Span, first: Int, count: Size }
@@ -28,8 +27,6 @@ pub fn Points.part(self, skipped: Size, count: Size) -> Points {
 
   Points { step: @step, first: @first + skipped, count }
 }
-
-pub fn Times.has(self, time: Int) -> Bool { @earliest <= time <= @latest }
 
 test points_between {
   0, 10, 5   => Points { step: 5, first: 0, count: 2 }

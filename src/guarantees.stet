@@ -15,23 +15,11 @@ spec fn nearest(readings: [Reading], time: Int) -> Neighbors {
   }
 }
 
-// What's left of them if only these times are read.
-spec fn within(times: Times, neighbors: Neighbors) -> Neighbors {
-  Neighbors {
-    before: if neighbors.before is some(before) and before.time >= times.earliest {
-      before
-    } else {
-      none
-    },
-    after: if neighbors.after is some(after) and after.time <= times.latest { after } else { none },
-  }
-}
-
 // Whether `found` has the neighbors of each point, as far as they lie within the planned times.
 // This is what a scan of the tables has to return.
 spec fn is_scan(found: [Neighbors], readings: [Reading], points: Points, times: Times) -> Bool {
   found.size == points.count and every at, neighbors in found {
-    neighbors == within(times, nearest(readings, (points.first + at) * points.step))
+    neighbors == nearest(readings, (points.first + at) * points.step).within(times)
   }
 }
 
@@ -48,7 +36,7 @@ pub proof fn the_plan_reaches_far_enough(
     <= time
     <= (plan.points.first + plan.points.count - 1) * wanted.step
 
-  claim cell_for(column.fill, time, within(plan.times, nearest(readings, time)))
+  claim cell_for(column.fill, time, nearest(readings, time).within(plan.times))
     == cell_for(column.fill, time, nearest(readings, time))
 }
 
@@ -82,8 +70,8 @@ pub proof fn a_shorter_period_is_a_cut(
   prove every at in 0..short_cells.size { short_cells[at] == long_cells[skipped + at] } by {
     spec time = (short_plan.points.first + at) * long.step
     prove time == (long_plan.points.first + (skipped + at)) * long.step
-    prove short_scan[at] == within(short_plan.times, nearest(readings, time))
-    prove long_scan[skipped + at] == within(long_plan.times, nearest(readings, time))
+    prove short_scan[at] == nearest(readings, time).within(short_plan.times)
+    prove long_scan[skipped + at] == nearest(readings, time).within(long_plan.times)
     the_plan_reaches_far_enough(column, long, readings, time)
     the_plan_reaches_far_enough(column, long.part(skipped, count), readings, time)
   }

@@ -1,0 +1,48 @@
+import io
+import system { FakeDisk }
+import ./filling { Fill }
+import ./grid { Points }
+import ./planner
+import ./store
+
+with Fs, Disk, FileInfo, FileControl = FakeDisk.new()
+
+// Makes a store with two readings in each table.
+fn store_of(take readings: List<Reading>) -> Snapshot {
+  store.create("farm")
+  store.add("farm", Map.of_pairs([("air", readings)]), capacity: 2)
+  store.open("farm")
+}
+
+type SmallTime = Int where -20 <= it <= 20
+type Small = Int where 1 <= it <= 8
+
+test "a seek finds what a search of every reading does" (
+  times: List<SmallTime>,
+  first: SmallTime,
+  step: Small,
+  count: Small,
+  limit: Small,
+) {
+  all = (times + [0]).sorted().map(time => Reading { time, value: time % 3 })
+  column = Column { name: "air", series: "air", fill: :linear(limit) }
+  needs = planner.needs(column, Points { step, first: first / step, count })
+  visible = all.filter(reading => needs.times.earliest <= reading.time <= needs.times.latest)
+  expect find_neighbors(store_of(all), column, needs) == List.filled_by(count, at => {
+    time = (first / step + at) * step
+    Neighbors {
+      before: visible.last_where(reading => reading.time <= time),
+      after: visible.first_where(reading => reading.time > time),
+    }
+  })
+}
+
+test "only the tables beside the points are opened" {
+  // Table n has readings at 20n - 20 and 20n - 10, and the points are at 55 and 110.
+  snapshot = store_of(List.filled_by(20, at => Reading { time: 10 * at, value: at }))
+  for id in [1, 2, 5, 8, 9, 10] { io.remove("farm/tables/{id.zero_pad(8)}.table") }
+  column = Column { name: "air", series: "air", fill: each(Fill.hold(1000), :linear(1000)) }
+  found =
+    find_neighbors(snapshot, column, planner.needs(column, Points { step: 55, first: 1, count: 2 }))
+  expect found.map(neighbors => neighbors.before?.time) == [50, 110]
+}

@@ -2,7 +2,7 @@
 import decimal
 import time
 import unicode
-import ./readings { Time, Value }
+import ./readings { Span, Time, Value }
 
 const places = 6
 
@@ -30,6 +30,14 @@ pub fn parse_time(text: Str) -> Time {
 }
 
 pub fn format_time(at: Time) -> Text { "{time.Timestamp.of(Moment.epoch() + 1us * at)}" }
+
+pub fn parse_span(text: Str) -> Span {
+  if time.parse_duration(text) is some(length) and Span.of(length.micros()) is some(span) {
+    return span
+  }
+
+  fail Mistake { message: "'{text}' isn't a length of time such as 90s, 15m, 1h30m or 2d" }
+}
 
 // Loggers often print numbers like 21.299999237, so extra places are rounded and not refused.
 pub fn parse_value(text: Str) -> Value {

@@ -1,6 +1,16 @@
 // What a user asks for.
 import ./averages { Window }
 import ./filling { Fill }
+import ./grid { Points }
 
 // A series that's put on the grid by `fill`, and then averaged over each window in turn.
 pub data Column { name: Text, series: Text, fill: Fill = :exact, windows: List<Window> = [] }
+
+pub data Query { points: Points, columns: List<Column> }
+
+// The names of the output's columns.
+pub fn Query.header(self) -> List<Text> {
+  var names: List<Text> = ["time"]
+  for column in @columns { names.append([column.name, "{column.name}_label"]) }
+  names
+}

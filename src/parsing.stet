@@ -1,0 +1,87 @@
+// Turns the words of a command line into a query.
+import ./averages { Window }
+import ./filling { Fill }
+import ./grid { points_between }
+import ./notation { Mistake, parse_name, parse_span, parse_time }
+import ./query { Column, Query }
+import ./readings { Span }
+
+// A query as the user wrote it.
+pub data Request { from: Text, to: Text, every: Text, columns: List<Text> }
+
+pub fn parse_query(request: Request) -> Query {
+  from = parse_time(request.from)
+  to = parse_time(request.to)
+  if to < from { fail Mistake { message: "--to is earlier than --from" } }
+  step = parse_span(request.every)
+  columns = request.columns.map(text => parse_column(text, step) catch e {
+    fail Mistake { message: "in '{text}': {e.message}" }
+  })
+
+  parsed = Query { points: points_between(from, to, step), columns }
+  var seen = Set<Text>()
+  for name in parsed.header() {
+    if seen.has(name) {
+      fail Mistake { message: "two columns are named {name}. To rename one, begin it with NAME =" }
+    }
+
+    seen.add(name)
+  }
+
+  parsed
+}
+
+// Reads `[NAME =] SERIES | OPERATOR | ...`.
+fn parse_column(text: Str, step: Span) -> Column {
+  parts = text.split('|').list()
+  (name, series) = parts[0].cut('=')
+  var column = Column {
+    name: parse_name(name.trim()),
+    series: parse_name((series else name).trim()),
+  }
+
+  var reach = 0
+  for operator in parts[1..] {
+    match operator.words().list() {
+      ["hold", limit] => set_fill(edit column, :hold(parse_span(limit)))
+      ["linear", limit] => set_fill(edit column, :linear(parse_span(limit)))
+      ["avg", length] => column.windows.push(trailing_window(parse_span(length), step))
+      ["avg", length, "centered"] => column.windows.push(centered_window(parse_span(length), step))
+      else => fail Mistake {
+        message: "'{operator.trim()}' isn't one of hold LIMIT, linear LIMIT or avg LENGTH [centered]",
+      }
+    }
+  }
+
+  // This keeps every time in the plan within an Int.
+  for window in column.windows {
+    reach += (window.before + window.after) * step
+    if reach > 0 and Span.of(reach) is none {
+      fail Mistake { message: "the averages cover more than 10,000 years" }
+    }
+  }
+
+  column
+}
+
+fn set_fill(edit column: Column, fill: Fill) {
+  if column.fill is not :exact { fail Mistake { message: "a column can only be filled once" } }
+  if not column.windows.is_empty() { fail Mistake { message: "filling has to come before avg" } }
+  column.fill = fill
+}
+
+// The points that are less than `length` before a point, and that point.
+fn trailing_window(length: Span, step: Span) -> Window {
+  claim result.after == 0 and result.before * step < length <= (result.before + 1) * step
+
+  Window { before: (length - 1) / step, after: 0 }
+}
+
+// The points that are no more than half of `length` from a point.
+fn centered_window(length: Span, step: Span) -> Window {
+  claim result.before == result.after
+  claim 2 * result.after * step <= length < 2 * (result.after + 1) * step
+
+  half = length / (2 * step)
+  Window { before: half, after: half }
+}

@@ -1,0 +1,44 @@
+const minute = 60_000_000
+
+fn request(take columns: List<Text>) -> Request {
+  Request { from: "1970-01-01T00:01:00Z", to: "1970-01-01T01:00:00Z", every: "5m", columns }
+}
+
+fn complaint(column: Str) -> Text {
+  _ = parse_query(request([column])) catch e { return e.message.trim_prefix("in '{column}': ") }
+  "accepted"
+}
+
+test "a query is read" {
+  parsed = parse_query(request(["rh=humidity|linear 15m | avg 30m | avg 20m centered", " vent "]))
+  expect (parsed.points.first, parsed.points.count) == (1, 11)
+  expect parsed.columns == [
+    Column {
+      name: "rh",
+      series: "humidity",
+      fill: :linear(15 * minute),
+      windows: [Window { before: 5, after: 0 }, Window { before: 2, after: 2 }],
+    },
+    Column { name: "vent", series: "vent" },
+  ]
+}
+
+test complaint {
+  "a | hold 0s"               => "'0s' isn't a length of time such as 90s, 15m, 1h30m or 2d"
+  "a | hold 1m | linear 1m"   => "a column can only be filled once"
+  "a | avg 1h | hold 1m"      => "filling has to come before avg"
+  "a | avg 6000y | avg 6000y" => "the averages cover more than 10,000 years"
+  "time = a"                  => "two columns are named time. To rename one, begin it with NAME ="
+}
+
+test "a fill always needs its limit" {
+  expect complaint(each("a | hold", "a | linear", "a |")).contains("isn't one of")
+}
+
+test "a period can be empty, but can't run backward" {
+  forward = request(["a"])
+  expect parse_query(Request { ..forward, to: forward.from }).points.count == 0
+  expect parse_query(Request { ..forward, from: forward.to, to: forward.from }) fails Mistake {
+    message: "--to is earlier than --from",
+  }
+}

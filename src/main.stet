@@ -2,8 +2,10 @@
 import cli
 import io
 import system
+import ./execution
 import ./importing { Importer }
 import ./notation { Mistake, format_time, format_value }
+import ./parsing { Request, parse_query }
 import ./store { StoreError }
 
 // Stores sensor readings, and puts them on a common time grid.
@@ -11,8 +13,9 @@ type Command =
   | init(dir: cli.File)  // make an empty store
   // add a CSV of time,series,value, whole or not at all
   | add(dir: cli.File, file: cli.FileOrDash?)
-  | list(dir: cli.File)   // show what each series covers
-  | check(dir: cli.File)  // read every table, and name any that's damaged
+  | query(dir: cli.File, Request)  // print the columns on a grid, as CSV
+  | list(dir: cli.File)            // show what each series covers
+  | check(dir: cli.File)           // read every table, and name any that's damaged
 
 Command is cli.Cli
 
@@ -35,6 +38,7 @@ fn run(command: Command) -> u8 {
   match command {
     :init(dir) => store.create(dir.path())
     :add(dir, file) => add(dir.path(), file?.path())
+    :query(dir, request) => query(dir.path(), request)
     :list(dir) => list(store.open(dir.path()))
     :check(dir) => return check(store.open(dir.path()))
   }
@@ -49,6 +53,12 @@ fn add(dir: Path, file: Path?) {
   count = batch.map((_, readings) => readings.size).sum()
   store.add(dir, batch)
   Console.print("added {count.with_noun("reading", "readings")}")
+}
+
+fn query(dir: Path, request: Request) {
+  asked = parse_query(request)
+  snapshot = store.open(dir)
+  io.with_stdout(write => execution.run(snapshot, asked, write: piece => write(piece)))
 }
 
 fn list(snapshot: store.Snapshot) {

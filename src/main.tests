@@ -49,6 +49,30 @@ test "readings are added and corrected, and a second init keeps them" with scena
   })
 }
 
+const half_hour = "--from 2027-01-07T06:00:00Z --to 2027-01-07T06:30:00Z --every 5m"
+
+test "a query fills its edges from readings outside the period" with scenarios {
+  with_farm(() => {
+    columns = "'humidity | linear 10m' 'mean = humidity | hold 30m | avg 10m' 'vent | hold 65m'"
+    expect run_command("query farm {half_hour} {columns}") == printed([
+      "time,humidity,humidity_label,mean,mean_label,vent,vent_label",
+      "2027-01-07T06:00:00Z,87,filled,,unknown,20,filled",
+      "2027-01-07T06:05:00Z,89.5,filled,87,filled,20,filled",
+      "2027-01-07T06:10:00Z,92,measured,90,filled,,unknown",
+      "2027-01-07T06:15:00Z,,unknown,92,filled,60,filled",
+      "2027-01-07T06:20:00Z,,unknown,92,filled,60,filled",
+      "2027-01-07T06:25:00Z,,unknown,92,filled,60,filled",
+    ])
+  })
+}
+
+test "a mistyped series is an error, and not a gap" with scenarios {
+  with_farm(() => {
+    expect run_command("query farm {half_hour} humdity")
+      == refused(1, "the store has no series named humdity")
+  })
+}
+
 test "a file with one bad line adds nothing" with scenarios {
   with_farm(() => {
     before = run_command("list farm")
@@ -79,6 +103,10 @@ test "damage is reported, and never built on" with scenarios {
     )
     expect run_command("add farm correction.csv")
       == refused(3, "the store's tables/00000001.table is damaged or missing")
+    expect run_command("query farm {half_hour} vent") == CommandResult {
+      ..refused(3, "the store's tables/00000002.table is damaged or missing"),
+      stdout: "time,vent,vent_label\n",
+    }
 
     write_file("farm/catalog", "")
     expect run_command("list farm") == refused(3, "the store's catalog is damaged or missing")
@@ -100,6 +128,7 @@ table Concurrent | arguments: Str {
   extend         | "add farm later.csv"
   init           | "init farm"
   check          | "check farm"
+  query          | "query farm --from 2027-01-07T06:10:00Z --to 2027-01-07T06:15:00Z --every 1m humidity vent"
 }
 
 test "two commands at once act as if one ran after the other" (

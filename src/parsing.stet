@@ -1,4 +1,5 @@
 // Turns the words of a command line into a query.
+import cli
 import ./averages { Window }
 import ./filling { Fill }
 import ./grid { points_between }
@@ -7,7 +8,21 @@ import ./query { Column, Query }
 import ./readings { Span }
 
 // A query as the user wrote it.
-pub data Request { from: Text, to: Text, every: Text, columns: List<Text> }
+pub data Request {
+  from: Text,        // the start of the period, such as 2027-01-07T06:00:00+01:00
+  to: Text,          // its end, which isn't included
+  every: Text,       // the grid's step, such as 5m
+  columns: Columns,  // such as 'rh = humidity | linear 15m | avg 30m' or 'vent | hold 6h'
+}
+
+pub type Columns = List<Text> where it.size > 0
+
+pub Request is cli.Cli {
+  from as "--from TIME"
+  to as "--to TIME"
+  every as "--every LENGTH"
+  columns as "COLUMN"
+}
 
 pub fn parse_query(request: Request) -> Query {
   from = parse_time(request.from)

@@ -1,0 +1,69 @@
+// Runs a query a batch of points at a time, so that its memory doesn't grow with its period. Each
+// batch is planned as a period of its own, which gives the same cells as one long period would.
+import ./cells { Cell }
+import ./grid { Points }
+import ./notation { Mistake, format_time, format_value }
+import ./planner
+import ./query { Column, Query }
+import ./readings { Time }
+import ./scan
+import ./store { Snapshot }
+
+const points_per_batch = 32_768
+
+// A mistyped name would otherwise look like a sensor that was never read.
+pub fn check_series(snapshot: Snapshot, asked: Query) {
+  for column in asked.columns {
+    if not snapshot.catalog.series.has(column.series) {
+      fail Mistake { message: "the store has no series named {column.series}" }
+    }
+  }
+}
+
+// Passes the result to `write` as pieces of CSV.
+pub fn run<E>(
+  snapshot: Snapshot,
+  asked: Query,
+  least_batch: Size = points_per_batch,
+  write: fn([u8]) fails E,
+) {
+  require least_batch > 0
+
+  check_series(snapshot, asked)
+  write("{asked.header().join(",")}\n")
+
+  // Batches overlap by their averages' windows, and this keeps that to half of the work.
+  var batch_size = least_batch
+  for column in asked.columns {
+    batch_size = max(batch_size, column.windows.sum(window => window.before + window.after))
+  }
+
+  var done = 0
+  while done < asked.points.count {
+    batch = asked.points.part(done, min(batch_size, asked.points.count - done))
+    write(format_rows(batch, asked.columns.map(column => cells_of(snapshot, column, batch))))
+    done += batch.count
+  }
+}
+
+fn cells_of(snapshot: Snapshot, column: Column, points: Points) -> List<Cell> {
+  needs = planner.needs(column, points)
+  planner.evaluate(column, needs.points, scan.find_neighbors(snapshot, column, needs))
+}
+
+fn format_rows(points: Points, columns: [List<Cell>]) -> Text {
+  var rows = ""
+  for at in 0..points.count {
+    rows.add(format_time(Time.of(points.time_at(at)) else panic("a point is in the period")))
+    for cells in columns {
+      rows.push(',')
+      if cells[at].value() is some(value) { rows.add(format_value(value)) }
+      rows.push(',')
+      rows.add(cells[at].label())
+    }
+
+    rows.push('\n')
+  }
+
+  rows
+}

@@ -1,0 +1,150 @@
+// Compares whole queries with a model that has no planner, tables or batches. It's written from the
+// README's words, in seconds, and mustn't call the code's filling or averaging.
+import system { FakeDisk }
+import ./parsing { Request, parse_query }
+import ./readings { Reading }
+import ./store
+
+with Fs, Disk, FileInfo, FileControl = FakeDisk.new()
+
+type Second = Int where -20 <= it <= 20
+type Length = Int where 1 <= it <= 12
+type Step = Int where 1 <= it <= 4
+type Level = Int where -5 <= it <= 5
+type Logged = List<(Second, Level)>
+type ModelFill = exact | hold(Length) | linear(Length)
+data ModelAverage { length: Length, is_centered: Bool }
+type ModelAverages = List<ModelAverage> where it.size <= 2
+data ModelColumn { fill: ModelFill, averages: ModelAverages }
+
+// A cell that isn't unknown.
+data Known { millionths: Int, is_measured: Bool }
+
+fn nearest_whole(numerator: Int, denominator: Int) -> Int {
+  low = numerator.floor_div(denominator)
+  if 2 * (numerator - low * denominator) >= denominator { low + 1 } else { low }
+}
+
+fn model_fill(logged: Map<Int, Int>, fill: ModelFill, second: Int) -> Known? {
+  if logged.get(second) is some(level) {
+    return Known { millionths: level * 1_000_000, is_measured: true }
+  }
+
+  before = try logged.keys().filter(time => time < second).max()
+  start = (try logged.get(before)) * 1_000_000
+  match fill {
+    :exact => none
+    :hold(limit) => if second - before > limit {
+      none
+    } else {
+      Known { millionths: start, is_measured: false }
+    }
+    :linear(limit) => {
+      after = try logged.keys().filter(time => time > second).min()
+      if after - before > limit { return none }
+      weighted = start * (after - second) + (try logged.get(after)) * 1_000_000 * (second - before)
+      Known { millionths: nearest_whole(weighted, after - before), is_measured: false }
+    }
+  }
+}
+
+fn model_cell(
+  logged: Map<Int, Int>,
+  fill: ModelFill,
+  averages: [ModelAverage],
+  step: Step,
+  second: Int,
+) -> Known? {
+  average = averages.last() else return model_fill(logged, fill, second)
+  var window = List<Known>()
+  for other in second - 12..=second + 12 {
+    is_inside = if average.is_centered {
+      2 * (other - second).abs() <= average.length
+    } else {
+      second - average.length < other <= second
+    }
+
+    if is_inside and other % step == 0 {
+      window.push(try model_cell(logged, fill, averages[..averages.size - 1], step, other))
+    }
+  }
+
+  Known {
+    millionths: nearest_whole(window.sum(known => known.millionths), window.size),
+    is_measured: window.all(known => known.is_measured),
+  }
+}
+
+fn time_text(second: Int) -> Text { format_time(second * 1_000_000) }
+
+fn cell_text(cell: Known?) -> Text {
+  known = cell else return ",unknown"
+  "{format_value(known.millionths)},{if known.is_measured { "measured" } else { "filled" }}"
+}
+
+fn ModelColumn.text(self, name: Str) -> Text {
+  var text = "{name} = air"
+  if @fill is :hold(limit) { text.add(" | hold {limit}s") }
+  if @fill is :linear(limit) { text.add(" | linear {limit}s") }
+  for average in @averages {
+    text.add(" | avg {average.length}s{if average.is_centered { " centered" } else { "" }}")
+  }
+
+  text
+}
+
+// A few readings are always there, so that short generated lists still leave gaps to fill.
+fn with_usual_readings(logged: Logged) -> Logged {
+  usual: Logged = [(-12, 3), (-7, -2), (-4, 5), (0, 0), (1, 4), (2, 1), (8, -5), (11, 2)]
+  usual + logged
+}
+
+fn store_of(logged: Logged) -> Snapshot {
+  all = logged.map(((second, level)) => Reading {
+    time: second * 1_000_000,
+    value: level * 1_000_000,
+  })
+
+  store.create("farm")
+  store.add("farm", Map.of_pairs([("air", all)]), capacity: 3)
+  store.open("farm")
+}
+
+fn result_of(snapshot: Snapshot, request: Request, batch: Size) -> List<Text> {
+  var output = List<u8>()
+  run(snapshot, parse_query(request), batch, piece => output.extend(piece))
+  output.utf8_lossy().lines().map(line => "{line}")
+}
+
+test "every period matches the model" (
+  extra: Logged,
+  a: ModelColumn,
+  b: ModelColumn,
+  step: Step,
+  ends: (Second, Second),
+  batch: Length,
+) {
+  logged = with_usual_readings(extra)
+  snapshot = store_of(logged)
+  var latest = Map<Int, Int>()
+  for (second, level) in logged { latest[second] = level }
+
+  for (from, to) in [(-25, 25), (Int(min(ends.0, ends.1)), Int(max(ends.0, ends.1)))] {
+    var expected: List<Text> = ["time,a,a_label,b,b_label"]
+    for second in from..to {
+      if second % step != 0 { continue }
+      first = model_cell(latest, a.fill, a.averages, step, second)
+      other = model_cell(latest, b.fill, b.averages, step, second)
+      expected.push("{time_text(second)},{cell_text(first)},{cell_text(other)}")
+    }
+
+    request = Request {
+      from: time_text(from),
+      to: time_text(to),
+      every: "{step}s",
+      columns: [a.text("a"), b.text("b")],
+    }
+
+    expect result_of(snapshot, request, batch) == expected
+  }
+}

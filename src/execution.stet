@@ -4,7 +4,7 @@ import ./cells { Cell }
 import ./grid { Points }
 import ./notation { Mistake, format_time, format_value }
 import ./planner
-import ./query { Column, Query }
+import ./query { Column, Filter, Query }
 import ./readings { Time }
 import ./scan
 import ./store { Snapshot }
@@ -41,7 +41,8 @@ pub fn run<E>(
   var done = 0
   while done < asked.points.count {
     batch = asked.points.part(done, min(batch_size, asked.points.count - done))
-    write(format_rows(batch, asked.columns.map(column => cells_of(snapshot, column, batch))))
+    columns = asked.columns.map(column => cells_of(snapshot, column, batch))
+    write(format_rows(batch, columns, asked.filters))
     done += batch.count
   }
 }
@@ -51,9 +52,13 @@ fn cells_of(snapshot: Snapshot, column: Column, points: Points) -> List<Cell> {
   planner.evaluate(column, needs.points, scan.find_neighbors(snapshot, column, needs))
 }
 
-fn format_rows(points: Points, columns: [List<Cell>]) -> Text {
+fn format_rows(points: Points, columns: [List<Cell>], filters: [Filter]) -> Text {
   var rows = ""
   for at in 0..points.count {
+    if not filters.all(filter => filter.condition.accepts_cell(columns[filter.column][at])) {
+      continue
+    }
+
     rows.add(format_time(Time.of(points.time_at(at)) else panic("a point is in the period")))
     for cells in columns {
       rows.push(',')

@@ -17,6 +17,21 @@ data ModelAverage { length: Length, is_centered: Bool }
 type ModelAverages = List<ModelAverage> where it.size <= 2
 data ModelColumn { fill: ModelFill, averages: ModelAverages }
 
+type Symbol = Int where 0 <= it < 6
+data ModelCondition { symbol: Symbol, level: Level }
+data ModelFilter { is_on_a: Bool, condition: ModelCondition }
+type ModelFilters = List<ModelFilter> where it.size <= 2
+
+const symbols = ["<", "<=", "=", "!=", ">=", ">"]
+
+fn ModelCondition.text(self) -> Text { "{symbols[@symbol]} {@level}" }
+
+fn ModelCondition.is_met_by(self, millionths: Int) -> Bool {
+  symbol = symbols[@symbol]
+  if millionths == @level * 1_000_000 { return symbol.has('=') and symbol != "!=" }
+  symbol == "!=" or symbol.has(if millionths < @level * 1_000_000 { '<' } else { '>' })
+}
+
 // A cell that isn't unknown.
 data Known { millionths: Int, is_measured: Bool }
 
@@ -120,6 +135,7 @@ test "every period matches the model" (
   extra: Logged,
   a: ModelColumn,
   b: ModelColumn,
+  filters: ModelFilters,
   step: Step,
   ends: (Second, Second),
   batch: Length,
@@ -135,6 +151,12 @@ test "every period matches the model" (
       if second % step != 0 { continue }
       first = model_cell(latest, a.fill, a.averages, step, second)
       other = model_cell(latest, b.fill, b.averages, step, second)
+      is_kept = filters.all(filter => {
+        cell = if filter.is_on_a { first } else { other }
+        cell is some(known) and filter.condition.is_met_by(known.millionths)
+      })
+
+      if not is_kept { continue }
       expected.push("{time_text(second)},{cell_text(first)},{cell_text(other)}")
     }
 
@@ -142,6 +164,9 @@ test "every period matches the model" (
       from: time_text(from),
       to: time_text(to),
       every: "{step}s",
+      filters: filters.map(
+        filter => "{if filter.is_on_a { "a" } else { "b" }} {filter.condition.text()}"
+      ),
       columns: [a.text("a"), b.text("b")],
     }
 

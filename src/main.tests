@@ -66,6 +66,18 @@ test "a query fills its edges from readings outside the period" with scenarios {
   })
 }
 
+// Filtering first would drop the 86 and the 88, and leave nothing to interpolate from.
+test "a filter sees the filled values" with scenarios {
+  with_farm(() => {
+    expect run_command("query farm {half_hour} 'rh = humidity | linear 10m' --where 'rh>89'")
+      == printed([
+        "time,rh,rh_label",
+        "2027-01-07T06:05:00Z,89.5,filled",
+        "2027-01-07T06:10:00Z,92,measured",
+      ])
+  })
+}
+
 test "a mistyped series is an error, and not a gap" with scenarios {
   with_farm(() => {
     expect run_command("query farm {half_hour} humdity")

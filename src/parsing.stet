@@ -1,18 +1,20 @@
 // Turns the words of a command line into a query.
 import cli
 import ./averages { Window }
+import ./conditions { Comparison, Condition }
 import ./filling { Fill }
 import ./grid { points_between }
-import ./notation { Mistake, parse_name, parse_span, parse_time }
-import ./query { Column, Query }
+import ./notation { Mistake, parse_name, parse_span, parse_time, parse_value }
+import ./query { Column, Filter, Query }
 import ./readings { Span }
 
 // A query as the user wrote it.
 pub data Request {
-  from: Text,        // the start of the period, such as 2027-01-07T06:00:00+01:00
-  to: Text,          // its end, which isn't included
-  every: Text,       // the grid's step, such as 5m
-  columns: Columns,  // such as 'rh = humidity | linear 15m | avg 30m' or 'vent | hold 6h'
+  from: Text,                // the start of the period, such as 2027-01-07T06:00:00+01:00
+  to: Text,                  // its end, which isn't included
+  every: Text,               // the grid's step, such as 5m
+  filters: List<Text> = [],  // print only the rows that meet this, such as 'rh > 90'
+  columns: Columns,          // such as 'rh = humidity | linear 15m | avg 30m' or 'vent | hold 6h'
 }
 
 pub type Columns = List<Text> where it.size > 0
@@ -21,6 +23,7 @@ pub Request is cli.Cli {
   from as "--from TIME"
   to as "--to TIME"
   every as "--every LENGTH"
+  filters as "--where FILTER"
   columns as "COLUMN"
 }
 
@@ -33,7 +36,11 @@ pub fn parse_query(request: Request) -> Query {
     fail Mistake { message: "in '{text}': {e.message}" }
   })
 
-  parsed = Query { points: points_between(from, to, step), columns }
+  filters = request.filters.map(text => parse_filter(text, columns) catch e {
+    fail Mistake { message: "in '{text}': {e.message}" }
+  })
+
+  parsed = Query { points: points_between(from, to, step), columns, filters }
   var seen = Set<Text>()
   for name in parsed.header() {
     if seen.has(name) {
@@ -77,6 +84,28 @@ fn parse_column(text: Str, step: Span) -> Column {
   }
 
   column
+}
+
+// Reads `NAME COMPARISON NUMBER`.
+fn parse_filter(text: Str, columns: [Column]) -> Filter {
+  at = text.find_in(comparison_chars) else text.size
+  condition = parse_condition(text[at..])
+  name = text[..at].trim()
+  column = columns.find_where(each => each.name == name)
+    else fail Mistake { message: "the query has no column named '{name}'" }
+  Filter { column, condition }
+}
+
+const comparison_chars = ascii_set("<>=!")
+
+fn parse_condition(text: Str) -> Condition {
+  for comparison in Comparison.all {
+    if text.trim().strip_prefix(comparison.symbol) is some(number) {
+      return Condition { comparison, bound: parse_value(number.trim()) }
+    }
+  }
+
+  fail Mistake { message: "expected <, <=, =, !=, >= or >, and then a number" }
 }
 
 fn set_fill(edit column: Column, fill: Fill) {

@@ -42,3 +42,14 @@ test "a period can be empty, but can't run backward" {
     message: "--to is earlier than --from",
   }
 }
+
+test "a filter has to compare one of the columns with a number" {
+  (filter, message) = each(
+    ("b > 1", "the query has no column named 'b'"),
+    ("a", "expected <, <=, =, !=, >= or >, and then a number"),
+    ("a > 1,5", "'1,5' isn't a number"),
+  )
+  expect parse_query(Request { ..request(["a"]), filters: [filter] }) fails Mistake {
+    message: "in '{filter}': {message}",
+  }
+}

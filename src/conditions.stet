@@ -29,3 +29,12 @@ pub fn Condition.accepts(self, value: Value) -> Bool {
 pub fn Condition.accepts_cell(self, cell: Cell) -> Bool {
   cell.value() is some(value) and @accepts(value)
 }
+
+// Returns false only if a table with this range of values has no reading that's accepted.
+pub fn Condition.may_accept_between(self, lowest: Value, highest: Value) -> Bool {
+  claim every value: Value {
+    if lowest <= value <= highest and @accepts(value) { result }
+  }
+
+  @accepts(lowest) or @accepts(highest) or (lowest <= @bound <= highest and @accepts(@bound))
+}

@@ -15,7 +15,7 @@ type Logged = List<(Second, Level)>
 type ModelFill = exact | hold(Length) | linear(Length)
 data ModelAverage { length: Length, is_centered: Bool }
 type ModelAverages = List<ModelAverage> where it.size <= 2
-data ModelColumn { fill: ModelFill, averages: ModelAverages }
+data ModelColumn { keep: ModelCondition?, fill: ModelFill, averages: ModelAverages }
 
 type Symbol = Int where 0 <= it < 6
 data ModelCondition { symbol: Symbol, level: Level }
@@ -97,8 +97,17 @@ fn cell_text(cell: Known?) -> Text {
   "{format_value(known.millionths)},{if known.is_measured { "measured" } else { "filled" }}"
 }
 
+fn ModelColumn.kept(self, take logged: Map<Int, Int>) -> Map<Int, Int> {
+  if @keep is some(condition) {
+    logged.retain((_, level) => condition.is_met_by(level * 1_000_000))
+  }
+
+  logged
+}
+
 fn ModelColumn.text(self, name: Str) -> Text {
   var text = "{name} = air"
+  if @keep is some(condition) { text.add(" | keep {condition.text()}") }
   if @fill is :hold(limit) { text.add(" | hold {limit}s") }
   if @fill is :linear(limit) { text.add(" | linear {limit}s") }
   for average in @averages {
@@ -149,8 +158,8 @@ test "every period matches the model" (
     var expected: List<Text> = ["time,a,a_label,b,b_label"]
     for second in from..to {
       if second % step != 0 { continue }
-      first = model_cell(latest, a.fill, a.averages, step, second)
-      other = model_cell(latest, b.fill, b.averages, step, second)
+      first = model_cell(a.kept(latest), a.fill, a.averages, step, second)
+      other = model_cell(b.kept(latest), b.fill, b.averages, step, second)
       is_kept = filters.all(filter => {
         cell = if filter.is_on_a { first } else { other }
         cell is some(known) and filter.condition.is_met_by(known.millionths)

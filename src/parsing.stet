@@ -65,12 +65,13 @@ fn parse_column(text: Str, step: Span) -> Column {
   var reach = 0
   for operator in parts[1..] {
     match operator.words().list() {
+      ["keep", ..] => add_keep(edit column, parse_condition(operator.trim().trim_prefix("keep")))
       ["hold", limit] => set_fill(edit column, :hold(parse_span(limit)))
       ["linear", limit] => set_fill(edit column, :linear(parse_span(limit)))
       ["avg", length] => column.windows.push(trailing_window(parse_span(length), step))
       ["avg", length, "centered"] => column.windows.push(centered_window(parse_span(length), step))
       else => fail Mistake {
-        message: "'{operator.trim()}' isn't one of hold LIMIT, linear LIMIT or avg LENGTH [centered]",
+        message: "'{operator.trim()}' isn't one of keep > N, hold LIMIT, linear LIMIT or avg LENGTH [centered]",
       }
     }
   }
@@ -106,6 +107,19 @@ fn parse_condition(text: Str) -> Condition {
   }
 
   fail Mistake { message: "expected <, <=, =, !=, >= or >, and then a number" }
+}
+
+// A `keep` applies to the readings, so accepting a later one would move it ahead of the filling.
+fn add_keep(edit column: Column, condition: Condition) {
+  claim fails == not (old column).is_raw()
+
+  if not column.is_raw() {
+    fail Mistake {
+      message: "keep drops readings, so it has to come first. To filter the results, use --where",
+    }
+  }
+
+  column.keep.push(condition)
 }
 
 fn set_fill(edit column: Column, fill: Fill) {

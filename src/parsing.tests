@@ -53,3 +53,8 @@ test "a filter has to compare one of the columns with a number" {
     message: "in '{filter}': {message}",
   }
 }
+
+test "a keep that's written after filling or averaging isn't moved ahead of it" {
+  expect complaint("a | {each("hold 1h", "linear 1h", "avg 1h")} | keep > 0")
+    == "keep drops readings, so it has to come first. To filter the results, use --where"
+}

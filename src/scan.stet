@@ -13,12 +13,14 @@ pub fn candidates(snapshot: Snapshot, column: Column, times: Times) -> List<Summ
   summaries = snapshot.catalog.series.get(column.series) else panic("the series was looked up")
   start = summaries.partition_point(summary => summary.last < times.earliest)
   count = summaries[start..].partition_point(summary => summary.first <= times.latest)
-  summaries[start..start + count]
+  summaries[start..start + count].filter(summary => {
+    column.keep.all(condition => condition.may_accept_between(summary.lowest, summary.highest))
+  })
 }
 
 // Returns the neighbors of each needed point, as far as they lie within the needed times.
 pub fn find_neighbors(snapshot: Snapshot, column: Column, needs: Needs) -> List<Neighbors> {
-  var seeker = Seeker { snapshot, summaries: candidates(snapshot, column, needs.times) }
+  var seeker = Seeker { snapshot, column, summaries: candidates(snapshot, column, needs.times) }
   var found = List<Neighbors>()
   for at in 0..needs.points.count {
     time = needs.points.time_at(at)
@@ -34,16 +36,24 @@ pub fn find_neighbors(snapshot: Snapshot, column: Column, needs: Needs) -> List<
 
 type Seeker {
   snapshot: read Snapshot,
+  column: read Column,
   summaries: List<Summary>,
   loaded: Int? = none,  // Which of the summaries `readings` came from.
   readings: List<Reading> = [],
 }
 
+// It goes on to further tables only if the nearer ones have no reading that the column keeps.
 fn Seeker.seek(edit self, time: Int) -> Neighbors {
   started = @summaries.partition_point(summary => summary.first <= time)
   var found = if started > 0 { @seek_in(started - 1, time) } else { Neighbors {} }
-  if found.after is none and started < @summaries.size {
-    found.after = @seek_in(started, time).after
+  for index in reverse 0..started - 1 {
+    if found.before is not none { break }
+    found.before = @seek_in(index, time).before
+  }
+
+  for index in started..@summaries.size {
+    if found.after is not none { break }
+    found.after = @seek_in(index, time).after
   }
 
   found
@@ -52,6 +62,7 @@ fn Seeker.seek(edit self, time: Int) -> Neighbors {
 fn Seeker.seek_in(edit self, index: Int, time: Int) -> Neighbors {
   if @loaded != index {
     @readings = @snapshot.read(@summaries[index])
+    @readings.retain(reading => @column.keeps(reading.value))
     @loaded = index
   }
 

@@ -1,5 +1,6 @@
 import io
 import system { FakeDisk }
+import ./conditions { Condition }
 import ./filling { Fill }
 import ./grid { Points }
 import ./planner
@@ -45,4 +46,15 @@ test "only the tables beside the points are opened" {
   found =
     find_neighbors(snapshot, column, planner.needs(column, Points { step: 55, first: 1, count: 2 }))
   expect found.map(neighbors => neighbors.before?.time) == [50, 110]
+}
+
+test "a seek crosses tables with nothing to keep, and skips those that the catalog rules out" {
+  values = [5, 5, 0, 9, 0, 0, 0, 9, 0, 9, 0, 9, 5, 5]
+  snapshot = store_of(List.filled_by(values.size, time => Reading { time, value: values[time] }))
+  io.remove("farm/tables/00000003.table")
+  keep: List<Condition> = [Condition { comparison: :equal, bound: 5 }]
+  column = Column { name: "air", series: "air", keep, fill: :linear(100) }
+  needs = planner.needs(column, Points { step: 1, first: each(1..12), count: 1 })
+  expect find_neighbors(snapshot, column, needs)
+    == [Neighbors { before: Reading { time: 1, value: 5 }, after: Reading { time: 12, value: 5 } }]
 }

@@ -1,11 +1,12 @@
 // The rules that compare two runs of the planner. Nothing here is built into the program.
 import ./averages { Window, averaged }
 import ./cells { Cell }
+import ./conditions { Condition }
 import ./filling { Neighbors, cell_for }
 import ./grid { Points, Times }
-import ./planner { evaluated, filled, needs, smoothed, spread }
+import ./planner { evaluated, filled, needs, push_down, smoothed, spread }
 import ./query { Column }
-import ./readings { Reading }
+import ./readings { Reading, is_in_order }
 
 // The neighbors of a time among all of a series' readings.
 spec fn nearest(readings: [Reading], time: Int) -> Neighbors {
@@ -98,4 +99,48 @@ proof fn averaging_a_cut(window: Window, cells: [Cell], skipped: Int, count: Int
   require skipped >= 0, count >= 0, end <= cells.size
 
   claim averaged(window, cells[skipped..end]) == averaged(window, cells)[skipped..skipped + count]
+}
+
+// A column's cell at some time, before any averages.
+spec fn filled_at(column: Column, readings: [Reading], time: Int) -> Cell {
+  cell_for(
+    column.fill,
+    time,
+    nearest(readings.filter(reading => column.keeps(reading.value)), time),
+  )
+}
+
+// If the planner moves a filter at all, the same rows pass it, and they have the same cells.
+pub proof fn moving_a_filter_alters_nothing(
+  column: Column,
+  condition: Condition,
+  readings: [Reading],
+  time: Int,
+) {
+  require is_in_order(readings)
+
+  spec moved = push_down(column, condition)
+  spec cell = filled_at(column, readings, time)
+  claim moved == column
+    or (moved.windows.size == 0
+      and column.windows.size == 0
+      and filled_at(moved, readings, time)
+        == if condition.accepts_cell(cell) { cell } else { :unknown })
+
+  if column.is_raw() {
+    an_exact_cell(column, readings, time)
+    an_exact_cell(moved, readings, time)
+  }
+}
+
+// With no filling, a cell only depends on the reading at its own time.
+proof fn an_exact_cell(column: Column, readings: [Reading], time: Int) {
+  require is_in_order(readings), column.fill is :exact
+  claim filled_at(column, readings, time)
+    == if readings.last_where(reading => reading.time == time) is some(found)
+        and column.keeps(found.value) {
+          Cell.measured(found.value)
+        } else {
+          Cell.unknown
+        }
 }

@@ -6,6 +6,7 @@ import ./execution
 import ./importing { Importer }
 import ./notation { Mistake, format_time, format_value }
 import ./parsing { Request, parse_query }
+import ./planner
 import ./store { StoreError }
 
 // Stores sensor readings, and puts them on a common time grid.
@@ -56,7 +57,7 @@ fn add(dir: Path, file: Path?) {
 }
 
 fn query(dir: Path, request: Request) {
-  asked = parse_query(request)
+  asked = planner.optimize(parse_query(request))
   snapshot = store.open(dir)
   io.with_stdout(write => execution.run(snapshot, asked, write: piece => write(piece)))
 }

@@ -2,12 +2,36 @@
 // turn that data into cells.
 import ./averages { Window, averaged }
 import ./cells { Cell }
+import ./conditions { Condition }
 import ./filling { Fill, Neighbors, cell_for }
 import ./grid { Points, Times }
-import ./query { Column }
+import ./query { Column, Query }
 
 // The points that have to be filled, and the times at which readings can affect them.
 pub data Needs { points: Points, times: Times }
+
+// Copies each filter into its column's scan where that can't change the result, so that the scan
+// can skip tables. The filter stays on the rows too, where it drops those that became unknown.
+pub fn optimize(asked: Query) -> Query {
+  claim result.points == asked.points and result.filters == asked.filters
+  claim result.columns.size == asked.columns.size
+  claim every at, column in asked.columns {
+    if column.fill is not :exact or column.windows.size > 0 { result.columns[at] == column }
+  }
+
+  var optimized = asked
+  for filter in asked.filters {
+    optimized.columns[filter.column] = push_down(optimized.columns[filter.column], filter.condition)
+  }
+
+  optimized
+}
+
+// Dropping a reading ahead of a fill would open a gap, which would then be filled from other
+// readings. Ahead of an average, it would make the whole window unknown.
+pub fn push_down(column: Column, condition: Condition) -> Column {
+  if column.is_raw() { Column { ..column, keep: column.keep + [condition] } } else { column }
+}
 
 // Returns the points that go into these averages, if `wanted` are to come out of the last one.
 pub fn points_needed(windows: [Window], wanted: Points) -> Points {

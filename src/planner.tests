@@ -1,3 +1,4 @@
+import ./query { Filter }
 import ./readings { Reading }
 
 fn column(fill: Fill, take windows: List<Window> = []) -> Column {
@@ -37,4 +38,18 @@ test "the points are filled before they're averaged" {
   fresh = Neighbors { before: Reading { time: 120, value: 6 } }
   averaged = column(:hold(10), [Window { before: 1, after: 0 }])
   expect evaluate(averaged, from_100_to_120, [held, held, fresh]) == [:filled(2), :filled(4)]
+}
+
+test "a filter is moved into the scan only if nothing is filled or averaged" {
+  high = Condition { comparison: :above, bound: 90 }
+  columns: List<Column> = [
+    column(:exact),
+    column(:exact),
+    column(:hold(5)),
+    column(:linear(5)),
+    column(:exact, [Window { before: 1, after: 0 }]),
+  ]
+  filters = [1, 2, 3, 4].map(at => Filter { column: at, condition: high })
+  optimized = optimize(Query { points: from_100_to_120, columns, filters })
+  expect optimized.columns.map(each => each.keep.size) == [0, 1, 0, 0, 0]
 }

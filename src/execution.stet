@@ -1,5 +1,6 @@
 // Runs a query a batch of points at a time, so that its memory doesn't grow with its period. Each
 // batch is planned as a period of its own, which gives the same cells as one long period would.
+import zone { Zone }
 import ./cells { Cell }
 import ./grid { Points }
 import ./notation { Mistake, format_time, format_value }
@@ -24,6 +25,7 @@ pub fn check_series(snapshot: Snapshot, asked: Query) {
 pub fn run<E>(
   snapshot: Snapshot,
   asked: Query,
+  local: Zone? = none,
   least_batch: Size = points_per_batch,
   write: fn([u8]) fails E,
 ) {
@@ -42,7 +44,7 @@ pub fn run<E>(
   while done < asked.points.count {
     batch = asked.points.part(done, min(batch_size, asked.points.count - done))
     columns = asked.columns.map(column => cells_of(snapshot, column, batch))
-    write(format_rows(batch, columns, asked.filters))
+    write(format_rows(batch, columns, asked.filters, local))
     done += batch.count
   }
 }
@@ -52,14 +54,15 @@ fn cells_of(snapshot: Snapshot, column: Column, points: Points) -> List<Cell> {
   planner.evaluate(column, needs.points, scan.find_neighbors(snapshot, column, needs))
 }
 
-fn format_rows(points: Points, columns: [List<Cell>], filters: [Filter]) -> Text {
+fn format_rows(points: Points, columns: [List<Cell>], filters: [Filter], local: Zone?) -> Text {
   var rows = ""
   for at in 0..points.count {
     if not filters.all(filter => filter.condition.accepts_cell(columns[filter.column][at])) {
       continue
     }
 
-    rows.add(format_time(Time.of(points.time_at(at)) else panic("a point is in the period")))
+    time = Time.of(points.time_at(at)) else panic("a point is in the period")
+    rows.add(format_time(time, local))
     for cells in columns {
       rows.push(',')
       if cells[at].value() is some(value) { rows.add(format_value(value)) }

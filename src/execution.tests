@@ -136,7 +136,7 @@ fn store_of(logged: Logged) -> Snapshot {
 
 fn result_of(snapshot: Snapshot, request: Request, batch: Size) -> List<Text> {
   var output = List<u8>()
-  run(snapshot, planner.optimize(parse_query(request)), batch, piece => output.extend(piece))
+  run(snapshot, planner.optimize(parse_query(request)), none, batch, piece => output.extend(piece))
   output.utf8_lossy().lines().map(line => "{line}")
 }
 

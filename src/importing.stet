@@ -1,5 +1,6 @@
 // Reads a CSV file of readings, a line at a time.
 import csv
+import zone { Zone }
 import ./notation { Mistake, parse_name, parse_time, parse_value }
 import ./readings { Reading }
 import ./store { Batch }
@@ -8,6 +9,7 @@ import ./store { Batch }
 data Layout { time: Size, series: Size, value: Size, width: Size }
 
 pub unique type Importer {
+  local: Zone?,
   rows: csv.LineReader = csv.line_reader(','),
   has_decimal_commas: Bool = false,
   layout: Layout? = none,
@@ -15,7 +17,7 @@ pub unique type Importer {
   batch: Batch = Map(),
 }
 
-pub fn Importer.new() -> Importer { Importer {} }
+pub fn Importer.new(take local: Zone? = none) -> Importer { Importer { local } }
 
 pub fn Importer.add_line(edit self, line: [u8]) {
   @line_number += 1
@@ -53,7 +55,7 @@ fn Importer.add_row(edit self) {
   number = row[layout.value].trim()
   if number.is_empty() { return }  // The sensor had nothing to say, which leaves a gap.
   reading = Reading {
-    time: parse_time(row[layout.time].trim()),
+    time: parse_time(row[layout.time].trim(), @local),
     value: if @has_decimal_commas {
       parse_value(number.replace(",", "."))
     } else {

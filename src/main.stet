@@ -2,14 +2,20 @@
 import cli
 import io
 import system
+import zone { Zone }
 import ./execution
 import ./importing { Importer }
-import ./notation { Mistake, format_time, format_value }
+import ./notation { Mistake, format_time, format_value, parse_zone }
 import ./parsing { Request, parse_query }
 import ./planner
 import ./store { StoreError }
 
 // Stores sensor readings, and puts them on a common time grid.
+data Options {
+  zone: Text?,  // read times that have no offset, and print all times, in a zone like Europe/Warsaw
+  command: Command,
+}
+
 type Command =
   | init(dir: cli.File)  // make an empty store
   // add a CSV of time,series,value, whole or not at all
@@ -18,15 +24,15 @@ type Command =
   | list(dir: cli.File)            // show what each series covers
   | check(dir: cli.File)           // read every table, and name any that's damaged
 
-Command is cli.Cli
+Options is cli.Cli { zone as "--zone ZONE", command as "COMMAND" }
 
 const exit_mistake: u8 = 1
 const exit_file_error: u8 = 2
 const exit_damaged: u8 = 3
 
 fn main() -> u8 {
-  command = cli.read<Command>("gapfill") catch e { return cli.report(e) }
-  run(command) catch failure {
+  options = cli.read<Options>("gapfill") catch e { return cli.report(e) }
+  run(options) catch failure {
     match failure {
       Mistake(mistake) => report(exit_mistake, mistake.message)
       io.Error(e) => report(exit_file_error, e.unquoted())
@@ -35,20 +41,21 @@ fn main() -> u8 {
   }
 }
 
-fn run(command: Command) -> u8 {
-  match command {
+fn run(options: Options) -> u8 {
+  local = options.zone.map(name => parse_zone(name))
+  match options.command {
     :init(dir) => store.create(dir.path())
-    :add(dir, file) => add(dir.path(), file?.path())
-    :query(dir, request) => query(dir.path(), request)
-    :list(dir) => list(store.open(dir.path()))
-    :check(dir) => return check(store.open(dir.path()))
+    :add(dir, file) => add(dir.path(), file?.path(), local)
+    :query(dir, request) => query(dir.path(), request, local)
+    :list(dir) => list(store.open(dir.path()), local)
+    :check(dir) => return check(store.open(dir.path()), local)
   }
 
   0
 }
 
-fn add(dir: Path, file: Path?) {
-  var importer = Importer.new()
+fn add(dir: Path, file: Path?, local: Zone?) {
+  var importer = Importer.new(local)
   io.reader_or_stdin(file).each_line(line => importer.add_line(line))
   batch = importer.finish()
   count = batch.map((_, readings) => readings.size).sum()
@@ -56,28 +63,28 @@ fn add(dir: Path, file: Path?) {
   Console.print("added {count.with_noun("reading", "readings")}")
 }
 
-fn query(dir: Path, request: Request) {
-  asked = planner.optimize(parse_query(request))
+fn query(dir: Path, request: Request, local: Zone?) {
+  asked = planner.optimize(parse_query(request, local))
   snapshot = store.open(dir)
-  io.with_stdout(write => execution.run(snapshot, asked, write: piece => write(piece)))
+  io.with_stdout(write => execution.run(snapshot, asked, local, write: piece => write(piece)))
 }
 
-fn list(snapshot: store.Snapshot) {
+fn list(snapshot: store.Snapshot, local: Zone?) {
   Console.print("series,readings,first,last,lowest,highest")
   for name in snapshot.catalog.series.keys().sorted() {
     total = snapshot.catalog.total_of(name) else panic("a listed series has a table")
-    times = "{format_time(total.first)},{format_time(total.last)}"
+    times = "{format_time(total.first, local)},{format_time(total.last, local)}"
     values = "{format_value(total.lowest)},{format_value(total.highest)}"
     Console.print("{name},{total.count},{times},{values}")
   }
 }
 
-fn check(snapshot: store.Snapshot) -> u8 {
+fn check(snapshot: store.Snapshot, local: Zone?) -> u8 {
   var exit_code: u8 = 0
   for name, summaries in snapshot.catalog.series {
     for summary in summaries {
       _ = snapshot.read(summary) catch StoreError(e) {
-        times = "{format_time(summary.first)} to {format_time(summary.last)}"
+        times = "{format_time(summary.first, local)} to {format_time(summary.last, local)}"
         exit_code = report(exit_damaged, "{e.message()}: it has {name} from {times}")
       }
     }

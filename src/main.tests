@@ -78,6 +78,23 @@ test "a filter sees the filled values" with scenarios {
   })
 }
 
+test "the grid stays regular through the night when the clocks go back" with scenarios {
+  with_farm(() => {
+    night = "time;series;value\n2026-10-25 01:00;wilgotność;80,5\n2026-10-25 03:00;wilgotność;83,5"
+    expect run_command("add farm", input: night)
+      == refused(1, "line 2: 2026-10-25 01:00 needs an offset such as Z or +01:00, or else --zone")
+    expect run_command("add farm --zone Europe/Warsaw", input: night)
+      == printed(["added 2 readings"])
+    period = "--zone Europe/Warsaw --from 2026-10-25T01:30 --to 2026-10-25T04:00 --every 1h"
+    expect run_command("query farm {period} 'rh = wilgotność | linear 3h'") == printed([
+      "time,rh,rh_label",
+      "2026-10-25T02:00:00+02:00,81.5,filled",
+      "2026-10-25T02:00:00+01:00,82.5,filled",
+      "2026-10-25T03:00:00+01:00,83.5,measured",
+    ])
+  })
+}
+
 test "a mistyped series is an error, and not a gap" with scenarios {
   with_farm(() => {
     expect run_command("query farm {half_hour} humdity")

@@ -1,7 +1,9 @@
 // How names, times and values are written, in files and on the command line.
 import decimal
 import time
+import tzdata
 import unicode
+import zone { Zone }
 import ./readings { Span, Time, Value }
 
 const places = 6
@@ -24,12 +26,44 @@ pub fn parse_name(text: Str) -> Text {
   text
 }
 
-pub fn parse_time(text: Str) -> Time {
-  if time.parse(text) is some(moment) and Time.of(moment.micros()) is some(parsed) { return parsed }
-  fail Mistake { message: "'{text}' isn't a time such as 2027-01-07T06:30:00+01:00" }
+pub fn parse_zone(name: Str) -> Zone {
+  tzdata.load(name)
+    else fail Mistake { message: "'{name}' isn't a time zone such as Europe/Warsaw" }
 }
 
-pub fn format_time(at: Time) -> Text { "{time.Timestamp.of(Moment.epoch() + 1us * at)}" }
+// A time with no offset is read in the zone `local`. It's never guessed, since a wrong guess would
+// put a reading an hour or two from where it belongs, or on top of another.
+pub fn parse_time(text: Str, local: Zone? = none) -> Time {
+  moment = time.parse(text) else parse_loose_time(text, local)
+  Time.of(moment.micros()) else fail Mistake { message: "{text} is outside the years 0 to 9999" }
+}
+
+fn parse_loose_time(text: Str, local: Zone?) -> Moment {
+  parsed = zone.parse_iso8601(text)
+    else fail Mistake { message: "'{text}' isn't a time such as 2027-01-07T06:30:00+01:00" }
+  if parsed.offset is none and local is none {
+    fail Mistake { message: "{text} needs an offset such as Z or +01:00, or else --zone" }
+  }
+
+  match if local is some(place) {
+    parsed.moment_in(place)
+  } else {
+    parsed.moment_in(Zone.new_utc())
+  } {
+    :unique(moment) => moment
+    :ambiguous(_, _) => fail Mistake {
+      message: "{text} comes twice as the clocks go back, so it needs an offset",
+    }
+    :skipped(_, _) => fail Mistake { message: "{text} is skipped as the clocks go forward" }
+  }
+}
+
+pub fn format_time(at: Time, local: Zone? = none) -> Text {
+  moment = Moment.epoch() + 1us * at
+  stamp = time.Timestamp.of(moment)
+  place = local else return "{stamp}"
+  stamp.format_with_offset(place.offset_at(moment).seconds / 60)
+}
 
 pub fn parse_span(text: Str) -> Span {
   if time.parse_duration(text) is some(length) and Span.of(length.micros()) is some(span) {

@@ -26,3 +26,21 @@ expect parse_name("hala2.wilgotność") == "hala2.wilgotność"
 test "a name can't break a query or a CSV file" {
   expect parse_name(each("", "2a", "-a", "a b", "a,b", "a|b", "a=b", "a\"")) fails Mistake { .. }
 }
+
+test "local times follow the clocks" {
+  warsaw = parse_zone("Europe/Warsaw")
+  expect format_time(parse_time("2027-01-07", warsaw)) == "2027-01-06T23:00:00Z"
+  expect format_time(parse_time("2027-07-07 06:30", warsaw), warsaw) == "2027-07-07T06:30:00+02:00"
+  expect format_time(parse_time("2027-07-07T06:30Z"), warsaw) == "2027-07-07T08:30:00+02:00"
+}
+
+test "a local time that comes twice or never is refused" {
+  warsaw = parse_zone("Europe/Warsaw")
+  expect parse_time(each("2026-10-25 02:30", "2027-03-28 02:30"), warsaw) fails Mistake { .. }
+  expect format_time(parse_time("2026-10-25 02:30+01:00", warsaw)) == "2026-10-25T01:30:00Z"
+}
+
+test "a local time reads back" (at: Time) {
+  local = parse_zone(each("Europe/Warsaw", "America/St_Johns"))
+  expect parse_time(format_time(at, local)) == at
+}

@@ -1,5 +1,6 @@
 // Turns the words of a command line into a query.
 import cli
+import zone { Zone }
 import ./averages { Window }
 import ./conditions { Comparison, Condition }
 import ./filling { Fill }
@@ -27,9 +28,9 @@ pub Request is cli.Cli {
   columns as "COLUMN"
 }
 
-pub fn parse_query(request: Request) -> Query {
-  from = parse_time(request.from)
-  to = parse_time(request.to)
+pub fn parse_query(request: Request, local: Zone? = none) -> Query {
+  from = parse_time(request.from, local)
+  to = parse_time(request.to, local)
   if to < from { fail Mistake { message: "--to is earlier than --from" } }
   step = parse_span(request.every)
   columns = request.columns.map(text => parse_column(text, step) catch e {

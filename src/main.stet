@@ -4,6 +4,7 @@ import io
 import system
 import zone { Zone }
 import ./execution
+import ./explaining
 import ./importing { Importer }
 import ./notation { Mistake, format_time, format_value, parse_zone }
 import ./parsing { Request, parse_query }
@@ -20,9 +21,10 @@ type Command =
   | init(dir: cli.File)  // make an empty store
   // add a CSV of time,series,value, whole or not at all
   | add(dir: cli.File, file: cli.FileOrDash?)
-  | query(dir: cli.File, Request)  // print the columns on a grid, as CSV
-  | list(dir: cli.File)            // show what each series covers
-  | check(dir: cli.File)           // read every table, and name any that's damaged
+  | query(dir: cli.File, Request)    // print the columns on a grid, as CSV
+  | explain(dir: cli.File, Request)  // show what a query would read
+  | list(dir: cli.File)              // show what each series covers
+  | check(dir: cli.File)             // read every table, and name any that's damaged
 
 Options is cli.Cli { zone as "--zone ZONE", command as "COMMAND" }
 
@@ -47,6 +49,7 @@ fn run(options: Options) -> u8 {
     :init(dir) => store.create(dir.path())
     :add(dir, file) => add(dir.path(), file?.path(), local)
     :query(dir, request) => query(dir.path(), request, local)
+    :explain(dir, request) => explain(dir.path(), request, local)
     :list(dir) => list(store.open(dir.path()), local)
     :check(dir) => return check(store.open(dir.path()), local)
   }
@@ -67,6 +70,11 @@ fn query(dir: Path, request: Request, local: Zone?) {
   asked = planner.optimize(parse_query(request, local))
   snapshot = store.open(dir)
   io.with_stdout(write => execution.run(snapshot, asked, local, write: piece => write(piece)))
+}
+
+fn explain(dir: Path, request: Request, local: Zone?) {
+  asked = planner.optimize(parse_query(request, local))
+  io.write_stdout(explaining.explain(store.open(dir), asked, local))
 }
 
 fn list(snapshot: store.Snapshot, local: Zone?) {

@@ -95,6 +95,38 @@ test "the grid stays regular through the night when the clocks go back" with sce
   })
 }
 
+test "explain works backward from the output" with scenarios {
+  with_farm(() => {
+    columns = "'rh = humidity | keep > 0 | linear 10m | avg 15m | avg 10m centered' vent"
+    filters = "--where 'rh > 89' --where 'vent > 60'"
+    expect run_command("explain farm {half_hour} {columns} {filters}") == printed([
+      "every 5m0s: 6 points from 2027-01-07T06:00:00Z to 2027-01-07T06:25:00Z",
+      "rh",
+      "  where > 89: stays after the filling and averaging",
+      "  avg of 1 before and 1 after: needs 8 points from 2027-01-07T05:55:00Z to 2027-01-07T06:30:00Z",
+      "  avg of 2 before and 0 after: needs 10 points from 2027-01-07T05:45:00Z to 2027-01-07T06:30:00Z",
+      "  linear 10m0s: needs readings from 2027-01-07T05:35:00.000001Z to 2027-01-07T06:39:59.999999Z",
+      "  keep > 0",
+      "  scan humidity: at most 1 of 1 table",
+      "vent",
+      "  where > 60: also applied in the scan, as nothing is filled or averaged",
+      "  no filling: needs readings from 2027-01-07T06:00:00Z to 2027-01-07T06:25:00Z",
+      "  keep > 60",
+      "  scan vent: at most 0 of 1 table",
+    ])
+  })
+}
+
+test "a plan can reach past both ends of the calendar" with scenarios {
+  with_farm(() => {
+    period = "--from 0000-01-01T00:00Z --to 9999-12-31T00:00Z --every 3000y"
+    column = "'humidity | linear 10000y | avg 9000y centered'"
+    expect run_command("explain farm {period} {column}").stdout
+      .contains("needs readings from before the year 0 to after the year 9999")
+    expect run_command("query farm {period} {column}").stdout.count("unknown") == 3
+  })
+}
+
 test "a mistyped series is an error, and not a gap" with scenarios {
   with_farm(() => {
     expect run_command("query farm {half_hour} humdity")

@@ -73,6 +73,8 @@ pub fn parse_span(text: Str) -> Span {
   fail Mistake { message: "'{text}' isn't a length of time such as 90s, 15m, 1h30m or 2d" }
 }
 
+pub fn format_span(span: Span) -> Text { time.format_duration(1us * span) }
+
 // Loggers often print numbers like 21.299999237, so extra places are rounded and not refused.
 pub fn parse_value(text: Str) -> Value {
   number = decimal.split(text) else fail Mistake { message: "'{text}' isn't a number" }

@@ -21,9 +21,19 @@ pub spec fn is_in_order(readings: [Reading]) -> Bool {
 
 // Sorts readings by time. Of several with the same time, it keeps the one that was listed last.
 pub fn put_in_order(edit readings: List<Reading>) {
+  claim is_in_order(readings)
+
   readings.sort_by_int(reading => reading.time)
+  spec sorted = readings
   var kept = 0
   for at in 0..readings.size {
+    invariant kept <= at and readings.size == sorted.size
+    invariant every i in at..readings.size { readings[i] == sorted[i] }
+    invariant is_in_order(readings[..kept])
+    invariant every i in 0..kept {
+      if at < sorted.size { readings[i].time < sorted[at].time }
+    }
+
     if at + 1 < readings.size and readings[at + 1].time == readings[at].time { continue }
     readings[kept] = readings[at]
     kept += 1
@@ -34,6 +44,16 @@ pub fn put_in_order(edit readings: List<Reading>) {
 
 // Merges two lists that are in order. A fresh reading replaces a stored one with the same time.
 pub fn merge(stored: [Reading], fresh: [Reading]) -> List<Reading> {
+  claim if is_in_order(stored) and is_in_order(fresh) { is_in_order(result) }
+
+  // No reading is lost, unless a fresh one has its time, and none is made up.
+  claim every reading in fresh { result.has(reading) }
+  claim every reading in stored {
+    result.has(reading) or fresh.any(other => other.time == reading.time)
+  }
+
+  claim every reading in result { stored.has(reading) or fresh.has(reading) }
+
   var merged = List<Reading>(), at = 0
   for reading in fresh {
     while at < stored.size and stored[at].time <= reading.time {

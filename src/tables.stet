@@ -2,7 +2,7 @@
 // Each reading is stored as two varints: the change in time, and the change in value.
 import crc
 import leb128
-import ./readings { Reading, Time, Value }
+import ./readings { Reading, Time, Value, is_in_order }
 
 // What the catalog knows about a table. It's enough to tell whether a query needs the file.
 pub data Summary {
@@ -37,6 +37,8 @@ pub fn encode(id: Size, readings: [Reading]) -> (Summary, List<u8>) {
 
 // Returns none unless this is the table that the summary describes.
 pub fn decode(summary: Summary, contents: [u8]) -> List<Reading>? {
+  claim if result is some(decoded) { is_in_order(decoded) }
+
   checksum = crc.crc32c(0, contents)
   if checksum != summary.checksum { return none }
   var readings = List<Reading>(), previous = Reading { time: 0, value: 0 }, at = 0

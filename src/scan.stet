@@ -22,6 +22,9 @@ pub fn candidates(snapshot: Snapshot, column: Column, times: Times) -> List<Summ
 pub fn find_neighbors(snapshot: Snapshot, column: Column, needs: Needs) -> List<Neighbors> {
   var seeker = Seeker { snapshot, column, summaries: candidates(snapshot, column, needs.times) }
   var found = List<Neighbors>()
+
+  // A window that could never fit in memory fails here at once, and not after using it all.
+  found.reserve(needs.points.count)
   for at in 0..needs.points.count {
     time = needs.points.time_at(at)
     if found.last() is some(previous) and previous.surround(time) {

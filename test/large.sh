@@ -1,0 +1,34 @@
+#!/bin/sh
+# A year of readings every 10 seconds, which makes many tables and many batches.
+set -eu
+
+# Each day, the value counts the seconds since midnight. The logger is off from 12:00 to 12:10.
+year() {
+  awk -v series="$1" 'BEGIN {
+    print "time,series,value"
+    split("31 28 31 30 31 30 31 31 30 31 30 31", days)
+    for (month = 1; month <= 12; month++) for (day = 1; day <= days[month]; day++)
+      for (s = 3; s < 86400; s += 10) if (s < 43200 || s > 43800)
+        printf "2026-%02d-%02dT%02d:%02d:%02dZ,%s,%d\n", month, day, s / 3600, s / 60 % 60, s % 60, series, s
+  }'
+}
+
+query() {
+  "$PROGRAM" query farm --from "$1" --to "$2" --every 1m \
+    'line = clock | linear 1m' 'mean = clock | hold 1m | avg 1h centered'
+}
+
+"$PROGRAM" init farm
+year clock | "$PROGRAM" add farm > out
+echo 'added 3,131,700 readings' | diff - out
+"$PROGRAM" check farm > /dev/null
+
+query 2026-01-01T00:00Z 2027-01-01T00:00Z > long
+test "$(wc -l < long)" -eq 525601
+grep -qx '2026-07-14T06:00:00Z,21600,filled,21593,filled' long
+
+# The line is unknown from 12:00 to 12:10 each day, and before the year's first reading.
+test "$(grep -c 'Z,,unknown' long)" -eq $((365 * 11 + 1))
+
+query 2026-06-01T00:00Z 2026-08-01T00:00Z | tail -n +2 > short
+grep '^2026-0[67]' long | cmp - short

@@ -20,3 +20,22 @@
 6. Readings that were acknowledged survive a crash or a power cut. A file of readings is added whole
    or not at all, and nobody sees half of one.
 7. A damaged store is reported, and is never passed off as readings or as a gap.
+
+## Other rules
+- The grid's points are the multiples of its step since the start of 1970 in UTC, whatever `--from`
+  and `--zone` say. A day is 24 hours, so `--every 1d` falls at 01:00 or 02:00 in Poland.
+- Times are kept to the microsecond, in the years 0 to 9999. A column's averages can't cover more
+  than those 10,000 years.
+- Values run from -1e12 to 1e12, with six decimal places. Extra places in the input are rounded, with
+  a tie going away from zero. In interpolation and averages, a tie goes up.
+- A name is a letter, in any alphabet, and then letters, digits, `_`, `.` or `-`. Case matters.
+- A row with a blank value is skipped, which leaves a gap, and other columns are ignored. Any other
+  row that can't be read, such as one with NaN, refuses the whole file.
+- If one file has the same series and time twice, the later row wins. Both count in "added".
+- A local time that comes twice or never, as the clocks change, is refused unless it has an offset.
+- A query for a series that the store doesn't have is an error.
+- `keep` after `hold`, `linear` or `avg` is refused, and so is filling after `avg`.
+- Only `init` makes a store, and running it again changes nothing.
+- A query sees the store as it was when it began. If it meets a damaged table, it stops with exit
+  code 3, and the rows that it has already printed are right but incomplete.
+- `add` refuses a file whose readings would go into a damaged table.

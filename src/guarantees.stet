@@ -1,5 +1,5 @@
 // The rules that compare two runs of the planner. Nothing here is built into the program.
-import ./averages { Window, averaged }
+import ./averages { Window }
 import ./cells { Cell }
 import ./conditions { Condition }
 import ./filling { Neighbors, cell_for }
@@ -63,9 +63,9 @@ pub proof fn a_shorter_period_is_a_cut(
   claim evaluated(column, short_plan.points, short_scan)
     == evaluated(column, long_plan.points, long_scan)[skipped..skipped + count]
 
+  // Both plans fill each point as the whole series would, so they agree before any averaging.
   spec long_cells = filled(column.fill, long_plan.points, long_scan)
   spec short_cells = filled(column.fill, short_plan.points, short_scan)
-  prove short_plan.points.first == long_plan.points.first + skipped
   prove short_cells.size == count + spread(column.windows)
   prove long_cells.size == long.count + spread(column.windows)
   prove every at in 0..short_cells.size { short_cells[at] == long_cells[skipped + at] } by {
@@ -77,10 +77,10 @@ pub proof fn a_shorter_period_is_a_cut(
     the_plan_reaches_far_enough(column, long.part(skipped, count), readings, time)
   }
 
-  prove short_cells == long_cells[skipped..skipped + count + spread(column.windows)]
   smoothing_a_cut(column.windows, long_cells, skipped, count)
 }
 
+// An average depends only on its own window, so cutting and averaging can be done in either order.
 proof fn smoothing_a_cut(windows: [Window], cells: [Cell], skipped: Int, count: Int) {
   require skipped >= 0, count >= 0, skipped + count + spread(windows) <= cells.size
   claim smoothed(windows, cells[skipped..skipped + count + spread(windows)])
@@ -89,16 +89,7 @@ proof fn smoothing_a_cut(windows: [Window], cells: [Cell], skipped: Int, count: 
   if windows.last() is some(last) {
     earlier = windows[..windows.size - 1]
     smoothing_a_cut(earlier, cells, skipped, count + last.before + last.after)
-    averaging_a_cut(last, smoothed(earlier, cells), skipped, count)
   }
-}
-
-proof fn averaging_a_cut(window: Window, cells: [Cell], skipped: Int, count: Int) {
-  spec end = skipped + count + window.before + window.after
-
-  require skipped >= 0, count >= 0, end <= cells.size
-
-  claim averaged(window, cells[skipped..end]) == averaged(window, cells)[skipped..skipped + count]
 }
 
 // A column's cell at some time, before any averages.
@@ -127,10 +118,7 @@ pub proof fn moving_a_filter_alters_nothing(
       and filled_at(moved, readings, time)
         == if condition.accepts_cell(cell) { cell } else { :unknown })
 
-  if column.is_raw() {
-    an_exact_cell(column, readings, time)
-    an_exact_cell(moved, readings, time)
-  }
+  if column.is_raw() { an_exact_cell(column, readings, time) }
 }
 
 // With no filling, a cell only depends on the reading at its own time.

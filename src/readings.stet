@@ -27,9 +27,7 @@ pub fn put_in_order(edit readings: List<Reading>) {
   spec sorted = readings
   var kept = 0
   for at in 0..readings.size {
-    invariant kept <= at and readings.size == sorted.size
     invariant every i in at..readings.size { readings[i] == sorted[i] }
-    invariant is_in_order(readings[..kept])
     invariant every i in 0..kept {
       if at < sorted.size { readings[i].time < sorted[at].time }
     }

@@ -5,7 +5,7 @@ import ./cells { Cell }
 import ./conditions { Condition }
 import ./filling { Fill, Neighbors, cell_for }
 import ./grid { Points, Times }
-import ./query { Column, Query }
+import ./query { Column, Filter, Query }
 
 // The points that have to be filled, and the times at which readings can affect them.
 pub data Needs { points: Points, times: Times }
@@ -17,6 +17,16 @@ pub fn optimize(asked: Query) -> Query {
   claim result.columns.size == asked.columns.size
   claim every at, column in asked.columns {
     if column.fill is not :exact or column.windows.size > 0 { result.columns[at] == column }
+  }
+
+  // A column only gains conditions, and only those of its own filters.
+  claim every at, column in asked.columns {
+    keep = result.columns[at].keep
+    result.columns[at] == Column { ..column, keep }
+      and column.keep.is_prefix_of(keep)
+      and every condition in keep {
+        column.keep.has(condition) or asked.filters.has(Filter { column: at, condition })
+      }
   }
 
   var optimized = asked

@@ -1,4 +1,3 @@
-import ./query { Filter }
 import ./readings { Reading }
 
 fn column(fill: Fill, take windows: List<Window> = []) -> Column {

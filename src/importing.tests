@@ -23,9 +23,10 @@ test "a file with semicolons may have decimal commas" {
 }
 
 test complaint {
-  ""                       => "the input is empty"
-  "time,series"            => "line 1: the header needs one column named value"
-  "time,series,value,time" => "line 1: the header needs one column named time"
+  "time,series,value\n1,a\"b,2" => "line 2: {csv.ErrorKind.bare_quote.message()}"
+  ""                            => "the input is empty"
+  "time,series"                 => "line 1: the header needs one column named value"
+  "time,series,value,time"      => "line 1: the header needs one column named time"
   "time,series,value\n1970-01-01T00:00:00Z,air,17,5" => "line 2: expected 3 cells, but found 4"
   "time,series,value\n\n1970-01-01T00:00:00Z,air,wet" => "line 3: 'wet' isn't a number"
   "time,series,value\n1970-01-01T00:00:00Z,air,\"1" => "line 2: a quote isn't closed"

@@ -127,6 +127,21 @@ test "a plan can reach past both ends of the calendar" with scenarios {
   })
 }
 
+test "a period with no points prints just the header" with scenarios {
+  with_farm(() => {
+    request = "farm --from 2027-01-07T06:01Z --to 2027-01-07T06:04Z --every 5m 'vent | hold 6h'"
+    expect run_command("query {request}") == printed(["time,vent,vent_label"])
+    expect run_command("explain {request}")
+      == printed(["the period has no points, so nothing is read"])
+  })
+}
+
+test "a query needs a period and a column" with scenarios {
+  with_farm(() => {
+    expect run_command(each("query farm vent", "query farm {half_hour}")).exit_code == 2
+  })
+}
+
 test "a mistyped series is an error, and not a gap" with scenarios {
   with_farm(() => {
     expect run_command("query farm {half_hour} humdity")

@@ -44,3 +44,9 @@ test "a local time reads back" (at: Time) {
   local = parse_zone(each("Europe/Warsaw", "America/St_Johns"))
   expect parse_time(format_time(at, local)) == at
 }
+
+expect parse_zone("Warsaw") fails Mistake { .. }
+
+expect parse_time(
+  each("yesterday", "1799301600", "2027-02-30T00:00Z", "0000-01-01T00:00+01:00")
+) fails Mistake { .. }

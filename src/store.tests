@@ -82,3 +82,9 @@ test "a power cut leaves all of a batch or none, and all of one that was acknowl
   values = (snapshot.all_of(:air) + snapshot.all_of(:compost)).map(reading => reading.value)
   expect values == [10, 30, 50, 90, 11] or (values == [10, 50, 90] and not is_acknowledged)
 }
+
+test "a lost folder of tables is damage" {
+  create("farm")
+  io.remove("farm/tables")
+  expect add("farm", batch_of([(:air, 1, 10)])) fails StoreError.damaged("tables")
+}

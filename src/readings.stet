@@ -19,9 +19,18 @@ pub spec fn is_in_order(readings: [Reading]) -> Bool {
   }
 }
 
+// The reading at this time that's listed last.
+pub spec fn latest_at(readings: [Reading], time: Int) -> Reading? {
+  readings.last_where(reading => reading.time == time)
+}
+
 // Sorts readings by time. Of several with the same time, it keeps the one that was listed last.
 pub fn put_in_order(edit readings: List<Reading>) {
   claim is_in_order(readings)
+
+  // No time is lost, none is made up, and the later of two rows wins.
+  claim every given in old readings { readings.any(reading => reading.time == given.time) }
+  claim every reading in readings { latest_at(old readings, reading.time) == reading }
 
   readings.sort_by_int(reading => reading.time)
   spec sorted = readings
@@ -30,6 +39,12 @@ pub fn put_in_order(edit readings: List<Reading>) {
     invariant every i in at..readings.size { readings[i] == sorted[i] }
     invariant every i in 0..kept {
       if at < sorted.size { readings[i].time < sorted[at].time }
+    }
+
+    invariant every i in 0..kept { latest_at(sorted, readings[i].time) == readings[i] }
+    invariant every i in 0..at {
+      (at < sorted.size and sorted[at].time == sorted[i].time)
+        or any j in 0..kept { readings[j].time == sorted[i].time }
     }
 
     if at + 1 < readings.size and readings[at + 1].time == readings[at].time { continue }

@@ -4,10 +4,49 @@ import crc
 import ./readings { Time, Value }
 import ./tables { Summary }
 
-// A series' tables are in time order and never overlap, so each time belongs to at most one.
 pub data Catalog { next_id: Size = 1, series: Map<Text, List<Summary>> = Map() }
 
 Catalog is Bytes { is_saved = true }
+
+// The tables are in time order and never overlap, so each time belongs to at most one.
+pub spec fn are_in_order(summaries: [Summary]) -> Bool {
+  (every summary in summaries { summary.first <= summary.last }) and every i in 0..summaries.size {
+    every j in i + 1..summaries.size { summaries[i].last < summaries[j].first }
+  }
+}
+
+// What the store relies on in each series' list. If the tables were out of order, a seek would
+// miss readings and call that a gap. If an id weren't below `next_id`, a later table would be
+// written over that one.
+pub spec fn is_sound_series(summaries: [Summary], next_id: Int) -> Bool {
+  summaries.size > 0
+    and are_in_order(summaries)
+    and every summary in summaries { summary.id < next_id }
+}
+
+pub spec fn Catalog.is_sound(self) -> Bool {
+  every _, summaries in @series { is_sound_series(summaries, @next_id) }
+}
+
+// A checksum only shows that a catalog is the one that was written, and not that it was right.
+pub fn Catalog.passes_inspection(self) -> Bool {
+  claim result == @is_sound()
+
+  @series.all((_, summaries) => series_passes(summaries, @next_id))
+}
+
+fn series_passes(summaries: [Summary], next_id: Size) -> Bool {
+  claim result == is_sound_series(summaries, next_id)
+
+  for at, summary in summaries {
+    invariant are_in_order(summaries[..at])
+
+    if summary.id >= next_id or summary.first > summary.last { return false }
+    if at > 0 and summaries[at - 1].last >= summary.first { return false }
+  }
+
+  not summaries.is_empty()
+}
 
 pub data Total { count: Int, first: Time, last: Time, lowest: Value, highest: Value }
 

@@ -3,6 +3,8 @@ import server/scenarios {
   CommandResult, check_all_or_nothing, check_concurrent, read_file_bytes, remove_file, run_command,
   write_file,
 }
+import ./catalog
+import ./tables
 
 const morning = """
   time,series,value
@@ -186,6 +188,29 @@ test "damage is reported, and never built on" with scenarios {
 
     write_file("farm/catalog", "")
     expect run_command("list farm") == refused(3, "the store's catalog is damaged or missing")
+  })
+}
+
+type Flaw = swapped | overlapping | backward | no_tables | id_not_issued
+
+// Each of these catalogs has a good checksum, as it would if a faulty release had written it.
+test "a catalog that can't be right is damage" with scenarios {
+  with_farm(() => {
+    var contents = catalog.decode(read_file_bytes("farm/catalog") else [])
+      else panic("the catalog was just written")
+    (vent, humidity) = (contents.series["vent"][0], contents.series["humidity"][0])
+    after_vent = tables.Summary { ..humidity, first: vent.last + 1 }
+    contents.series["vent"] = match each(Flaw.all) {
+      :swapped => [after_vent, vent]
+      :overlapping => [vent, tables.Summary { ..humidity, first: vent.last }]
+      :backward => [tables.Summary { ..vent, first: vent.last + 1 }]
+      :no_tables => []
+      :id_not_issued => [tables.Summary { ..vent, id: contents.next_id }]
+    }
+
+    write_file("farm/catalog", contents.encode())
+    command = each("check farm", "list farm", "query farm {half_hour} vent", "add farm later.csv")
+    expect run_command(command) == refused(3, "the store's catalog is damaged or missing")
   })
 }
 

@@ -28,6 +28,7 @@ pub type Batch = Map<Text, List<Reading>>
 
 // The store as it was when it was opened, whatever is added later.
 pub type Snapshot { pub readonly catalog: Catalog, table_folder: io.Folder, _lock: io.Lock }
+  claim @catalog.is_sound()
 
 // Makes an empty store, unless there's one already.
 pub fn create(path: Path) {
@@ -153,12 +154,15 @@ fn open_table_folder(folder: io.Folder) -> io.Folder {
 }
 
 fn read_catalog(folder: io.Folder) -> Catalog {
+  claim if succeeds { result.is_sound() }
+
   contents = folder.read("catalog") catch io.Error { reason: :missing, .. } {
     is_new = folder.list_names("tables").is_empty()
     fail if is_new { StoreError.not_a_store } else { StoreError.damaged("catalog") }
   }
 
-  catalog.decode(contents) else fail StoreError.damaged("catalog")
+  if catalog.decode(contents) is some(decoded) and decoded.passes_inspection() { return decoded }
+  fail StoreError.damaged("catalog")
 }
 
 fn save_catalog(folder: io.Folder, contents: Catalog) { folder.save("catalog", contents.encode()) }

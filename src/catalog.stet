@@ -15,6 +15,15 @@ pub spec fn are_in_order(summaries: [Summary]) -> Bool {
   }
 }
 
+pub proof fn joining_keeps_order(earlier: [Summary], later: [Summary]) {
+  require are_in_order(earlier), are_in_order(later)
+  require every a in earlier {
+    every b in later { a.last < b.first }
+  }
+
+  claim are_in_order(earlier + later)
+}
+
 // What the store relies on in each series' list. If the tables were out of order, a seek would
 // miss readings and call that a gap. If an id weren't below `next_id`, a later table would be
 // written over that one.

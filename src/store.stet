@@ -6,8 +6,8 @@
 // only holds off the removals, so a slow query never holds up a logger.
 import file_trees
 import io
-import ./catalog { Catalog }
-import ./readings { Reading, merge, put_in_order }
+import ./catalog { Catalog, are_in_order, is_sound_series, joining_keeps_order }
+import ./readings { Reading, is_in_order, merge, put_in_order }
 import ./tables { Summary }
 
 // A larger table costs more to rewrite for one new reading, and a smaller one makes more files.
@@ -73,6 +73,9 @@ pub fn add(path: Path, take batch: Batch, capacity: Size = readings_per_table) {
   var contents = read_catalog(folder)
   var writer = TableWriter { folder: table_folder, capacity, next_id: contents.next_id }
   for name, edit fresh in batch {
+    invariant every _, summaries in contents.series { is_sound_series(summaries, writer.next_id) }
+
+    if fresh.is_empty() { continue }
     put_in_order(edit fresh)
     edit summaries = contents.series.get_or_insert(name, [])
     summaries = writer.add_to_series(summaries, fresh)
@@ -93,9 +96,27 @@ type TableWriter { folder: read io.Folder, capacity: Size, next_id: Size, writte
 
 // Rewrites the tables that these ordered readings fall in, and returns the series' new list.
 fn TableWriter.add_to_series(edit self, stored: [Summary], fresh: [Reading]) -> List<Summary> {
+  proved require fresh.size > 0 and is_in_order(fresh)
+  proved require stored.is_empty() or is_sound_series(stored, @next_id)
+  claim @next_id >= old @next_id
+  claim if succeeds { is_sound_series(result, @next_id) }
+
   if stored.is_empty() { return @write(fresh) }
   var summaries = List<Summary>(), rest = fresh
   for at, summary in stored {
+    invariant @next_id >= old @next_id
+    invariant is_in_order(rest)
+    invariant are_in_order(summaries)
+    invariant at == 0 or summaries.size > 0
+    invariant every done in summaries { done.id < @next_id }
+    invariant if at < stored.size {
+      every done in summaries { done.last < stored[at].first }
+    }
+
+    invariant if 0 < at < stored.size {
+      every reading in rest { stored[at].first <= reading.time }
+    }
+
     // A table takes every reading that comes before the next table.
     count = if stored.get(at + 1) is some(next) {
       rest.partition_point(reading => reading.time < next.first)
@@ -104,9 +125,20 @@ fn TableWriter.add_to_series(edit self, stored: [Summary], fresh: [Reading]) -> 
     }
 
     if count == 0 {
+      proof joining_keeps_order(summaries, [summary])
       summaries.push(summary)
     } else {
-      summaries.append(@write(merge(read_table(@folder, summary), rest[..count])))
+      merged = merge(read_table(@folder, summary), rest[..count])
+      prove every reading in merged { at == 0 or summary.first <= reading.time }
+      prove every reading in merged { at + 1 == stored.size or reading.time < stored[at + 1].first }
+      parts = @write(merged)
+      prove at == 0 or summary.first <= merged[0].time
+      prove every done in summaries {
+        every part in parts { done.last < part.first }
+      }
+
+      proof joining_keeps_order(summaries, parts)
+      summaries.append(parts)
       rest = rest[count..]
     }
   }
@@ -117,8 +149,27 @@ fn TableWriter.add_to_series(edit self, stored: [Summary], fresh: [Reading]) -> 
 // Splits the readings evenly. Filling each table in turn would leave a tiny one behind whenever a
 // late reading lands in a full table.
 fn TableWriter.write(edit self, readings: [Reading]) -> List<Summary> {
+  proved require readings.size > 0 and is_in_order(readings)
+  claim @next_id >= old @next_id
+  claim if succeeds { is_sound_series(result, @next_id) }
+  claim if succeeds {
+    every summary in result {
+      readings[0].time <= summary.first and summary.last <= readings[readings.size - 1].time
+    }
+  }
+
   var summaries = List<Summary>(), rest = readings
   for tables_left in reverse 1..=readings.size.ceil_div(@capacity) {
+    invariant @next_id >= old @next_id
+    invariant rest.size <= readings.size and rest == readings[readings.size - rest.size..]
+    invariant are_in_order(summaries)
+    invariant every done in summaries {
+      done.id < @next_id
+        and readings[0].time <= done.first
+        and rest.size < readings.size
+        and done.last <= readings[readings.size - rest.size - 1].time
+    }
+
     count = rest.size.ceil_div(tables_left)
     (summary, contents) = tables.encode(@next_id, rest[..count])
     @folder.save(summary.file_name(), contents, durable: false)
@@ -165,9 +216,15 @@ fn read_catalog(folder: io.Folder) -> Catalog {
   fail StoreError.damaged("catalog")
 }
 
-fn save_catalog(folder: io.Folder, contents: Catalog) { folder.save("catalog", contents.encode()) }
+fn save_catalog(folder: io.Folder, contents: Catalog) {
+  proved require contents.is_sound()
+
+  folder.save("catalog", contents.encode())
+}
 
 fn read_table(table_folder: io.Folder, summary: Summary) -> List<Reading> {
+  claim if succeeds { is_in_order(result) and summary.describes(result) }
+
   name = summary.file_name()
   contents = table_folder.read(name) catch io.Error { reason: :missing, .. } {
     fail StoreError.damaged("tables/{name}")

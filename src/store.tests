@@ -88,3 +88,9 @@ test "a lost folder of tables is damage" {
   io.remove("farm/tables")
   expect add("farm", batch_of([(:air, 1, 10)])) fails StoreError.damaged("tables")
 }
+
+test "a series with no readings isn't listed" {
+  create("farm")
+  add("farm", Map.of_pairs([("air", List<Reading>())]))
+  expect open("farm").catalog.series.is_empty()
+}

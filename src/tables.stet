@@ -15,15 +15,24 @@ pub data Summary {
   checksum: u32,  // This is kept outside the file, so that one table can't pass for another.
 }
 
+pub spec fn Summary.describes(self, readings: [Reading]) -> Bool {
+  readings.size > 0
+    and @count == readings.size
+    and @first == readings[0].time
+    and @last == readings[readings.size - 1].time
+    and every reading in readings { @lowest <= reading.value <= @highest }
+}
+
 pub fn Summary.file_name(self) -> Text { "{@id.zero_pad(8)}.table" }
 
 pub fn is_file_name(name: Str) -> Bool {
   name.strip_suffix(".table") is some(id) and id.parse_digits(10) is not none
 }
 
-// The readings have to be in order.
 pub fn encode(id: Size, readings: [Reading]) -> (Summary, List<u8>) {
   require readings.size > 0
+  proved require is_in_order(readings)
+  claim result.0.id == id and result.0.describes(readings)
 
   var contents = List<u8>(), previous = Reading { time: 0, value: 0 }
   for reading in readings {
@@ -37,7 +46,7 @@ pub fn encode(id: Size, readings: [Reading]) -> (Summary, List<u8>) {
 
 // Returns none unless this is the table that the summary describes.
 pub fn decode(summary: Summary, contents: [u8]) -> List<Reading>? {
-  claim if result is some(decoded) { is_in_order(decoded) }
+  claim if result is some(decoded) { is_in_order(decoded) and summary.describes(decoded) }
 
   checksum = crc.crc32c(0, contents)
   if checksum != summary.checksum { return none }
@@ -60,7 +69,7 @@ inline fn add_change(previous: Int, contents: [u8], edit at: Int) -> Int? {
 
 fn summarize(id: Size, readings: [Reading], checksum: u32) -> Summary {
   require readings.size > 0
-  claim every reading in readings { result.lowest <= reading.value <= result.highest }
+  claim result.id == id and result.describes(readings)
 
   var lowest = readings[0].value, highest = readings[0].value
   for reading in readings {

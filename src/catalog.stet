@@ -15,15 +15,6 @@ pub spec fn are_in_order(summaries: [Summary]) -> Bool {
   }
 }
 
-pub proof fn joining_keeps_order(earlier: [Summary], later: [Summary]) {
-  require are_in_order(earlier), are_in_order(later)
-  require every a in earlier {
-    every b in later { a.last < b.first }
-  }
-
-  claim are_in_order(earlier + later)
-}
-
 // What the store relies on in each series' list. If the tables were out of order, a seek would
 // miss readings and call that a gap. If an id weren't below `next_id`, a later table would be
 // written over that one.
@@ -48,8 +39,6 @@ fn series_passes(summaries: [Summary], next_id: Size) -> Bool {
   claim result == is_sound_series(summaries, next_id)
 
   for at, summary in summaries {
-    invariant are_in_order(summaries[..at])
-
     if summary.id >= next_id or summary.first > summary.last { return false }
     if at > 0 and summaries[at - 1].last >= summary.first { return false }
   }

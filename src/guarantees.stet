@@ -3,26 +3,12 @@ import ./averages { Window }
 import ./cells { Cell }
 import ./conditions { Condition }
 import ./filling { Neighbors, cell_for }
-import ./grid { Points, Times }
+import ./grid { Points }
+import ./meaning { filled_at, nearest }
 import ./planner { evaluated, filled, needs, push_down, smoothed, spread }
 import ./query { Column }
 import ./readings { Reading, is_in_order }
-
-// The neighbors of a time among all of a series' readings.
-spec fn nearest(readings: [Reading], time: Int) -> Neighbors {
-  Neighbors {
-    before: readings.last_where(reading => reading.time <= time),
-    after: readings.first_where(reading => reading.time > time),
-  }
-}
-
-// Whether `found` has the neighbors of each point, as far as they lie within the planned times.
-// This is what a scan of the tables has to return.
-spec fn is_scan(found: [Neighbors], readings: [Reading], points: Points, times: Times) -> Bool {
-  found.size == points.count and every at, neighbors in found {
-    neighbors == nearest(readings, (points.first + at) * points.step).within(times)
-  }
-}
+import ./scan { is_scan }
 
 // The plan reaches far enough: each point is filled just as if the whole series had been read.
 pub proof fn the_plan_reaches_far_enough(
@@ -90,15 +76,6 @@ proof fn smoothing_a_cut(windows: [Window], cells: [Cell], skipped: Int, count: 
     earlier = windows[..windows.size - 1]
     smoothing_a_cut(earlier, cells, skipped, count + last.before + last.after)
   }
-}
-
-// A column's cell at some time, before any averages.
-spec fn filled_at(column: Column, readings: [Reading], time: Int) -> Cell {
-  cell_for(
-    column.fill,
-    time,
-    nearest(readings.filter(reading => column.keeps(reading.value)), time),
-  )
 }
 
 // If the planner moves a filter at all, the same rows pass it, and they have the same cells.

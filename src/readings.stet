@@ -41,7 +41,6 @@ pub fn put_in_order(edit readings: List<Reading>) {
       if at < sorted.size { readings[i].time < sorted[at].time }
     }
 
-    invariant every i in 0..kept { latest_at(sorted, readings[i].time) == readings[i] }
     invariant every i in 0..at {
       (at < sorted.size and sorted[at].time == sorted[i].time)
         or any j in 0..kept { readings[j].time == sorted[i].time }

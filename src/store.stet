@@ -6,7 +6,7 @@
 // only holds off the removals, so a slow query never holds up a logger.
 import file_trees
 import io
-import ./catalog { Catalog, are_in_order, is_sound_series, joining_keeps_order }
+import ./catalog { Catalog, are_in_order, is_sound_series }
 import ./readings { Reading, is_in_order, merge, put_in_order }
 import ./tables { Summary }
 
@@ -55,7 +55,36 @@ pub fn open(path: Path) -> Snapshot {
   Snapshot { catalog: read_catalog(folder), table_folder, _lock: lock }
 }
 
-pub fn Snapshot.read(self, summary: Summary) -> List<Reading> { read_table(@table_folder, summary) }
+pub fn Snapshot.read(self, summary: Summary) -> List<Reading> {
+  claim if succeeds { is_in_order(result) and summary.describes(result) }
+
+  read_table(@table_folder, summary)
+}
+
+// Whether these are all of a series' readings, as far as the catalog and the tables that have been
+// read can show. A proof can't know what a file holds, so claims about queries suppose this.
+pub spec fn Snapshot.holds(self, series: Str, readings: [Reading]) -> Bool {
+  @catalog.series.get(series) is some(summaries)
+    and is_in_order(readings)
+    and are_summarized(readings, summaries)
+    and were_read(readings, summaries)
+}
+
+// Each reading is within the times and the values of one of these tables.
+spec fn are_summarized(readings: [Reading], summaries: [Summary]) -> Bool {
+  every reading in readings {
+    any summary in summaries {
+      summary.spans(reading.time) and summary.lowest <= reading.value <= summary.highest
+    }
+  }
+}
+
+// Whenever one of these tables was read, it had just those of the readings that fall in its times.
+pub spec fn were_read(readings: [Reading], summaries: [Summary]) -> Bool {
+  every Snapshot.read(_, summary) returned table {
+    not summaries.has(summary) or table == readings.filter(reading => summary.spans(reading.time))
+  }
+}
 
 // Adds the whole batch or none of it. It's durable once this returns.
 pub fn add(path: Path, take batch: Batch, capacity: Size = readings_per_table) {
@@ -104,11 +133,6 @@ fn TableWriter.add_to_series(edit self, stored: [Summary], fresh: [Reading]) -> 
   if stored.is_empty() { return @write(fresh) }
   var summaries = List<Summary>(), rest = fresh
   for at, summary in stored {
-    invariant @next_id >= old @next_id
-    invariant is_in_order(rest)
-    invariant are_in_order(summaries)
-    invariant at == 0 or summaries.size > 0
-    invariant every done in summaries { done.id < @next_id }
     invariant if at < stored.size {
       every done in summaries { done.last < stored[at].first }
     }
@@ -125,19 +149,15 @@ fn TableWriter.add_to_series(edit self, stored: [Summary], fresh: [Reading]) -> 
     }
 
     if count == 0 {
-      proof joining_keeps_order(summaries, [summary])
       summaries.push(summary)
     } else {
       merged = merge(read_table(@folder, summary), rest[..count])
-      prove every reading in merged { at == 0 or summary.first <= reading.time }
       prove every reading in merged { at + 1 == stored.size or reading.time < stored[at + 1].first }
       parts = @write(merged)
-      prove at == 0 or summary.first <= merged[0].time
       prove every done in summaries {
         every part in parts { done.last < part.first }
       }
 
-      proof joining_keeps_order(summaries, parts)
       summaries.append(parts)
       rest = rest[count..]
     }
@@ -160,7 +180,6 @@ fn TableWriter.write(edit self, readings: [Reading]) -> List<Summary> {
 
   var summaries = List<Summary>(), rest = readings
   for tables_left in reverse 1..=readings.size.ceil_div(@capacity) {
-    invariant @next_id >= old @next_id
     invariant rest.size <= readings.size and rest == readings[readings.size - rest.size..]
     invariant are_in_order(summaries)
     invariant every done in summaries {

@@ -23,6 +23,8 @@ pub spec fn Summary.describes(self, readings: [Reading]) -> Bool {
     and every reading in readings { @lowest <= reading.value <= @highest }
 }
 
+pub spec fn Summary.spans(self, time: Int) -> Bool { @first <= time <= @last }
+
 pub fn Summary.file_name(self) -> Text { "{@id.zero_pad(8)}.table" }
 
 pub fn is_file_name(name: Str) -> Bool {

@@ -17,7 +17,7 @@ pub spec fn is_average(average: Cell, of: [Cell]) -> Bool {
 }
 
 // The one cell that `is_average` allows.
-spec fn average_of(cells: [Cell]) -> Cell {
+pub spec fn average_of(cells: [Cell]) -> Cell {
   if cells.size == 0 or cells.count(cell => cell is :unknown) > 0 { return :unknown }
   mean = (2 * cells.sum(cell => amount(cell)) + cells.size).floor_div(2 * cells.size)
   value = Value.of(mean) else return :unknown

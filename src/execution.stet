@@ -3,10 +3,12 @@
 import zone { Zone }
 import ./cells { Cell }
 import ./grid { Points }
+import ./guarantees { a_plan_gives_each_point_its_cell }
+import ./meaning { cell_of }
 import ./notation { Mistake, format_time, format_value }
 import ./planner
 import ./query { Column, Filter, Query }
-import ./readings { Time }
+import ./readings { Reading, Time }
 import ./scan
 import ./store { Snapshot }
 
@@ -50,8 +52,29 @@ pub fn run<E>(
 }
 
 fn cells_of(snapshot: Snapshot, column: Column, points: Points) -> List<Cell> {
+  claim if succeeds { result.size == points.count }
+  claim every readings: List<Reading> {
+    if succeeds and snapshot.holds(column.series, readings) {
+      every at, cell in result {
+        cell == cell_of(column, readings, points.step, points.first + at)
+      }
+    }
+  }
+
   needs = planner.needs(column, points)
-  planner.evaluate(column, needs.points, scan.find_neighbors(snapshot, column, needs))
+  found = scan.find_neighbors(snapshot, column, needs)
+  cells = planner.evaluate(column, needs.points, found)
+  prove every readings: List<Reading> {
+    if snapshot.holds(column.series, readings) {
+      every at, cell in cells {
+        cell == cell_of(column, readings, points.step, points.first + at)
+      }
+    }
+  } by {
+    a_plan_gives_each_point_its_cell(column, readings, points, found)
+  }
+
+  cells
 }
 
 fn format_rows(points: Points, columns: [List<Cell>], filters: [Filter], local: Zone?) -> Text {

@@ -4,7 +4,7 @@ import ./cells { Cell }
 import ./conditions { Condition }
 import ./filling { Neighbors, cell_for }
 import ./grid { Points }
-import ./meaning { filled_at, nearest }
+import ./meaning { averaged_at, cell_of, filled_at, kept, nearest }
 import ./planner { evaluated, filled, needs, push_down, smoothed, spread }
 import ./query { Column }
 import ./readings { Reading, is_in_order }
@@ -25,6 +25,73 @@ pub proof fn the_plan_reaches_far_enough(
 
   claim cell_for(column.fill, time, nearest(readings, time).within(plan.times))
     == cell_for(column.fill, time, nearest(readings, time))
+}
+
+// Whatever the period, following its plan gives each point the cell that the whole series does.
+pub proof fn a_plan_gives_each_point_its_cell(
+  column: Column,
+  readings: [Reading],
+  wanted: Points,
+  found: [Neighbors],
+) {
+  spec plan = needs(column, wanted)
+
+  require is_scan(found, kept(column, readings), plan.points, plan.times)
+
+  claim evaluated(column, plan.points, found).size == wanted.count
+  claim every at, cell in evaluated(column, plan.points, found) {
+    cell == cell_of(column, readings, wanted.step, wanted.first + at)
+  }
+
+  spec cells = filled(column.fill, plan.points, found)
+  prove every at in 0..cells.size {
+    cells[at] == filled_at(column, readings, (plan.points.first + at) * wanted.step)
+  } by {
+    spec time = (plan.points.first + at) * wanted.step
+    prove found[at] == nearest(kept(column, readings), time).within(plan.times)
+    the_plan_reaches_far_enough(column, wanted, kept(column, readings), time)
+  }
+
+  smoothing_gives_averages(column.windows, column, readings, wanted.step, plan.points.first, cells)
+}
+
+proof fn smoothing_gives_averages(
+  windows: [Window],
+  column: Column,
+  readings: [Reading],
+  step: Int,
+  first: Int,
+  cells: [Cell],
+) {
+  require every at, cell in cells { cell == filled_at(column, readings, (first + at) * step) }
+  claim every at, cell in smoothed(windows, cells) {
+    cell == averaged_at(
+      windows,
+      column,
+      readings,
+      step,
+      first + windows.sum(window => window.before) + at,
+    )
+  }
+
+  if windows.last() is some(last) {
+    earlier = windows[..windows.size - 1]
+    smoothing_gives_averages(earlier, column, readings, step, first, cells)
+    prove every at in 0..smoothed(windows, cells).size {
+      smoothed(windows, cells)[at] == averaged_at(
+        windows,
+        column,
+        readings,
+        step,
+        first + windows.sum(window => window.before) + at,
+      )
+    } by {
+      spec number = first + windows.sum(window => window.before) + at
+      prove smoothed(earlier, cells)[at..at + last.before + last.after + 1]
+        == range_list(number - last.before, number + last.after + 1)
+          .map(other => averaged_at(earlier, column, readings, step, other))
+    }
+  }
 }
 
 // Asking for a shorter period gives exactly the same cells as cutting them from a longer one,

@@ -1,5 +1,6 @@
 // What a query means, in terms of a series' readings. There are no plans, tables or batches here,
 // and nothing here is built into the program.
+import ./averages { Window, average_of }
 import ./cells { Cell }
 import ./filling { Neighbors, cell_for }
 import ./query { Column }
@@ -21,4 +22,26 @@ pub spec fn nearest(readings: [Reading], time: Int) -> Neighbors {
 // A column's cell at some time, before any averages.
 pub spec fn filled_at(column: Column, readings: [Reading], time: Int) -> Cell {
   cell_for(column.fill, time, nearest(kept(column, readings), time))
+}
+
+// Its cell at point `number` of the grid, after each of these averages in turn.
+pub spec fn averaged_at(
+  windows: [Window],
+  column: Column,
+  readings: [Reading],
+  step: Int,
+  number: Int,
+) -> Cell {
+  decreases windows.size
+
+  last = windows.last() else return filled_at(column, readings, number * step)
+  average_of(
+    range_list(number - last.before, number + last.after + 1)
+      .map(other => averaged_at(windows[..windows.size - 1], column, readings, step, other))
+  )
+}
+
+// Its finished cell. This depends on the point, and not on the period that it's asked for in.
+pub spec fn cell_of(column: Column, readings: [Reading], step: Int, number: Int) -> Cell {
+  averaged_at(column.windows, column, readings, step, number)
 }

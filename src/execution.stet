@@ -4,15 +4,41 @@ import zone { Zone }
 import ./cells { Cell }
 import ./grid { Points }
 import ./guarantees { a_plan_gives_each_point_its_cell }
-import ./meaning { cell_of }
+import ./meaning { Stored, cell_of, is_shown, row_of, series_of }
 import ./notation { Mistake, format_time, format_value }
 import ./planner
-import ./query { Column, Filter, Query }
+import ./query { Column, Query }
 import ./readings { Reading, Time }
 import ./scan
 import ./store { Snapshot }
 
 const points_per_batch = 32_768
+
+// The cells of each column at some of a query's points, and which of those points pass its filters.
+data Batch { points: Points, columns: List<List<Cell>>, shown: List<Bool> }
+
+// Whether each point has the row that the query means, and is shown just if it should be.
+spec fn Batch.answers(self, asked: Query, stored: Stored) -> Bool {
+  @points.step == asked.points.step
+    and @columns.size == asked.columns.size
+    and @shown.size == @points.count
+    and (every at, passes in @shown { passes == is_shown(asked, stored, @points.first + at) })
+    and every index, cells in @columns {
+      cells.size == @points.count
+        and every at, cell in cells { cell == row_of(asked, stored, @points.first + at)[index] }
+    }
+}
+
+spec fn holds_all(snapshot: Snapshot, asked: Query, stored: Stored) -> Bool {
+  every column in asked.columns { snapshot.holds(column.series, series_of(stored, column)) }
+}
+
+// Whether the batches that have been written so far end just before this point.
+spec fn is_written_up_to(asked: Query, number: Int) -> Bool {
+  (write_batch never called and number == asked.points.first)
+    or (last write_batch(batch, _, _) returned _
+      and number == batch.points.first + batch.points.count)
+}
 
 // A mistyped name would otherwise look like a sensor that was never read.
 pub fn check_series(snapshot: Snapshot, asked: Query) {
@@ -33,6 +59,23 @@ pub fn run<E>(
 ) {
   require least_batch > 0
 
+  // The batches join up to the whole period, with no point left out or repeated.
+  claim before write_batch(batch, _, _) { is_written_up_to(asked, batch.points.first) }
+  claim before write_batch(batch, _, _) {
+    batch.points.first + batch.points.count <= asked.points.first + asked.points.count
+  }
+
+  claim if succeeds {
+    is_written_up_to(asked, asked.points.first + asked.points.count)
+  }
+
+  // Whatever is written is right, even if the query goes on to fail.
+  claim before write_batch(batch, _, _) {
+    every stored: Stored {
+      if holds_all(snapshot, asked, stored) { batch.answers(asked, stored) }
+    }
+  }
+
   check_series(snapshot, asked)
   write("{asked.header().join(",")}\n")
 
@@ -44,11 +87,47 @@ pub fn run<E>(
 
   var done = 0
   while done < asked.points.count {
-    batch = asked.points.part(done, min(batch_size, asked.points.count - done))
-    columns = asked.columns.map(column => cells_of(snapshot, column, batch))
-    write(format_rows(batch, columns, asked.filters, local))
-    done += batch.count
+    invariant is_written_up_to(asked, asked.points.first + done)
+
+    points = asked.points.part(done, min(batch_size, asked.points.count - done))
+    write_batch(batch_at(snapshot, asked, points), local, piece => write(piece))
+    done += points.count
   }
+}
+
+fn batch_at(snapshot: Snapshot, asked: Query, points: Points) -> Batch {
+  proved require points.step == asked.points.step
+  claim if succeeds { result.points == points }
+  claim every stored: Stored {
+    if succeeds and holds_all(snapshot, asked, stored) { result.answers(asked, stored) }
+  }
+
+  var columns = List<List<Cell>>()
+  for done, column in asked.columns {
+    invariant columns.size == done and every cells in columns { cells.size == points.count }
+    invariant every stored: Stored {
+      if holds_all(snapshot, asked, stored) {
+        every index, cells in columns {
+          every at, cell in cells {
+            cell == cell_of(
+              asked.columns[index],
+              series_of(stored, asked.columns[index]),
+              points.step,
+              points.first + at,
+            )
+          }
+        }
+      }
+    }
+
+    columns.push(cells_of(snapshot, column, points))
+  }
+
+  shown = List.filled_by(points.count, at => {
+    asked.filters.all(filter => filter.condition.accepts_cell(columns[filter.column][at]))
+  })
+
+  Batch { points, columns, shown }
 }
 
 fn cells_of(snapshot: Snapshot, column: Column, points: Points) -> List<Cell> {
@@ -77,16 +156,13 @@ fn cells_of(snapshot: Snapshot, column: Column, points: Points) -> List<Cell> {
   cells
 }
 
-fn format_rows(points: Points, columns: [List<Cell>], filters: [Filter], local: Zone?) -> Text {
+fn write_batch<E>(batch: Batch, local: Zone?, write: fn([u8]) fails E) {
   var rows = ""
-  for at in 0..points.count {
-    if not filters.all(filter => filter.condition.accepts_cell(columns[filter.column][at])) {
-      continue
-    }
-
-    time = Time.of(points.time_at(at)) else panic("a point is in the period")
+  for at, passes in batch.shown {
+    if not passes { continue }
+    time = Time.of(batch.points.time_at(at)) else panic("a point is in the period")
     rows.add(format_time(time, local))
-    for cells in columns {
+    for cells in batch.columns {
       rows.push(',')
       if cells[at].value() is some(value) { rows.add(format_value(value)) }
       rows.push(',')
@@ -96,5 +172,5 @@ fn format_rows(points: Points, columns: [List<Cell>], filters: [Filter], local: 
     rows.push('\n')
   }
 
-  rows
+  write(rows)
 }

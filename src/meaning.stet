@@ -3,8 +3,15 @@
 import ./averages { Window, average_of }
 import ./cells { Cell }
 import ./filling { Neighbors, cell_for }
-import ./query { Column }
+import ./query { Column, Query }
 import ./readings { Reading }
+
+// All of a store's readings, by series.
+pub type Stored = Map<Text, List<Reading>>
+
+pub spec fn series_of(stored: Stored, column: Column) -> [Reading] {
+  stored.get(column.series) else []
+}
 
 // The readings that a column is filled from.
 pub spec fn kept(column: Column, readings: [Reading]) -> [Reading] {
@@ -44,4 +51,17 @@ pub spec fn averaged_at(
 // Its finished cell. This depends on the point, and not on the period that it's asked for in.
 pub spec fn cell_of(column: Column, readings: [Reading], step: Int, number: Int) -> Cell {
   averaged_at(column.windows, column, readings, step, number)
+}
+
+// The finished cell of each of a query's columns.
+pub spec fn row_of(asked: Query, stored: Stored, number: Int) -> [Cell] {
+  asked.columns.map(column => cell_of(column, series_of(stored, column), asked.points.step, number))
+}
+
+// A row is shown if its finished cells pass every filter.
+pub spec fn is_shown(asked: Query, stored: Stored, number: Int) -> Bool {
+  every filter in asked.filters {
+    row_of(asked, stored, number).get(filter.column) is some(cell)
+      and filter.condition.accepts_cell(cell)
+  }
 }

@@ -4,9 +4,12 @@ import ./cells { Cell }
 import ./conditions { Condition }
 import ./filling { Neighbors, cell_for }
 import ./grid { Points }
-import ./meaning { averaged_at, cell_of, filled_at, kept, nearest }
+import ./meaning {
+  Stored, agree_at, averaged_at, cell_of, filled_at, kept, mean_the_same, nearest, row_of,
+  series_of,
+}
 import ./planner { evaluated, filled, needs, push_down, smoothed, spread }
-import ./query { Column }
+import ./query { Column, Filter, Query }
 import ./readings { Reading, is_in_order }
 import ./scan { is_scan }
 
@@ -163,6 +166,64 @@ pub proof fn moving_a_filter_alters_nothing(
         == if condition.accepts_cell(cell) { cell } else { :unknown })
 
   if column.is_raw() { an_exact_cell(column, readings, time) }
+}
+
+// Whether the only change is that raw columns have gained conditions from their own filters.
+spec fn only_adds_conditions(asked: Query, planned: Query) -> Bool {
+  planned.points == asked.points
+    and planned.filters == asked.filters
+    and planned.columns.size == asked.columns.size
+    and every at, column in asked.columns {
+      keep = planned.columns[at].keep
+      planned.columns[at] == Column { ..column, keep }
+        and (column.is_raw() or keep == column.keep)
+        and column.keep.is_prefix_of(keep)
+        and every condition in keep {
+          column.keep.has(condition) or asked.filters.has(Filter { column: at, condition })
+        }
+    }
+}
+
+pub proof fn added_conditions_alter_no_row(asked: Query, planned: Query) {
+  require only_adds_conditions(asked, planned)
+  claim mean_the_same(asked, planned)
+
+  prove every stored: Stored {
+    if every _, readings in stored { is_in_order(readings) } {
+      every number: Int { agree_at(asked, planned, stored, number) }
+    }
+  } by {
+    prove every number: Int { agree_at(asked, planned, stored, number) } by {
+      one_row_is_unaltered(asked, planned, stored, number)
+    }
+  }
+}
+
+// A cell can only change by becoming unknown, and then one of the filters would have refused it.
+proof fn one_row_is_unaltered(asked: Query, planned: Query, stored: Stored, number: Int) {
+  require only_adds_conditions(asked, planned)
+  require every _, readings in stored { is_in_order(readings) }
+  claim agree_at(asked, planned, stored, number)
+
+  spec before = row_of(asked, stored, number)
+  spec after = row_of(planned, stored, number)
+  prove before.size == asked.columns.size and after.size == asked.columns.size
+  prove every at in 0..asked.columns.size {
+    after[at] == before[at]
+      or (after[at] is :unknown and any filter in asked.filters {
+        filter.column == at and not filter.condition.accepts_cell(before[at])
+      })
+  } by {
+    if asked.columns[at].is_raw() {
+      spec readings = series_of(stored, asked.columns[at])
+      an_exact_cell(asked.columns[at], readings, number * asked.points.step)
+      an_exact_cell(planned.columns[at], readings, number * asked.points.step)
+      prove before[at] == filled_at(asked.columns[at], readings, number * asked.points.step)
+      prove after[at] == filled_at(planned.columns[at], readings, number * asked.points.step)
+    } else {
+      prove planned.columns[at] == asked.columns[at]
+    }
+  }
 }
 
 // With no filling, a cell only depends on the reading at its own time.

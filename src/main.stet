@@ -6,6 +6,7 @@ import zone { Zone }
 import ./execution
 import ./explaining
 import ./importing { Importer }
+import ./meaning { mean_the_same }
 import ./notation { Mistake, format_time, format_value, parse_zone }
 import ./parsing { Request, parse_query }
 import ./planner
@@ -67,9 +68,13 @@ fn add(dir: Path, file: Path?, local: Zone?) {
 }
 
 fn query(dir: Path, request: Request, local: Zone?) {
-  asked = planner.optimize(parse_query(request, local))
+  claim before execution.run(_, planned, _, _, _) {
+    last parse_query(_, _) returned asked and mean_the_same(asked, planned)
+  }
+
+  planned = planner.optimize(parse_query(request, local))
   snapshot = store.open(dir)
-  io.with_stdout(write => execution.run(snapshot, asked, local, write: piece => write(piece)))
+  io.with_stdout(write => execution.run(snapshot, planned, local, write: piece => write(piece)))
 }
 
 fn explain(dir: Path, request: Request, local: Zone?) {

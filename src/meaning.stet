@@ -4,7 +4,7 @@ import ./averages { Window, average_of }
 import ./cells { Cell }
 import ./filling { Neighbors, cell_for }
 import ./query { Column, Query }
-import ./readings { Reading }
+import ./readings { Reading, is_in_order }
 
 // All of a store's readings, by series.
 pub type Stored = Map<Text, List<Reading>>
@@ -63,5 +63,20 @@ pub spec fn is_shown(asked: Query, stored: Stored, number: Int) -> Bool {
   every filter in asked.filters {
     row_of(asked, stored, number).get(filter.column) is some(cell)
       and filter.condition.accepts_cell(cell)
+  }
+}
+
+// Whether both queries show this row or neither does, and it has the same cells if they do.
+pub spec fn agree_at(a: Query, b: Query, stored: Stored, number: Int) -> Bool {
+  is_shown(a, stored, number) == is_shown(b, stored, number)
+    and if is_shown(a, stored, number) { row_of(a, stored, number) == row_of(b, stored, number) }
+}
+
+// Whether two queries show the same rows, whatever is in the store.
+pub spec fn mean_the_same(a: Query, b: Query) -> Bool {
+  a.points == b.points and every stored: Stored {
+    if every _, readings in stored { is_in_order(readings) } {
+      every number: Int { agree_at(a, b, stored, number) }
+    }
   }
 }

@@ -5,6 +5,8 @@ import ./cells { Cell }
 import ./conditions { Condition }
 import ./filling { Fill, Neighbors, cell_for }
 import ./grid { Points, Times }
+import ./guarantees { added_conditions_alter_no_row }
+import ./meaning { mean_the_same }
 import ./query { Column, Filter, Query }
 
 // The points that have to be filled, and the times at which readings can affect them.
@@ -13,6 +15,8 @@ pub data Needs { points: Points, times: Times }
 // Copies each filter into its column's scan where that can't change the result, so that the scan
 // can skip tables. The filter stays on the rows too, where it drops those that became unknown.
 pub fn optimize(asked: Query) -> Query {
+  claim mean_the_same(asked, result)
+
   claim result.points == asked.points and result.filters == asked.filters
   claim result.columns.size == asked.columns.size
   claim every at, column in asked.columns {
@@ -34,6 +38,7 @@ pub fn optimize(asked: Query) -> Query {
     optimized.columns[filter.column] = push_down(optimized.columns[filter.column], filter.condition)
   }
 
+  proof added_conditions_alter_no_row(asked, optimized)
   optimized
 }
 

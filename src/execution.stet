@@ -6,11 +6,12 @@ import ./grid { Points }
 import ./guarantees { a_plan_gives_each_point_its_cell }
 import ./meaning { Stored, cell_of, is_shown, row_of, series_of }
 import ./notation { Mistake, format_time, format_value }
-import ./planner
+import ./planner { earliest_needed, latest_needed }
 import ./query { Column, Query }
 import ./readings { Reading, Time }
 import ./scan
 import ./store { Snapshot }
+import ./tables { Summary }
 
 const points_per_batch = 32_768
 
@@ -31,6 +32,10 @@ spec fn Batch.answers(self, asked: Query, stored: Stored) -> Bool {
 
 spec fn holds_all(snapshot: Snapshot, asked: Query, stored: Stored) -> Bool {
   every column in asked.columns { snapshot.holds(column.series, series_of(stored, column)) }
+}
+
+spec fn is_within_reach(summary: Summary, column: Column, points: Points) -> Bool {
+  earliest_needed(column, points) <= summary.last and summary.first <= latest_needed(column, points)
 }
 
 // Whether the batches that have been written so far end just before this point.
@@ -67,6 +72,12 @@ pub fn run<E>(
 
   claim if succeeds {
     is_written_up_to(asked, asked.points.first + asked.points.count)
+  }
+
+  // It only opens a table that has times which one of the columns needs.
+  claim before Snapshot.read(_, summary) {
+    asked.points.count > 0
+      and any column in asked.columns { is_within_reach(summary, column, asked.points) }
   }
 
   // Whatever is written is right, even if the query goes on to fail.
@@ -131,6 +142,7 @@ fn batch_at(snapshot: Snapshot, asked: Query, points: Points) -> Batch {
 }
 
 fn cells_of(snapshot: Snapshot, column: Column, points: Points) -> List<Cell> {
+  claim before Snapshot.read(_, summary) { is_within_reach(summary, column, points) }
   claim if succeeds { result.size == points.count }
   claim every readings: List<Reading> {
     if succeeds and snapshot.holds(column.series, readings) {

@@ -63,7 +63,20 @@ pub fn points_needed(windows: [Window], wanted: Points) -> Points {
   points
 }
 
+// The ends of the times that `needs` returns, in exact arithmetic.
+pub spec fn earliest_needed(column: Column, wanted: Points) -> Int {
+  (wanted.first - column.windows.sum(window => window.before)) * wanted.step - column.fill.reach().0
+}
+
+pub spec fn latest_needed(column: Column, wanted: Points) -> Int {
+  last = wanted.first + wanted.count - 1 + column.windows.sum(window => window.after)
+  last * wanted.step + column.fill.reach().1
+}
+
 pub fn needs(column: Column, wanted: Points) -> Needs {
+  claim result.times.earliest == earliest_needed(column, wanted)
+  claim result.times.latest == latest_needed(column, wanted)
+
   points = points_needed(column.windows, wanted)
   (back, ahead) = column.fill.reach()
   Needs {

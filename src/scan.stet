@@ -29,6 +29,8 @@ pub fn candidates(snapshot: Snapshot, column: Column, times: Times) -> List<Summ
   claim snapshot.catalog.series.get(column.series) is some(all)
     and every summary in result { all.has(summary) }
 
+  claim every summary in result { summary.overlaps(times) }
+
   // No table is passed over that could have such a reading.
   claim snapshot.catalog.series.get(column.series) is some(all) and every summary in all {
     every reading: Reading {
@@ -53,6 +55,7 @@ pub fn find_neighbors(snapshot: Snapshot, column: Column, needs: Needs) -> List<
   proved require needs.times.earliest <= needs.points.first * needs.points.step
   proved require (needs.points.first + needs.points.count - 1) * needs.points.step
     <= needs.times.latest
+  claim before Snapshot.read(_, summary) { summary.overlaps(needs.times) }
   claim if succeeds { result.size == needs.points.count }
 
   // It finds what a search of every reading would, whichever tables it skips.
@@ -116,6 +119,7 @@ type Seeker {
 
 // It goes on to further tables only if the nearer ones have no reading that the column keeps.
 fn Seeker.seek(edit self, time: Int) -> Neighbors {
+  claim before Snapshot.read(_, summary) { (old @summaries).has(summary) }
   claim @column == old @column and @summaries == old @summaries
   claim every series: List<Reading> {
     if succeeds and were_read(series, @summaries) and (old self).is_cache_of(series) {

@@ -2,6 +2,7 @@
 // Each reading is stored as two varints: the change in time, and the change in value.
 import crc
 import leb128
+import ./grid { Times }
 import ./readings { Reading, Time, Value, is_in_order }
 
 // What the catalog knows about a table. It's enough to tell whether a query needs the file.
@@ -24,6 +25,10 @@ pub spec fn Summary.describes(self, readings: [Reading]) -> Bool {
 }
 
 pub spec fn Summary.spans(self, time: Int) -> Bool { @first <= time <= @last }
+
+pub spec fn Summary.overlaps(self, times: Times) -> Bool {
+  times.earliest <= @last and @first <= times.latest
+}
 
 pub fn Summary.file_name(self) -> Text { "{@id.zero_pad(8)}.table" }
 

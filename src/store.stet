@@ -7,7 +7,7 @@
 import file_trees
 import io
 import ./catalog { Catalog, are_in_order, is_sound_series }
-import ./readings { Reading, is_in_order, merge, put_in_order }
+import ./readings { Reading, is_in_order, latest_at, merge, put_in_order }
 import ./tables { Summary }
 
 // A larger table costs more to rewrite for one new reading, and a smaller one makes more files.
@@ -86,12 +86,43 @@ pub spec fn were_read(readings: [Reading], summaries: [Summary]) -> Bool {
   }
 }
 
+// Whether the reading has been put into a new table, which is one of these.
+spec fn was_written(reading: Reading, summaries: [Summary]) -> Bool {
+  any tables.encode(_, readings) returned table { summaries.has(table.0) and readings.has(reading) }
+}
+
+// Whether the table is still listed, or else each of its readings was replaced or written again.
+spec fn was_carried_over(summary: Summary, fresh: [Reading], summaries: [Summary]) -> Bool {
+  summaries.has(summary) or any read_table(_, opened) returned table {
+    opened == summary and every reading in table {
+      was_written(reading, summaries) or fresh.any(other => other.time == reading.time)
+    }
+  }
+}
+
+// Whether a series' new tables have the last of the given readings at each time, and all the old
+// ones at other times.
+spec fn loses_nothing(stored: [Summary], given: [Reading], summaries: [Summary]) -> Bool {
+  (every reading in given {
+    latest_at(given, reading.time) != reading or was_written(reading, summaries)
+  }) and every summary in stored { was_carried_over(summary, given, summaries) }
+}
+
+spec fn tables_of(contents: Catalog, name: Str) -> [Summary] { contents.series.get(name) else [] }
+
 // Adds the whole batch or none of it. It's durable once this returns.
 pub fn add(path: Path, take batch: Batch, capacity: Size = readings_per_table) {
   require capacity > 0
   claim if succeeds { save_catalog returned _ }
   claim before save_catalog(_, _) { io.Folder.sync_all returned _ and io.Folder.sync returned _ }
   claim before io.Folder.remove(_, _, _) { save_catalog returned _ }
+
+  // The new catalog has all that was given, and all that was stored and isn't replaced.
+  claim before save_catalog(_, saved) {
+    last read_catalog(_) returned was and every name: Text {
+      loses_nothing(tables_of(was, name), batch.get(name) else [], tables_of(saved, name))
+    }
+  }
 
   folder = io.Folder.open_to_edit(path) catch io.Error { reason: :missing, .. } {
     fail StoreError.not_a_store
@@ -100,9 +131,18 @@ pub fn add(path: Path, take batch: Batch, capacity: Size = readings_per_table) {
   _turn = folder.lock()
   table_folder = open_table_folder(folder)
   var contents = read_catalog(folder)
+  spec was = contents
+  spec given = batch
   var writer = TableWriter { folder: table_folder, capacity, next_id: contents.next_id }
   for name, edit fresh in batch {
     invariant every _, summaries in contents.series { is_sound_series(summaries, writer.next_id) }
+    invariant every other: Text {
+      if _rest.has(other) or not given.has(other) {
+        contents.series.get(other) == was.series.get(other)
+      } else {
+        loses_nothing(tables_of(was, other), given[other], tables_of(contents, other))
+      }
+    }
 
     if fresh.is_empty() { continue }
     put_in_order(edit fresh)
@@ -129,10 +169,21 @@ fn TableWriter.add_to_series(edit self, stored: [Summary], fresh: [Reading]) -> 
   proved require stored.is_empty() or is_sound_series(stored, @next_id)
   claim @next_id >= old @next_id
   claim if succeeds { is_sound_series(result, @next_id) }
+  claim if succeeds {
+    every reading in fresh { was_written(reading, result) }
+  }
+
+  claim if succeeds {
+    every summary in stored { was_carried_over(summary, fresh, result) }
+  }
 
   if stored.is_empty() { return @write(fresh) }
   var summaries = List<Summary>(), rest = fresh
   for at, summary in stored {
+    invariant rest.size <= fresh.size and rest == fresh[fresh.size - rest.size..]
+    invariant at < stored.size or rest.size == 0
+    invariant every i in 0..fresh.size - rest.size { was_written(fresh[i], summaries) }
+    invariant every i in 0..at { was_carried_over(stored[i], fresh, summaries) }
     invariant if at < stored.size {
       every done in summaries { done.last < stored[at].first }
     }
@@ -178,8 +229,13 @@ fn TableWriter.write(edit self, readings: [Reading]) -> List<Summary> {
     }
   }
 
+  claim if succeeds {
+    every reading in readings { was_written(reading, result) }
+  }
+
   var summaries = List<Summary>(), rest = readings
   for tables_left in reverse 1..=readings.size.ceil_div(@capacity) {
+    invariant every i in 0..readings.size - rest.size { was_written(readings[i], summaries) }
     invariant rest.size <= readings.size and rest == readings[readings.size - rest.size..]
     invariant are_in_order(summaries)
     invariant every done in summaries {

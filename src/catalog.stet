@@ -28,6 +28,12 @@ pub spec fn Catalog.is_sound(self) -> Bool {
   every _, summaries in @series { is_sound_series(summaries, @next_id) }
 }
 
+pub spec fn Catalog.lists(self, file_name: Str) -> Bool {
+  any _, summaries in @series {
+    any summary in summaries { summary.file_name() == file_name }
+  }
+}
+
 // A checksum only shows that a catalog is the one that was written, and not that it was right.
 pub fn Catalog.passes_inspection(self) -> Bool {
   claim result == @is_sound()

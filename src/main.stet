@@ -33,6 +33,9 @@ const exit_mistake: u8 = 1
 const exit_file_error: u8 = 2
 const exit_damaged: u8 = 3
 
+// Only `init` and `add` change any file, so no new command can go around their claims.
+claim never uses files except [files.read, io.Folder.lock, store.create, store.add]
+
 fn main() -> u8 {
   options = cli.read<Options>("gapfill") catch e { return cli.report(e) }
   run(options) catch failure {
@@ -93,6 +96,15 @@ fn list(snapshot: store.Snapshot, local: Zone?) {
 }
 
 fn check(snapshot: store.Snapshot, local: Zone?) -> u8 {
+  // It only passes a store if it has read every table.
+  claim if succeeds and result == 0 {
+    every _, summaries in snapshot.catalog.series {
+      every summary in summaries {
+        any store.Snapshot.read(_, opened) returned _ { opened == summary }
+      }
+    }
+  }
+
   var exit_code: u8 = 0
   for name, summaries in snapshot.catalog.series {
     for summary in summaries {

@@ -117,6 +117,11 @@ pub fn add(path: Path, take batch: Batch, capacity: Size = readings_per_table) {
   claim before save_catalog(_, _) { io.Folder.sync_all returned _ and io.Folder.sync returned _ }
   claim before io.Folder.remove(_, _, _) { save_catalog returned _ }
 
+  // It removes no table that the new catalog lists.
+  claim before io.Folder.remove(_, name, _) {
+    last save_catalog(_, saved) returned _ and not saved.lists(name)
+  }
+
   // The new catalog has all that was given, and all that was stored and isn't replaced.
   claim before save_catalog(_, saved) {
     last read_catalog(_) returned was and every name: Text {
@@ -259,11 +264,23 @@ fn TableWriter.write(edit self, readings: [Reading]) -> List<Summary> {
 
 // Fails with :busy if a snapshot is open, since that may still need them.
 fn remove_unused(table_folder: io.Folder, contents: Catalog) {
+  claim before io.Folder.remove(_, name, _) { not contents.lists(name) }
+
   _no_readers = table_folder.lock(wait: 0s)
   var used = Set<Text>()
-  for _, summaries in contents.series { used.extend(summaries.map(summary => summary.file_name())) }
+  for _, summaries in contents.series {
+    invariant every name, listed in contents.series {
+      _rest.has(name) or every summary in listed { used.has(summary.file_name()) }
+    }
+
+    names = summaries.map(summary => summary.file_name())
+    prove every at, summary in summaries { names[at] == summary.file_name() }
+    used.extend(names)
+    prove every at in 0..names.size { used.has(names[at]) }
+  }
+
   for name in table_folder.list_names() {
-    if file_trees.is_unfinished(name) or (tables.is_file_name(name) and not used.has(name)) {
+    if not used.has(name) and (tables.is_file_name(name) or file_trees.is_unfinished(name)) {
       table_folder.remove(name, durable: false)
     }
   }

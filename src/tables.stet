@@ -1,5 +1,7 @@
 // A table is a file with a run of one series' readings, and is never changed once it's written.
 // Each reading is stored as two varints: the change in time, and the change in value.
+part proofs/tables
+
 import crc
 import leb128
 import ./grid { Times }
@@ -21,6 +23,8 @@ pub spec fn Summary.describes(self, readings: [Reading]) -> Bool {
     and @count == readings.size
     and @first == readings[0].time
     and @last == readings[readings.size - 1].time
+    and readings.any(reading => reading.value == @lowest)
+    and readings.any(reading => reading.value == @highest)
     and every reading in readings { @lowest <= reading.value <= @highest }
 }
 
@@ -36,13 +40,37 @@ pub fn is_file_name(name: Str) -> Bool {
   name.strip_suffix(".table") is some(id) and id.parse_digits(10) is not none
 }
 
+// The bytes of one reading, after the one before it.
+spec fn entry(readings: [Reading], at: Int) -> [u8] {
+  reading = readings.get(at) else return []
+  previous = readings.get(at - 1) else Reading { time: 0, value: 0 }
+  leb128.encoding(leb128.zigzag(reading.time - previous.time))
+    + leb128.encoding(leb128.zigzag(reading.value - previous.value))
+}
+
+// The bytes of the first `count` readings.
+spec fn entries(readings: [Reading], count: Int) -> [u8] {
+  if count <= 0 { [] } else { entries(readings, count - 1) + entry(readings, count - 1) }
+}
+
+// Whether this is what `encode` makes of the readings.
+pub spec fn is_table_of(readings: [Reading], summary: Summary, contents: [u8]) -> Bool {
+  is_in_order(readings)
+    and contents == entries(readings, readings.size)
+    and summary.describes(readings)
+    and summary.checksum == crc.crc32c_of(0, contents)
+}
+
 pub fn encode(id: Size, readings: [Reading]) -> (Summary, List<u8>) {
   require readings.size > 0
   proved require is_in_order(readings)
-  claim result.0.id == id and result.0.describes(readings)
+  claim result.0.id == id and is_table_of(readings, result.0, result.1)
 
   var contents = List<u8>(), previous = Reading { time: 0, value: 0 }
-  for reading in readings {
+  for at, reading in readings {
+    invariant contents == entries(readings, at)
+    invariant previous == (readings.get(at - 1) else Reading { time: 0, value: 0 })
+
     leb128.put_zigzag(edit contents, reading.time - previous.time)
     leb128.put_zigzag(edit contents, reading.value - previous.value)
     previous = reading
@@ -55,15 +83,48 @@ pub fn encode(id: Size, readings: [Reading]) -> (Summary, List<u8>) {
 pub fn decode(summary: Summary, contents: [u8]) -> List<Reading>? {
   claim if result is some(decoded) { is_in_order(decoded) and summary.describes(decoded) }
 
+  // Whatever `encode` wrote reads back.
+  claim every written: List<Reading> {
+    if is_table_of(written, summary, contents) { result == written }
+  }
+
   checksum = crc.crc32c(0, contents)
   if checksum != summary.checksum { return none }
   var readings = List<Reading>(), previous = Reading { time: 0, value: 0 }, at = 0
   while at < contents.size {
+    invariant previous == (readings.last() else Reading { time: 0, value: 0 })
+    invariant every written: List<Reading> {
+      if is_table_of(written, summary, contents) {
+        readings.is_prefix_of(written) and at == entries(written, readings.size).size
+      }
+    }
+
+    prove every written: List<Reading> {
+      if is_table_of(written, summary, contents) {
+        readings.size < written.size
+          and is_next(
+            contents,
+            at,
+            previous,
+            written[readings.size],
+            entries(written, readings.size + 1).size,
+          )
+      }
+    } by {
+      next_entry(written, readings.size, previous)
+    }
+
     time = try Time.of(try add_change(previous.time, contents, edit at))
     value = try Value.of(try add_change(previous.value, contents, edit at))
     if readings.size > 0 and time <= previous.time { return none }
     previous = Reading { time, value }
     readings.push(previous)
+  }
+
+  prove every written: List<Reading> {
+    if is_table_of(written, summary, contents) { readings == written }
+  } by {
+    if readings.size < written.size { next_entry(written, readings.size, previous) }
   }
 
   if readings.is_empty() or summarize(summary.id, readings, checksum) != summary { return none }

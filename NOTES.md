@@ -25,7 +25,8 @@
 - The grid's points are the multiples of its step since the start of 1970 in UTC, whatever `--from`
   and `--zone` say. A day is 24 hours, so `--every 1d` falls at 01:00 or 02:00 in Poland.
 - Times are kept to the microsecond, in the years 0 to 9999. A column's averages can't cover more
-  than those 10,000 years.
+  than those 10,000 years. A query is refused if a column needs more than 2^56 points, which is
+  about 2,280 years at a step of a microsecond.
 - Values run from -1e12 to 1e12, with six decimal places. Extra places in the input are rounded, with
   a tie going away from zero. In interpolation and averages, a tie goes up.
 - A name is a letter, in any alphabet, and then letters, digits, `_`, `.` or `-`. Case matters.

@@ -129,6 +129,21 @@ test "a plan can reach past both ends of the calendar" with scenarios {
   })
 }
 
+test "a query with more points than can be counted is refused" with scenarios {
+  with_farm(() => {
+    too_many = "that's too many points. Use a longer step for --every"
+    (from, column, message) = each(
+      ("0000", "vent", too_many),
+      ("1000", "vent | avg 2000y", too_many),
+      ("2026", "vent | avg 2000y | avg 2000y centered", too_many),
+      ("2026", "vent | avg 9000y", "in 'vent | avg 9000y': {too_many}"),
+      ("2026", "vent | avg 9000y centered", "in 'vent | avg 9000y centered': {too_many}"),
+    )
+    period = "--from {from}-01-01T00:00Z --to 2500-01-01T00:00Z --every 1us"
+    expect run_command("{each("query", "explain")} farm {period} '{column}'") == refused(1, message)
+  })
+}
+
 test "a period with no points prints just the header" with scenarios {
   with_farm(() => {
     request = "farm --from 2027-01-07T06:01Z --to 2027-01-07T06:04Z --every 5m 'vent | hold 6h'"

@@ -6,6 +6,7 @@ import ./conditions { Comparison, Condition }
 import ./filling { Fill }
 import ./grid { points_between }
 import ./notation { Mistake, parse_name, parse_span, parse_time, parse_value }
+import ./planner { spread }
 import ./query { Column, Filter, Query }
 import ./readings { Span }
 
@@ -29,6 +30,11 @@ pub Request is cli.Cli {
 }
 
 pub fn parse_query(request: Request, local: Zone? = none) -> Query {
+  // The points that a column needs fit in a Size.
+  claim if succeeds {
+    every column in result.columns { result.points.count + spread(column.windows) <= 1 << 56 }
+  }
+
   from = parse_time(request.from, local)
   to = parse_time(request.to, local)
   if to < from { fail Mistake { message: "--to is earlier than --from" } }
@@ -40,6 +46,11 @@ pub fn parse_query(request: Request, local: Zone? = none) -> Query {
   filters = request.filters.map(text => parse_filter(text, columns) catch e {
     fail Mistake { message: "in '{text}': {e.message}" }
   })
+
+  count = to.ceil_div(step) - from.ceil_div(step)
+  for column in columns {
+    check_point_count(count + column.windows.sum(window => window.before + window.after))
+  }
 
   parsed = Query { points: points_between(from, to, step), columns, filters }
   var seen = Set<Text>()
@@ -69,8 +80,9 @@ fn parse_column(text: Str, step: Span) -> Column {
       ["keep", ..] => add_keep(edit column, parse_condition(operator.trim().trim_prefix("keep")))
       ["hold", limit] => set_fill(edit column, :hold(parse_span(limit)))
       ["linear", limit] => set_fill(edit column, :linear(parse_span(limit)))
-      ["avg", length] => column.windows.push(trailing_window(parse_span(length), step))
-      ["avg", length, "centered"] => column.windows.push(centered_window(parse_span(length), step))
+      ["avg", length] => column.windows.push(trailing_window(parse_length(length, step), step))
+      ["avg", length, "centered"] =>
+        column.windows.push(centered_window(parse_length(length, step), step))
       else => fail Mistake {
         message: "'{operator.trim()}' isn't one of keep > N, hold LIMIT, linear LIMIT or avg LENGTH [centered]",
       }
@@ -86,6 +98,19 @@ fn parse_column(text: Str, step: Span) -> Column {
   }
 
   column
+}
+
+fn parse_length(text: Str, step: Span) -> Span {
+  length = parse_span(text)
+  check_point_count(length / step)
+  length
+}
+
+// It takes over 2,000 years at a step of a microsecond to fail this.
+fn check_point_count(count: Int) {
+  if Size.of(count) is none {
+    fail Mistake { message: "that's too many points. Use a longer step for --every" }
+  }
 }
 
 // Reads `NAME COMPARISON NUMBER`.

@@ -1,3 +1,5 @@
+import ./planner
+
 const minute = 60_000_000
 
 fn request(take columns: List<Text>) -> Request {
@@ -57,4 +59,21 @@ test "a filter has to compare one of the columns with a number" {
 test "a keep that's written after filling or averaging isn't moved ahead of it" {
   expect complaint("a | {each("hold 1h", "linear 1h", "avg 1h")} | keep > 0")
     == "keep drops readings, so it has to come first. To filter the results, use --where"
+}
+
+test "the most extreme queries are either refused or planned" {
+  lengths = ["1us", "1d", "2283y", "2284y", "5000y", "10000y"]
+  column = "a | linear {each("1us", "10000y")} | avg {each(lengths)} | avg {each(lengths)} centered"
+  (from, to) = each(("0000", "0000"), ("0000", "9999"), ("9998", "9999"))
+  parsed = parse_query(Request {
+    from: "{from}-01-01T00:00Z",
+    to: "{to}-12-31T00:00Z",
+    every: each("1us", "1s", "10000y"),
+    columns: [column],
+  }) catch e {
+    expect e.message.contains("too many points") or e.message.contains("more than 10,000 years")
+    return
+  }
+
+  expect planner.needs(parsed.columns[0], parsed.points).points.count >= parsed.points.count
 }

@@ -1,9 +1,10 @@
 // Compares whole queries with a model that has no planner, tables or batches. It's written from the
 // README's words, in seconds, and mustn't call the code's filling or averaging.
+import io
 import system { FakeDisk }
 import ./parsing { Request, parse_query }
 import ./readings { Reading }
-import ./store
+import ./store { StoreError }
 
 with Fs, Disk, FileInfo, FileControl = FakeDisk.new()
 
@@ -181,4 +182,90 @@ test "every period matches the model" (
 
     expect result_of(snapshot, request, batch) == expected
   }
+}
+
+type Damage = removed | emptied | changed
+
+fn damage_tables(snapshot: Snapshot, damage: Damage, is_chosen: fn(Summary) -> Bool) {
+  for summary in snapshot.catalog.series["air"] {
+    if not is_chosen(summary) { continue }
+    path: Path = "farm/tables/{summary.file_name()}"
+    var contents = io.read(path)
+    contents[contents.size - 1] ^= 1
+    match damage {
+      :removed => io.remove(path)
+      :emptied => io.save(path, "")
+      :changed => io.save(path, contents)
+    }
+  }
+}
+
+fn request_for(column: ModelColumn, step: Step, from: Int, to: Int) -> Request {
+  Request {
+    from: time_text(from),
+    to: time_text(to),
+    every: "{step}s",
+    columns: [column.text("a")],
+  }
+}
+
+test "a damaged table never alters a row, and only an error cuts the rows short" (
+  extra: Logged,
+  column: ModelColumn,
+  step: Step,
+  batch: Length,
+  damage: Damage,
+  position: u8,
+) {
+  snapshot = store_of(with_usual_readings(extra))
+  request = request_for(column, step, -25, 25)
+  whole = result_of(snapshot, request, batch)
+  summaries = snapshot.catalog.series["air"]
+  victim = summaries[Int(position) % summaries.size]
+  damage_tables(snapshot, damage, summary => summary == victim)
+
+  var output = List<u8>()
+  run(
+    snapshot,
+    parse_query(request),
+    none,
+    batch,
+    piece => output.extend(piece),
+  ) catch StoreError(e) {
+    expect e == :damaged("tables/{victim.file_name()}")
+    expect output.ends_with("\n") and "{whole.join("\n")}\n".starts_with(output.utf8_lossy())
+    return
+  }
+
+  expect output.utf8_lossy() == "{whole.join("\n")}\n"
+}
+
+// The reach is worked out from the README's words, and not by the planner.
+test "damage beyond a query's reach doesn't disturb it" (
+  extra: Logged,
+  column: ModelColumn,
+  step: Step,
+  point: Level,
+  batch: Length,
+) {
+  var earliest = Int(point) * step, latest = earliest
+  request = request_for(column, step, earliest, latest + 1)
+  for average in column.averages {
+    half = average.length / 2 / step * step
+    earliest -= if average.is_centered { half } else { (average.length - 1) / step * step }
+    latest += if average.is_centered { half } else { 0 }
+  }
+
+  if column.fill is :hold(limit) { earliest -= limit }
+  if column.fill is :linear(limit) {
+    (earliest, latest) = (earliest - limit + 1, latest + limit - 1)
+  }
+
+  snapshot = store_of(with_usual_readings(extra))
+  whole = result_of(snapshot, request, batch)
+  damage_tables(snapshot, :removed, summary => {
+    summary.last < earliest * 1_000_000 or latest * 1_000_000 < summary.first
+  })
+
+  expect result_of(snapshot, request, batch) == whole
 }

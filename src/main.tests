@@ -51,6 +51,20 @@ test "readings are added and corrected, and a second init keeps them" with scena
   })
 }
 
+test "the later of two rows wins, both are counted, and case matters in a name" with scenarios {
+  with_farm(() => {
+    rows = "2027-01-07T06:00:00Z,Vent,2\n2027-01-07T07:00:00+01:00,Vent,1"
+    expect run_command("add farm", input: "time,series,value\n{rows}")
+      == printed(["added 2 readings"])
+    expect run_command("list farm") == printed([
+      "series,readings,first,last,lowest,highest",
+      "Vent,1,2027-01-07T06:00:00Z,2027-01-07T06:00:00Z,1,1",
+      "humidity,4,2027-01-07T05:58:00Z,2027-01-07T06:40:00Z,80,92",
+      "vent,2,2027-01-07T05:00:00Z,2027-01-07T06:12:00Z,20,60",
+    ])
+  })
+}
+
 const half_hour = "--from 2027-01-07T06:00:00Z --to 2027-01-07T06:30:00Z --every 5m"
 
 test "a query fills its edges from readings outside the period" with scenarios {
@@ -94,6 +108,21 @@ test "the grid stays regular through the night when the clocks go back" with sce
       "2026-10-25T02:00:00+01:00,82.5,filled",
       "2026-10-25T03:00:00+01:00,83.5,measured",
     ])
+  })
+}
+
+test "a daily grid is aligned to UTC, whatever the zone" with scenarios {
+  with_farm(() => {
+    request =
+      "farm --zone Europe/Warsaw --from 2027-01-07 --to 2027-01-09 --every 1d 'vent | hold 1d'"
+    expect run_command("query {request}") == printed([
+      "time,vent,vent_label",
+      "2027-01-07T01:00:00+01:00,,unknown",
+      "2027-01-08T01:00:00+01:00,60,filled",
+    ])
+    expect run_command("explain {request}").stdout.contains(
+      "  hold 24h0m0s: needs readings from 2027-01-06T01:00:00+01:00 to 2027-01-08T01:00:00+01:00\n"
+    )
   })
 }
 

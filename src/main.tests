@@ -158,6 +158,8 @@ test "a plan can reach past both ends of the calendar" with scenarios {
   })
 }
 
+// There's no store named shed. With a real one, a damaged copy of these arguments that's just
+// within the limit would set off a query of trillions of points.
 test "a query with more points than can be counted is refused" with scenarios {
   with_farm(() => {
     too_many = "that's too many points. Use a longer step for --every"
@@ -169,7 +171,7 @@ test "a query with more points than can be counted is refused" with scenarios {
       ("2026", "vent | avg 9000y centered", "in 'vent | avg 9000y centered': {too_many}"),
     )
     period = "--from {from}-01-01T00:00Z --to 2500-01-01T00:00Z --every 1us"
-    expect run_command("{each("query", "explain")} farm {period} '{column}'") == refused(1, message)
+    expect run_command("{each("query", "explain")} shed {period} '{column}'") == refused(1, message)
   })
 }
 

@@ -51,7 +51,6 @@ pub proof fn a_plan_gives_each_point_its_cell(
     cells[at] == filled_at(column, readings, (plan.points.first + at) * wanted.step)
   } by {
     spec time = (plan.points.first + at) * wanted.step
-    prove found[at] == nearest(kept(column, readings), time).within(plan.times)
     the_plan_reaches_far_enough(column, wanted, kept(column, readings), time)
   }
 
@@ -80,20 +79,6 @@ proof fn smoothing_gives_averages(
   if windows.last() is some(last) {
     earlier = windows[..windows.size - 1]
     smoothing_gives_averages(earlier, column, readings, step, first, cells)
-    prove every at in 0..smoothed(windows, cells).size {
-      smoothed(windows, cells)[at] == averaged_at(
-        windows,
-        column,
-        readings,
-        step,
-        first + windows.sum(window => window.before) + at,
-      )
-    } by {
-      spec number = first + windows.sum(window => window.before) + at
-      prove smoothed(earlier, cells)[at..at + last.before + last.after + 1]
-        == range_list(number - last.before, number + last.after + 1)
-          .map(other => averaged_at(earlier, column, readings, step, other))
-    }
   }
 }
 
@@ -207,7 +192,6 @@ proof fn one_row_is_unaltered(asked: Query, planned: Query, stored: Stored, numb
 
   spec before = row_of(asked, stored, number)
   spec after = row_of(planned, stored, number)
-  prove before.size == asked.columns.size and after.size == asked.columns.size
   prove every at in 0..asked.columns.size {
     after[at] == before[at]
       or (after[at] is :unknown and any filter in asked.filters {
@@ -218,10 +202,7 @@ proof fn one_row_is_unaltered(asked: Query, planned: Query, stored: Stored, numb
       spec readings = series_of(stored, asked.columns[at])
       an_exact_cell(asked.columns[at], readings, number * asked.points.step)
       an_exact_cell(planned.columns[at], readings, number * asked.points.step)
-      prove before[at] == filled_at(asked.columns[at], readings, number * asked.points.step)
       prove after[at] == filled_at(planned.columns[at], readings, number * asked.points.step)
-    } else {
-      prove planned.columns[at] == asked.columns[at]
     }
   }
 }

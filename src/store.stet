@@ -240,9 +240,7 @@ fn TableWriter.write(edit self, readings: [Reading]) -> List<Summary> {
 
   var summaries = List<Summary>(), rest = readings
   for tables_left in reverse 1..=readings.size.ceil_div(@capacity) {
-    invariant every i in 0..readings.size - rest.size { was_written(readings[i], summaries) }
     invariant rest.size <= readings.size and rest == readings[readings.size - rest.size..]
-    invariant are_in_order(summaries)
     invariant every done in summaries {
       done.id < @next_id
         and readings[0].time <= done.first

@@ -29,6 +29,8 @@ proof fn next_entry(readings: [Reading], done: Int, previous: Reading) {
   spec value = leb128.zigzag(readings[done].value - previous.value)
   spec middle = at + leb128.encoding(time).size
   entries_grow(readings, done + 1, readings.size)
+
+  // An entry is two varints, and each reads back whatever follows it.
   prove entries(readings, done + 1)
     == entries(readings, done) + leb128.encoding(time) + leb128.encoding(value)
   leb128.reads_back(contents[at..], time)

@@ -1,4 +1,5 @@
 import system { FakeDisk }
+import tasks
 import ./readings { Value }
 
 with Fs, Disk, FileInfo, FileControl = FakeDisk.new()
@@ -93,4 +94,17 @@ test "a series with no readings isn't listed" {
   create("farm")
   add("farm", Map.of_pairs([("air", List<Reading>())]))
   expect open("farm").catalog.series.is_empty()
+}
+
+// A slow init could otherwise save its empty catalog over the other logger's readings.
+test "loggers that each make the store and then add to it lose nothing" {
+  simulate(only: [], () => {
+    _ = tasks.map(Sensor.all, sensor => {
+      create("farm")
+      add("farm", batch_of([(sensor, 1, 10)]))
+    })
+  })
+
+  snapshot = open("farm")
+  expect Sensor.all.all(sensor => snapshot.all_of(sensor) == [Reading { time: 1, value: 10 }])
 }

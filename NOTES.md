@@ -39,4 +39,6 @@
 - Only `init` makes a store, and running it again changes nothing.
 - A query sees the store as it was when it began. If it meets a damaged table, it stops with exit
   code 3, and the rows that it has already printed are right but incomplete.
+- A catalog that can't be right, such as one whose tables overlap, is damage even if its checksum is
+  good. Every command then exits with 3.
 - `add` refuses a file whose readings would go into a damaged table.

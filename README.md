@@ -73,22 +73,52 @@ it all as one file took 14 s and 1.5 GB, since `add` holds its file in memory. A
 about 45 bytes for each point in its window.
 
 ## What's proved
-- A column's cells for a shorter period are exactly those cut from a longer one, and each point is
-  filled as if the whole series had been read. That's given the right readings on each side of each
-  point. Finding those in the tables is only tested.
+src/meaning.stet says what a query's rows are, from the readings alone. The proofs about queries
+start from the parsed query and stop at the cells that are handed on to be written as CSV. They
+suppose that each table which is read has its series' readings for its times, and that the catalog
+gives the right times and range of values for those that are skipped. No proof says that a command
+succeeds, or rules out a panic.
+
+**Queries**
+- Each cell is the one that the whole series gives at that point, whatever the period, and whichever
+  tables are skipped. So a shorter period is exactly a cut of a longer one.
+- A query that succeeds covers every point of its period once, in order. A row is shown just if its
+  finished cells pass every filter. If a query fails, the rows before that are still right, so a
+  table that can't be read never turns into a gap.
 - A point is filled if its gap is within the limit, and never otherwise. It's measured only if
   there's a reading at that time. A filled value is the held one, or is on the line between its two
   readings to the nearest millionth.
-- An average is its window's mean to the nearest millionth, and has the weakest label in it.
-- The planner leaves a column that's filled or averaged as it was written. Where it does move a
-  filter, the same cells pass it.
-- Merging readings into a table keeps them in order, and loses none but those that are replaced.
-- `add` syncs before it replaces the catalog, and removes no table until it has replaced it.
+- An average is its window's mean to the nearest millionth. However many averages a column has, a
+  cell has the weakest label of the points that they cover.
+- The optimized query shows the same rows as the one that was asked, with any number of filters. A
+  column that's filled or averaged is left as it was written.
+- A plan's times are no wider than they have to be: for some series, a reading at either end changes
+  the result. That leaves out a plan that reaches the ends of the calendar, and a column that keeps
+  no value at all. A query opens no table that's wholly outside its columns' times.
+
+**The store**
+- The catalog that `add` saves lists a table for each reading that it was given, with the later row
+  winning, and for each stored reading that wasn't replaced. A table's bytes decode to the readings
+  that they were made from. That those bytes reach the disk is only tested.
+- In every catalog that's saved, a series' tables are in time order and never overlap, and each id is
+  below the next one to be given out.
+- `add` syncs before it replaces the catalog. It removes no table until it has replaced it, and none
+  that the new one lists. Only `init` and `add` change files.
+- `check` passes a store only if it has read every table.
+
+## What's checked at run time
+- The catalog and each table have a checksum, which is checked on every read. A table also has to
+  be in order, and to match what the catalog says of it.
+- Every command that reads the catalog, including `check`, reports it as damaged if its tables are
+  out of order or overlap, if a series has none, or if an id hasn't been given out yet.
 
 ## What's only tested
 - Whole queries, from their text to their CSV, are compared with a plain model on generated data.
-  That covers seeking, skipping tables, batches, comparisons and filters.
-- That the plan reaches no further than it has to is tested by examples.
+  Only tests cover parsing, what each comparison means, writing the CSV, `explain` and `list`.
+- That what's added is what's read later, with nothing made up, is compared with a plain map.
 - That a file is added whole or not at all, and stays once it's acknowledged, is tested with a
   simulated kill, power cut and failing disk at each file operation, and with two commands at once.
-- The file formats, CSV input and time zones are tested. Checksums are checked on every read.
+- That a changed, emptied or missing file is noticed is tested, and so is that a query isn't
+  disturbed by damage beyond its reach.
+- That a query skips the tables within its reach that it can do without is tested by examples.
+- The catalog's format, CSV input and time zones are tested.

@@ -1,4 +1,5 @@
-// The rules that compare two runs of the planner. Nothing here is built into the program.
+// The rules that tie the planner to what a query means, or compare two runs of it. Nothing here is
+// built into the program.
 import ./averages { Window }
 import ./cells { Cell }
 import ./conditions { Condition }

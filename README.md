@@ -100,8 +100,8 @@ succeeds, or rules out a panic.
 - The catalog that `add` saves lists a table for each reading that it was given, with the later row
   winning, and for each stored reading that wasn't replaced. A table's bytes decode to the readings
   that they were made from. That those bytes reach the disk is only tested.
-- In every catalog that's saved, a series' tables are in time order and never overlap, and each id is
-  below the next one to be given out.
+- In every catalog that's saved, a series' tables are in time order and never overlap, and each id
+  is below the next one to be given out.
 - `add` syncs before it replaces the catalog. It removes no table until it has replaced it, and none
   that the new one lists. Only `init` and `add` change files.
 - `check` passes a store only if it has read every table.

@@ -108,3 +108,17 @@ test "loggers that each make the store and then add to it lose nothing" {
   snapshot = open("farm")
   expect Sensor.all.all(sensor => snapshot.all_of(sensor) == [Reading { time: 1, value: 10 }])
 }
+
+test "a file that's too large for the disk doesn't keep a small one out" {
+  create("farm")
+  add("farm", batch_of([(:air, 0, 10)]), capacity: 2)
+  Fs.free_bytes = 200
+  large = List.filled_by(1000, time => Reading { time, value: 10 })
+  expect add("farm", Map.of_pairs([("compost", large)]), capacity: 2) fails io.Error {
+    reason: :full,
+    ..,
+  }
+
+  add("farm", batch_of([(:air, 1, 20)]), capacity: 2)
+  expect open("farm").all_of(:air).map(reading => reading.value) == [10, 20]
+}

@@ -122,3 +122,53 @@ test "a file that's too large for the disk doesn't keep a small one out" {
   add("farm", batch_of([(:air, 1, 20)]), capacity: 2)
   expect open("farm").all_of(:air).map(reading => reading.value) == [10, 20]
 }
+
+type FewBytes = Int where 0 <= it < 300
+type FewChanges = Int where 0 <= it < 30
+type Mishap = low_space(FewBytes) | failed_change(FewChanges) | power_cut(FewChanges) | slow_reader
+
+fn add_despite(mishap: Mishap, take batch: Batch) {
+  _reader = if mishap is :slow_reader { some(open("farm")) } else { none }
+  match mishap {
+    :low_space(bytes) => Fs.free_bytes = bytes
+    :failed_change(after) => Fs.failing_changes = [after]
+    :power_cut(after) => Disk.power_loss_after = after
+    :slow_reader => {}
+  }
+
+  add("farm", batch, capacity: 2) catch io.Error(_) {}
+  if mishap is :power_cut(after) { Disk.restart(after) }
+  Disk.power_loss_after = -1
+  Fs.failing_changes = []
+  Fs.free_bytes = 1_000_000
+}
+
+fn all_readings() -> List<List<Reading>> {
+  snapshot = open("farm")
+  Sensor.all.map(sensor => snapshot.all_of(sensor))
+}
+
+test "whatever came before, an add that finds the disk full frees every unused file and no other" (
+  history: List<(Mishap, List<(Sensor, FewTimes, Value)>)>,
+  room: FewBytes,
+  seed: u8,
+) {
+  create("farm")
+  for (mishap, entries) in history { add_despite(mishap, batch_of(entries)) }
+  before = all_readings()
+
+  Fs.free_bytes = room
+  large = List.filled_by(200, time => Reading { time, value: 10 })
+  expect add("farm", Map.of_pairs([("air", large)]), capacity: 20) fails io.Error {
+    reason: :full,
+    ..,
+  }
+
+  listed = open("farm").catalog.series.values().flat_map(list => list.map(each => each.file_name()))
+  expect io.list_names("farm/tables") == listed.sorted()
+  expect all_readings() == before
+
+  // The catalog that a power cut leaves has to be the one whose tables were kept.
+  Disk.restart(seed)
+  expect all_readings() == before
+}

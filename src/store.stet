@@ -3,7 +3,8 @@
 // A change writes new tables, syncs them, replaces the catalog, and only then removes the tables
 // that it replaced. So a crash at any point leaves either the old catalog or the new one, with all
 // of its tables. Writers take turns by locking the folder. Readers share a lock on tables/, which
-// only holds off the removals, so a slow query never holds up a logger.
+// only holds off the removals, so a slow query never holds up a logger. A change that finds the
+// disk full also removes the unused tables, which could otherwise keep every later change out.
 import file_trees
 import io
 import ./catalog { Catalog, are_in_order, is_sound_series }
@@ -110,16 +111,24 @@ spec fn loses_nothing(stored: [Summary], given: [Reading], summaries: [Summary])
 
 spec fn tables_of(contents: Catalog, name: Str) -> [Summary] { contents.series.get(name) else [] }
 
+// Whether a catalog that was read after any failed save, and then synced, doesn't list this file.
+spec fn is_durably_unlisted(name: Str) -> Bool {
+  last read_catalog(_) returned current
+    and not current.lists(name)
+    and (after save_catalog(_, _) failed _ { read_catalog returned _ })
+    and after read_catalog(_) returned _ { io.Folder.sync returned _ }
+}
+
 // Adds the whole batch or none of it. It's durable once this returns.
 pub fn add(path: Path, take batch: Batch, capacity: Size = readings_per_table) {
   require capacity > 0
   claim if succeeds { save_catalog returned _ }
   claim before save_catalog(_, _) { io.Folder.sync_all returned _ and io.Folder.sync returned _ }
-  claim before io.Folder.remove(_, _, _) { save_catalog returned _ }
 
-  // It removes no table that the new catalog lists.
+  // It removes no table that the catalog lists. That's the new one, if it was saved.
   claim before io.Folder.remove(_, name, _) {
-    last save_catalog(_, saved) returned _ and not saved.lists(name)
+    (last save_catalog(_, saved) returned _ and not saved.lists(name))
+      or (not save_catalog returned _ and is_durably_unlisted(name))
   }
 
   // The new catalog has all that was given, and all that was stored and isn't replaced.
@@ -135,6 +144,25 @@ pub fn add(path: Path, take batch: Batch, capacity: Size = readings_per_table) {
 
   _turn = folder.lock()
   table_folder = open_table_folder(folder)
+  contents = commit(folder, table_folder, batch, capacity) catch io.Error(e) {
+    if e.reason is :full {
+      free_space(folder, table_folder) catch io.Error(f) { warn_of_unused(f) }
+    }
+
+    fail e
+  }
+
+  // The readings are safe by now, and the next change removes whatever this one leaves.
+  remove_unused(table_folder, contents) catch e { warn_of_unused(e) }
+}
+
+// Writes the batch's tables and then the catalog, which it returns.
+inline fn commit(
+  folder: io.Folder,
+  table_folder: io.Folder,
+  take batch: Batch,
+  capacity: Size,
+) -> Catalog {
   var contents = read_catalog(folder)
   spec was = contents
   spec given = batch
@@ -159,11 +187,19 @@ pub fn add(path: Path, take batch: Batch, capacity: Size = readings_per_table) {
   table_folder.sync()
   contents.next_id = writer.next_id
   save_catalog(folder, contents)
+  contents
+}
 
-  // The readings are safe by now, and the next change removes whatever this one leaves.
-  remove_unused(table_folder, contents) catch e {
-    if e.reason is not :busy { Log.line("gapfill: old tables weren't removed: {e}") }
-  }
+// A change that failed or was killed may have replaced the catalog without syncing it. So this
+// reads it afresh, and makes sure that a power cut can't bring back one that lists other tables.
+fn free_space(folder: io.Folder, table_folder: io.Folder) {
+  contents = read_catalog(folder)
+  folder.sync()
+  remove_unused(table_folder, contents)
+}
+
+fn warn_of_unused(e: io.Error) {
+  if e.reason is not :busy { Log.line("gapfill: old tables weren't removed: {e}") }
 }
 
 type TableWriter { folder: read io.Folder, capacity: Size, next_id: Size, written: List<Text> = [] }

@@ -20,3 +20,18 @@ diff - out <<'END'
 series,readings,first,last,lowest,highest
 air,20,2027-01-07T06:10:00Z,2027-01-07T06:29:00Z,10,29
 END
+
+# Output that can't be written gives exit code 2, and says why.
+on_full_disk() {
+  code=0
+  "$PROGRAM" "$@" > /dev/full 2> err || code=$?
+  echo 'gapfill: standard output: the disk is full' | diff - err
+  test "$code" -eq 2
+}
+
+period='--from 2027-01-07T06:00Z --to 2027-01-07T07:00Z --every 5m'
+on_full_disk query farm $period air
+on_full_disk explain farm $period air
+on_full_disk list farm
+on_full_disk check farm
+echo time,series,value | on_full_disk add farm

@@ -48,6 +48,9 @@ fn main() -> u8 {
 }
 
 fn run(options: Options) -> u8 {
+  // A plain print can't fail, so losing one would end the program as if it had crashed.
+  claim never uses Console except [io.with_stdout, io.write_stdout]
+
   local = options.zone.map(name => parse_zone(name))
   match options.command {
     :init(dir) => store.create(dir.path())

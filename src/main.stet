@@ -70,7 +70,7 @@ fn add(dir: Path, file: Path?, local: Zone?) {
   batch = importer.finish()
   count = batch.map((_, readings) => readings.size).sum()
   store.add(dir, batch)
-  Console.print("added {count.with_noun("reading", "readings")}")
+  print("added {count.with_noun("reading", "readings")}")
 }
 
 fn query(dir: Path, request: Request, local: Zone?) {
@@ -89,12 +89,12 @@ fn explain(dir: Path, request: Request, local: Zone?) {
 }
 
 fn list(snapshot: store.Snapshot, local: Zone?) {
-  Console.print("series,readings,first,last,lowest,highest")
+  print("series,readings,first,last,lowest,highest")
   for name in snapshot.catalog.series.keys().sorted() {
     total = snapshot.catalog.total_of(name) else panic("a listed series has a table")
     times = "{format_time(total.first, local)},{format_time(total.last, local)}"
     values = "{format_value(total.lowest)},{format_value(total.highest)}"
-    Console.print("{name},{total.count},{times},{values}")
+    print("{name},{total.count},{times},{values}")
   }
 }
 
@@ -118,9 +118,11 @@ fn check(snapshot: store.Snapshot, local: Zone?) -> u8 {
     }
   }
 
-  if exit_code == 0 { Console.print("ok") }
+  if exit_code == 0 { print("ok") }
   exit_code
 }
+
+fn print(line: Str) { io.with_stdout(write => write("{line}\n")) }
 
 fn report_store_error(e: StoreError) -> u8 {
   report(if e is :damaged(_) { exit_damaged } else { exit_file_error }, e.message())

@@ -284,3 +284,10 @@ test "two commands at once act as if one ran after the other" (
 ) with scenarios {
   with_farm(() => check_concurrent(first.arguments, second.arguments, reads: reads))
 }
+
+test "a store that's being made isn't called damaged" with scenarios {
+  with_farm(() => {
+    write_file("shed/notes.txt", "")
+    check_concurrent("check shed", "init shed", reads: ["check shed"])
+  })
+}

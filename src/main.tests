@@ -1,8 +1,9 @@
 // These tests run the real main on a simulated machine.
 import server/scenarios {
-  CommandResult, check_all_or_nothing, check_concurrent, read_file_bytes, remove_file, run_command,
-  write_file,
+  CommandResult, check_all_or_nothing, check_concurrent, main_host, read_file_bytes, remove_file,
+  run_command, write_file,
 }
+import tasks
 import ./catalog
 import ./tables
 
@@ -289,5 +290,24 @@ test "a store that's being made isn't called damaged" with scenarios {
   with_farm(() => {
     write_file("shed/notes.txt", "")
     check_concurrent("check shed", "init shed", reads: ["check shed"])
+  })
+}
+
+test "a reader that races with the first writers sees no store or a sound one" with scenarios {
+  with_farm(() => {
+    // An init that was killed may have left the second of these.
+    folder = each("shed", "shed/tables")
+    main_host().edit_disk(disk => disk.folders[folder] = true)
+    no_store = refused(2, "there's no store in that folder. To make one, run gapfill init")
+    simulate(only: [], () => {
+      _ = tasks.map([true, false], is_writer => if is_writer {
+        expect run_command("init shed") == CommandResult {}
+        expect run_command("add shed later.csv") == printed(["added 2 readings"])
+      } else {
+        for _ in 0..3 {
+          expect [no_store, printed(["ok"])].has(run_command("check shed"))
+        }
+      })
+    })
   })
 }

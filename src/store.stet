@@ -320,13 +320,12 @@ fn remove_unused(table_folder: io.Folder, contents: Catalog) {
   }
 }
 
+// A store gets tables/, then its catalog, and then tables. So a missing part has been lost if the
+// next one is there. But readers don't wait for writers, so both may just have been made.
 fn open_table_folder(folder: io.Folder) -> io.Folder {
   folder.subfolder("tables") catch io.Error { reason: :missing, .. } {
-    fail if folder.exists("catalog") {
-      StoreError.damaged("tables")
-    } else {
-      StoreError.not_a_store
-    }
+    is_lost = folder.exists("catalog") and not folder.exists("tables")
+    fail if is_lost { StoreError.damaged("tables") } else { StoreError.not_a_store }
   }
 }
 
@@ -334,8 +333,9 @@ fn read_catalog(folder: io.Folder) -> Catalog {
   claim if succeeds { result.is_sound() }
 
   contents = folder.read("catalog") catch io.Error { reason: :missing, .. } {
-    is_new = folder.list_names("tables").is_empty()
-    fail if is_new { StoreError.not_a_store } else { StoreError.damaged("catalog") }
+    // As in `open_table_folder`, it has to look again after seeing the next part.
+    is_lost = not folder.list_names("tables").is_empty() and not folder.exists("catalog")
+    fail if is_lost { StoreError.damaged("catalog") } else { StoreError.not_a_store }
   }
 
   if catalog.decode(contents) is some(decoded) and decoded.passes_inspection() { return decoded }

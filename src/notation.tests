@@ -1,11 +1,12 @@
 test parse_value {
-  "21.5"         => 21_500_000
-  "-.25"         => -250_000
-  "1e12"         => 1_000_000_000_000_000_000
-  "21.299999237" => 21_299_999
-  "0.0000005"    => 1
-  "-0.9999995"   => -1_000_000
-  "4e-9999"      => 0
+  "21.5"                   => 21_500_000
+  "-.25"                   => -250_000
+  "1e12"                   => 1_000_000_000_000_000_000
+  "21.299999237"           => 21_299_999
+  "0.0000005"              => 1
+  "-0.9999995"             => -1_000_000
+  "4e-9999"                => 0
+  "2.15000000000000E+0001" => 21_500_000
 }
 
 test "what isn't a number in range is refused" {

@@ -16,6 +16,22 @@ test "what isn't a number in range is refused" {
 
 test "a value reads back" (value: Value) { expect parse_value(format_value(value)) == value }
 
+type Zeros = Int where 0 <= it <= 6
+type Places = Int where 0 <= it <= 40
+
+test "a value is the same wherever its point is, and however it's padded" (
+  value: Value,
+  shift: Places,
+  trailing: Zeros,
+  exponent_width: Zeros,
+) {
+  digits = "{value.abs().zero_pad(40)}{"0".repeat(trailing)}"
+  exponent = 34 - shift
+  sign = if value < 0 { "-" } else { "" }
+  power = "{if exponent < 0 { "-" } else { "+" }}{exponent.abs().zero_pad(exponent_width)}"
+  expect parse_value("{sign}{digits[..shift]}.{digits[shift..]}E{power}") == value
+}
+
 test "a time reads back" (at: Time) { expect parse_time(format_time(at)) == at }
 
 expect format_value(100_000_000) == "100"

@@ -86,14 +86,19 @@ pub fn parse_value(text: Str) -> Value {
   fail Mistake { message: "{text} is out of range, which is -1e12 to 1e12" }
 }
 
-// Returns the millionths in a number that has more places than that, or none if it's too large.
+// Returns the nearest millionths to any number, or none if it's too large. It's slower than
+// `decimal.read`, which refuses extra places and an exponent of over three digits.
 fn rounded(number: decimal.Written) -> Int? {
   (digits, exponent) = number.significant()
   kept = digits.size + exponent + places
   if kept < 0 { return 0 }
-  first_dropped = try digits.get(kept)
-  whole = try "0{digits[..kept]}".to_int()
-  size = try whole.checked_add(Int(first_dropped >= '5'))
+  whole = try "0{digits.first_bytes(kept)}".to_int()
+  size = if digits.get(kept) is some(first_dropped) {
+    try whole.checked_add(Int(first_dropped >= '5'))
+  } else {
+    try whole.checked_mul(try 10.checked_pow(kept - digits.size))
+  }
+
   if number.is_negative { -size } else { size }
 }
 

@@ -67,3 +67,8 @@ expect parse_zone("Warsaw") fails Mistake { .. }
 expect parse_time(
   each("yesterday", "1799301600", "2027-02-30T00:00Z", "0000-01-01T00:00+01:00")
 ) fails Mistake { .. }
+
+test "a length that isn't a whole number of microseconds is refused" {
+  text = each("1500ns", "0.0000015s", "1.5 usec", "+1d1ns", "PT0.0000015S")
+  expect parse_span(text) fails Mistake { message: "{text} isn't a whole number of microseconds" }
+}

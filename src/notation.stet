@@ -67,7 +67,10 @@ pub fn format_time(at: Time, local: Zone? = none) -> Text {
 
 pub fn parse_span(text: Str) -> Span {
   if time.parse_duration(text) is some(length) and Span.of(length.micros()) is some(span) {
-    return span
+    // The parser rounds down, so a length that it has rounded doesn't mirror its negative.
+    negative = time.parse_duration("-{text.trim_prefix("+").replace(" ", "")}")
+    if negative?.micros() == -span { return span }
+    fail Mistake { message: "{text} isn't a whole number of microseconds" }
   }
 
   fail Mistake { message: "'{text}' isn't a length of time such as 90s, 15m, 1h30m or 2d" }

@@ -22,6 +22,14 @@ test "a file with semicolons may have decimal commas" {
   expect read_all("time;series;value\n1970-01-01T01:00:01+01:00;air;17,5") == air_at_one_second
 }
 
+test "a semicolon in another column's name, or a blank first line, doesn't change the separator" {
+  text = each(
+    "time,series,value,\"note; optional\"\n1970-01-01T00:00:01Z,air,17.5,",
+    "\ntime;series;value\n1970-01-01T00:00:01Z;air;17,5",
+  )
+  expect read_all(text) == air_at_one_second
+}
+
 test complaint {
   "time,series,value\n1,a\"b,2" => "line 2: {csv.ErrorKind.bare_quote.message()}"
   ""                            => "the input is empty"

@@ -30,6 +30,41 @@ test "a semicolon in another column's name, or a blank first line, doesn't chang
   expect read_all(text) == air_at_one_second
 }
 
+table Mark  | text: Str {
+  letter    | "x"
+  space     | " "
+  comma     | ","
+  semicolon | ";"
+  quote     | "\""
+  newline   | "\n"
+}
+
+type Position = Int where 0 <= it <= 3
+
+test "another column is ignored, whatever it's called and wherever it is" (
+  marks: List<Mark>,
+  at: Position,
+  blank_lines: Position,
+  has_semicolons: Bool,
+) {
+  other = marks.map(mark => mark.text).join("")
+  var header: List<Text> = ["time", "series", "value"]
+  var row: List<Text> = [
+    "1970-01-01T00:00:01Z",
+    "air",
+    if has_semicolons { "17,5" } else { "17.5" },
+  ]
+  header.insert(at, other)
+  row.insert(at, other)
+
+  var text = "\n".repeat(blank_lines)
+  for cells in [header, row] {
+    csv.add_exact_row(edit text, cells, if has_semicolons { ';' } else { ',' })
+  }
+
+  expect read_all(text) == air_at_one_second
+}
+
 test complaint {
   "time,series,value\n1,a\"b,2" => "line 2: {csv.ErrorKind.bare_quote.message()}"
   ""                            => "the input is empty"

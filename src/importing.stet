@@ -11,6 +11,7 @@ data Layout { time: Size, series: Size, value: Size, width: Size }
 pub unique type Importer {
   local: Zone?,
   rows: csv.LineReader = csv.line_reader(','),
+  semicolon_rows: csv.LineReader? = csv.line_reader(';'),  // Only until the separator is known.
   has_decimal_commas: Bool = false,
   layout: Layout? = none,
   line_number: Int = 0,
@@ -21,18 +22,34 @@ pub fn Importer.new(take local: Zone? = none) -> Importer { Importer { local } }
 
 pub fn Importer.add_line(edit self, line: [u8]) {
   @line_number += 1
-
-  // Spreadsheets separate cells by semicolons where numbers have a decimal comma, as in Poland.
-  if @line_number == 1 and line.has(';') {
-    @rows = csv.line_reader(';')
-    @has_decimal_commas = true
-  }
-
-  match @rows.add_line(line) {
+  match @read_line(line) {
     :need_input => {}
     :invalid(problem) => fail @on_this_line("{problem.message()}")
     :row => @add_row() catch e { fail @on_this_line(e.message) }
   }
+}
+
+// Spreadsheets separate cells by semicolons where numbers have a decimal comma, as in Poland. A
+// column's name may have either mark in it, so the header is read both ways until one does better.
+fn Importer.read_line(edit self, line: [u8]) -> csv.LineResult {
+  by_commas = @rows.add_line(line)
+  var other = @semicolon_rows.take() else return by_commas
+  by_semicolons = other.add_line(line)
+  has_semicolons = match (by_commas, by_semicolons) {
+    (:need_input, :need_input) => {
+      @semicolon_rows = other
+      return :need_input
+    }
+    (:row, :row) => count_known_columns(other.row) >= count_known_columns(@rows.row)
+    (:invalid(_), :invalid(_)) => line.has(';')
+    (_, :row) | (:invalid(_), _) => true
+    (:row, _) | (_, :invalid(_)) => false
+  }
+
+  if not has_semicolons { return by_commas }
+  @rows = other
+  @has_decimal_commas = true
+  by_semicolons
 }
 
 pub fn Importer.finish(take self) -> Batch {
@@ -80,8 +97,15 @@ fn read_header(row: [Text]) -> Layout {
   }
 }
 
+fn column_names(header: [Text]) -> List<Text> { header.map(cell => cell.trim().lower_ascii()) }
+
+fn count_known_columns(header: [Text]) -> Int {
+  names = column_names(header)
+  ["time", "series", "value"].count(name => names.has(name))
+}
+
 fn find_column(header: [Text], name: Str) -> Size {
-  names = header.map(cell => cell.trim().lower_ascii())
+  names = column_names(header)
   if names.find(name) is some(at) and names.count(each => each == name) == 1 { return at }
   fail Mistake { message: "the header needs one column named {name}" }
 }

@@ -25,6 +25,7 @@ test "a file with semicolons may have decimal commas" {
 test "a semicolon in another column's name, or a blank first line, doesn't change the separator" {
   text = each(
     "time,series,value,\"note; optional\"\n1970-01-01T00:00:01Z,air,17.5,",
+    "time,\",;\",series,value\n1970-01-01T00:00:01Z,,air,17.5",
     "\ntime;series;value\n1970-01-01T00:00:01Z;air;17,5",
   )
   expect read_all(text) == air_at_one_second

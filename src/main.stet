@@ -51,6 +51,10 @@ fn run(options: Options) -> u8 {
   // A plain print can't fail, so losing one would end the program as if it had crashed.
   claim never uses Console except [io.with_stdout, io.write_stdout]
 
+  // No other command changes a file by calling these.
+  claim if options.command is not :init(_) { store.create never called }
+  claim if options.command is not :add(_, _) { store.add never called }
+
   local = options.zone.map(name => parse_zone(name))
   match options.command {
     :init(dir) => store.create(dir.path())

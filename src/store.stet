@@ -33,6 +33,8 @@ pub type Snapshot { pub readonly catalog: Catalog, table_folder: io.Folder, _loc
 
 // Makes an empty store, unless there's one already.
 pub fn create(path: Path) {
+  claim before save_catalog(_, _) { last io.Folder.exists(_, "catalog") returned false }
+
   folder = io.Folder.open_or_create(path)
   _turn = folder.lock()
   if folder.exists("catalog") {
@@ -111,6 +113,10 @@ spec fn loses_nothing(stored: [Summary], given: [Reading], summaries: [Summary])
 
 spec fn tables_of(contents: Catalog, name: Str) -> [Summary] { contents.series.get(name) else [] }
 
+spec fn are_all_made_among(names: [Text]) -> Bool {
+  every tables.encode(_, _) returned table { names.has(table.0.file_name()) }
+}
+
 // Whether a catalog that was read after any failed save, and then synced, doesn't list this file.
 spec fn is_durably_unlisted(name: Str) -> Bool {
   last read_catalog(_) returned current
@@ -124,6 +130,11 @@ pub fn add(path: Path, take batch: Batch, capacity: Size = readings_per_table) {
   require capacity > 0
   claim if succeeds { save_catalog returned _ }
   claim before save_catalog(_, _) { io.Folder.sync_all returned _ and io.Folder.sync returned _ }
+
+  // That sync names every table that it has made.
+  claim before save_catalog(_, _) {
+    last io.Folder.sync_all(_, names) returned _ and are_all_made_among(names)
+  }
 
   // It removes no table that the catalog lists. That's the new one, if it was saved.
   claim before io.Folder.remove(_, name, _) {
@@ -169,6 +180,7 @@ inline fn commit(
   var writer = TableWriter { folder: table_folder, capacity, next_id: contents.next_id }
   for name, edit fresh in batch {
     invariant every _, summaries in contents.series { is_sound_series(summaries, writer.next_id) }
+    invariant are_all_made_among(writer.written)
     invariant every other: Text {
       if _rest.has(other) or not given.has(other) {
         contents.series.get(other) == was.series.get(other)
@@ -209,6 +221,10 @@ fn TableWriter.add_to_series(edit self, stored: [Summary], fresh: [Reading]) -> 
   proved require fresh.size > 0 and is_in_order(fresh)
   proved require stored.is_empty() or is_sound_series(stored, @next_id)
   claim @next_id >= old @next_id
+  claim if succeeds {
+    (old @written).is_prefix_of(@written) and are_all_made_among(@written)
+  }
+
   claim if succeeds { is_sound_series(result, @next_id) }
   claim if succeeds {
     every reading in fresh { was_written(reading, result) }
@@ -223,6 +239,7 @@ fn TableWriter.add_to_series(edit self, stored: [Summary], fresh: [Reading]) -> 
   for at, summary in stored {
     invariant rest.size <= fresh.size and rest == fresh[fresh.size - rest.size..]
     invariant at < stored.size or rest.size == 0
+    invariant (old @written).is_prefix_of(@written) and are_all_made_among(@written)
     invariant every i in 0..fresh.size - rest.size { was_written(fresh[i], summaries) }
     invariant every i in 0..at { was_carried_over(stored[i], fresh, summaries) }
     invariant if at < stored.size {
@@ -263,6 +280,10 @@ fn TableWriter.add_to_series(edit self, stored: [Summary], fresh: [Reading]) -> 
 fn TableWriter.write(edit self, readings: [Reading]) -> List<Summary> {
   proved require readings.size > 0 and is_in_order(readings)
   claim @next_id >= old @next_id
+  claim if succeeds {
+    (old @written).is_prefix_of(@written) and are_all_made_among(@written)
+  }
+
   claim if succeeds { is_sound_series(result, @next_id) }
   claim if succeeds {
     every summary in result {
@@ -277,6 +298,7 @@ fn TableWriter.write(edit self, readings: [Reading]) -> List<Summary> {
   var summaries = List<Summary>(), rest = readings
   for tables_left in reverse 1..=readings.size.ceil_div(@capacity) {
     invariant rest.size <= readings.size and rest == readings[readings.size - rest.size..]
+    invariant (old @written).is_prefix_of(@written) and are_all_made_among(@written)
     invariant every done in summaries {
       done.id < @next_id
         and readings[0].time <= done.first

@@ -36,10 +36,10 @@ Build it with `stet build -o gapfill`, and put it on your PATH.
 `gapfill list farm` shows what each series covers, and `gapfill check farm` looks for damage.
 
 ## Adding readings
-`add` reads a file, or standard input, with the columns `time`, `series` and `value`, in any order of
-time. It may use semicolons and decimal commas. A reading replaces an earlier one of the same series
-and time, so it's safe to add a file twice. Times need an offset, such as `Z` or `+01:00`, unless
-you give `--zone`. Loggers can add while others add or query.
+`add` reads a UTF-8 file, or standard input, with the columns `time`, `series` and `value`, in any
+order of time. It may use semicolons and decimal commas. A reading replaces an earlier one of the
+same series and time, so it's safe to add a file twice. Times need an offset, such as `Z` or
+`+01:00`, unless you give `--zone`. Loggers can add while others add or query.
 
 ## Queries
 The period includes `--from` and not `--to`. A column is `[NAME =] SERIES`, and then any of these,
@@ -60,7 +60,7 @@ counts. An average is unknown if any of its points is, and measured only if they
 does. If it's repeated, a row has to pass them all.
 
 The exit code is 1 for a mistake in a file or a query, 2 for a wrong option or a file that can't be
-read or written, and 3 for a damaged store.
+read or written, 3 for a damaged store, and 102 if memory runs out.
 
 ## Storage and speed
 A store has checksummed tables of up to 16,384 readings, which are never changed, and a catalog
@@ -70,7 +70,9 @@ folder, made while nothing is being added.
 Ten years of three sensors at 10 seconds is 95 million readings and 720 MB. On that store, adding a
 reading took 8 ms, a day's query 3 ms, and all ten years by the minute 4 s in under 20 MB. Adding
 it all as one file took 14 s and 1.5 GB, since `add` holds its file in memory. An average needs
-about 45 bytes for each point in its window.
+about 45 bytes for each point in its window, so `avg 1y` at `--every 1s` takes 1.4 GB. If `keep`
+drops every reading for years, and the fill's limit is years too, the time grows with the square of
+the period: four such years by the minute took 6 s.
 
 ## What's proved
 src/meaning.stet says what a query's rows are, from the readings alone. The proofs about queries
@@ -85,9 +87,10 @@ succeeds, or rules out a panic.
 - A query that succeeds covers every point of its period once, in order. A row is shown just if its
   finished cells pass every filter. If a query fails, the rows before that are still right, so a
   table that can't be read never turns into a gap.
-- A point is filled if its gap is within the limit, and never otherwise. It's measured only if
-  there's a reading at that time. A filled value is the held one, or is on the line between its two
-  readings to the nearest millionth.
+- `linear` fills a point if its whole gap is within the limit, and never otherwise. `hold` fills it
+  just if the last reading is no older than the limit, so it does fill the start of a longer gap. A
+  point is measured only if there's a reading at that time. A filled value is the held one, or is on
+  the line between its two readings to the nearest millionth.
 - An average is its window's mean to the nearest millionth. However many averages a column has, a
   cell has the weakest label of the points that they cover.
 - The optimized query shows the same rows as the one that was asked, with any number of filters. A
@@ -102,8 +105,10 @@ succeeds, or rules out a panic.
   that they were made from. That those bytes reach the disk is only tested.
 - In every catalog that's saved, a series' tables are in time order and never overlap, and each id
   is below the next one to be given out.
-- `add` syncs before it replaces the catalog. It removes no table until it has replaced it, and none
-  that the new one lists. Only `init` and `add` change files.
+- `add` syncs every table that it has made before it replaces the catalog. It removes no table that
+  the new catalog lists. If it hasn't saved one, it removes none that's listed by the catalog which
+  it has last read and then synced.
+- Only `init` and `add` change files, and `init` saves a catalog only if it has just found none.
 - `check` passes a store only if it has read every table.
 
 ## What's checked at run time
@@ -118,6 +123,7 @@ succeeds, or rules out a panic.
 - That what's added is what's read later, with nothing made up, is compared with a plain map.
 - That a file is added whole or not at all, and stays once it's acknowledged, is tested with a
   simulated kill, power cut and failing disk at each file operation, and with two commands at once.
+- That a full disk is cleared of unused tables is tested, and so is the locking.
 - That a changed, emptied or missing file is noticed is tested, and so is that a query isn't
   disturbed by damage beyond its reach.
 - That a query skips the tables within its reach that it can do without is tested by examples.

@@ -1,48 +1,48 @@
 # Notes
 
 ## Open questions
-- **Does `hold` fill the start of a long gap?** The spec says that a gap beyond the allowed length
-  stays unknown. For `linear 10m` that's the whole of any gap over 10 minutes. For `hold 10m` we
-  take it to be the part that's over 10 minutes after the last reading, so that the newest vent
-  setting counts before the next one is logged. The stricter reading would make `hold` wait for the
-  next reading, as `linear` does. In examples/morning.csv, humidity has no reading between 06:10 and
-  06:40, and `hold 10m` fills 06:15 and 06:20.
-- **What's the label of an average?** We give it the weakest label in its window: measured only if
-  every point was measured, and unknown if any point is unknown. So the mean of a measured 80 and a
-  measured 90 is a measured 85, which no sensor read. The alternative is to call it filled.
-- **Should an average's window have a limit?** The spec gives none, so we set none. One that doesn't
-  fit in memory, such as `avg 2000y` at `--every 1s`, ends the query with exit code 102, or the
-  system kills it. The alternatives are to refuse a window over some size, or to read each of its
-  ends separately, which needs no memory but is a new design.
-- **Should a file have to end with a line break?** We accept one that doesn't, as CSV allows. So if
-  a logger is cut off in the middle of `88`, an 8 is stored as measured until that row is added
-  again. Refusing such files would catch this, but would turn away some good ones.
+None.
 
 ## Rules that must always hold
 1. Asking for a shorter period gives exactly the same values and labels as cutting them from a
    longer one.
 2. A gap beyond the allowed length stays unknown, and no average papers over it. For `hold`, that's
-   the part of the gap that's beyond the limit.
+   the part of the gap that's beyond the limit, so it does fill the start of a longer gap. Only
+   `--need` lets a figure leave out a gap.
 3. A filter on values is never moved ahead of the filling or averaging that it would alter.
 4. Nothing is called measured unless it was, and a filled value never lies outside the readings that
-   it came from.
-5. A query reaches outside its period only as far as its operators need.
+   it came from. An average has its weakest point's label.
+5. A query reaches outside its period only as far as its operators and its spans need.
 6. Readings that were acknowledged survive a crash or a power cut. A file of readings is added whole
    or not at all, and nobody sees half of one.
-7. A damaged store is reported, and is never passed off as readings or as a gap.
+7. A damaged store is reported, and is never passed off as readings or as a gap. A span that
+   couldn't be finished has no row.
+8. A span's row says just what its points say. Each point is in exactly one span, and each unknown
+   point is counted as unknown, never as a value.
+9. A span's row is the same whatever period it was asked for in.
+10. A summary with a gap in it is never called measured, and is blank unless `--need` allows that
+    much gap.
+11. A summary's memory doesn't grow with its spans' length, and it takes no longer than printing the
+    same points.
 
 ## Other rules
 - The grid's points are the multiples of its step since the start of 1970 in UTC, whatever `--from`
   and `--zone` say. A day is 24 hours, so `--every 1d` falls at 01:00 or 02:00 in Poland.
+- Spans follow the clock of `--zone`. A change that only renames the zone's time doesn't start an
+  hour. A date that the clocks skip has no row. If they go back over midnight, the repeated time
+  belongs to the day that had already begun, and the same goes for weeks and months.
+- A span that starts in the year 9999 is covered whole, even if it ends after that year.
+- `--need` is digits and then `%`, so `90`, `90.0%` and `+90%` are refused.
 - Times are kept to the microsecond, in the years 0 to 9999. Finer digits are dropped, from readings
   and from `--from` and `--to` alike, so two readings in one microsecond have the same time.
 - A length is read to the nanosecond, and is refused unless that's a whole number of microseconds.
   A year is 365 days.
 - A column's averages can't cover more than 10,000 years. A query is refused if a column needs more
-  than 2^56 points, which is about 2,280 years at a step of a microsecond.
+  than 2^56 points, which is about 2,280 years at a step of a microsecond. A window has no
+  other limit, even if it won't fit in memory.
 - Values run from -1e12 to 1e12, with six decimal places. Extra places in the input are rounded, with
-  a tie going away from zero, and so are those in `keep` and `--where`. In interpolation and
-  averages, a tie goes up.
+  a tie going away from zero, and so are those in `keep`, `--where` and `--count`. In
+  interpolation, averages and a span's mean, a tie goes up.
 - A name is a letter, in any alphabet, and then letters, digits, `_`, `.` or `-`. Case matters. A
   combining mark, such as an accent that's stored apart from its letter, is refused.
 - A file has commas or semicolons, whichever makes its header name the three columns. With

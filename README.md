@@ -41,6 +41,10 @@ order of time. It may use semicolons and decimal commas. A reading replaces an e
 same series and time, so it's safe to add a file twice. Times need an offset, such as `Z` or
 `+01:00`, unless you give `--zone`. Loggers can add while others add or query.
 
+**A last row that was cut short is stored as it stands,** since a file needn't end with a line
+break. If a logger is cut off in the middle of `88`, an 8 is stored as measured, until that row is
+added again.
+
 ## Queries
 The period includes `--from` and not `--to`. A column is `[NAME =] SERIES`, and then any of these,
 in this order, each after a `|`:

@@ -6,7 +6,7 @@ import ./readings { Value }
 pub data Window { before: Size, after: Size }
 
 // What a cell adds to a total. An average that has an unknown cell in it doesn't use its total.
-fn amount(cell: Cell) -> Value { cell.value() else 0 }
+pub fn amount(cell: Cell) -> Value { cell.value() else 0 }
 
 // The average of these cells, to the nearest millionth, with the weakest of their labels.
 pub spec fn is_average(average: Cell, of: [Cell]) -> Bool {
@@ -67,7 +67,7 @@ pub fn Window.averages(self, cells: [Cell]) -> List<Cell> {
 }
 
 // A tie is rounded up.
-fn rounded_mean(total: i128, count: Int) -> Value {
+pub fn rounded_mean(total: i128, count: Int) -> Value {
   require count > 0
   claim -count < 2 * (result * count - total) <= count
 

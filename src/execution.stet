@@ -13,13 +13,13 @@ import ./scan
 import ./store { Snapshot }
 import ./tables { Summary }
 
-const points_per_batch = 32_768
+pub const points_per_batch = 32_768
 
 // The cells of each column at some of a query's points, and which of those points pass its filters.
-data Batch { points: Points, columns: List<List<Cell>>, shown: List<Bool> }
+pub data Batch { points: Points, columns: List<List<Cell>>, shown: List<Bool> }
 
 // Whether each point has the row that the query means, and is shown just if it should be.
-spec fn Batch.answers(self, asked: Query, stored: Stored) -> Bool {
+pub spec fn Batch.answers(self, asked: Query, stored: Stored) -> Bool {
   @points.step == asked.points.step
     and @columns.size == asked.columns.size
     and @shown.size == @points.count
@@ -30,11 +30,11 @@ spec fn Batch.answers(self, asked: Query, stored: Stored) -> Bool {
     }
 }
 
-spec fn holds_all(snapshot: Snapshot, asked: Query, stored: Stored) -> Bool {
+pub spec fn holds_all(snapshot: Snapshot, asked: Query, stored: Stored) -> Bool {
   every column in asked.columns { snapshot.holds(column.series, series_of(stored, column)) }
 }
 
-spec fn is_within_reach(summary: Summary, column: Column, points: Points) -> Bool {
+pub spec fn is_within_reach(summary: Summary, column: Column, points: Points) -> Bool {
   earliest_needed(column, points) <= summary.last and summary.first <= latest_needed(column, points)
 }
 
@@ -90,12 +90,7 @@ pub fn run<E>(
   check_series(snapshot, asked)
   write("{asked.header().join(",")}\n")
 
-  // Batches overlap by their averages' windows, and this keeps that to half of the work.
-  var batch_size = least_batch
-  for column in asked.columns {
-    batch_size = max(batch_size, column.windows.sum(window => window.before + window.after))
-  }
-
+  batch_size = batch_size_for(asked, least_batch)
   var done = 0
   while done < asked.points.count {
     invariant is_written_up_to(asked, asked.points.first + done)
@@ -106,7 +101,19 @@ pub fn run<E>(
   }
 }
 
-fn batch_at(snapshot: Snapshot, asked: Query, points: Points) -> Batch {
+// Batches overlap by their averages' windows, and this keeps that to half of the work.
+pub fn batch_size_for(asked: Query, least: Size) -> Int {
+  claim result >= least
+
+  var size = least
+  for column in asked.columns {
+    size = max(size, column.windows.sum(window => window.before + window.after))
+  }
+
+  size
+}
+
+pub fn batch_at(snapshot: Snapshot, asked: Query, points: Points) -> Batch {
   proved require points.step == asked.points.step
   claim if succeeds { result.points == points }
   claim every stored: Stored {

@@ -1,6 +1,6 @@
 // The grid has a point at each multiple of its step, counted from the start of 1970 in UTC. It
 // mustn't be counted from the start of a period, or two periods would have different points.
-import ./readings { Span, Time }
+import ./readings { Span }
 
 // A run of points. Point number n is at the time n * step.
 pub data Points { step: Span, first: Int, count: Size }
@@ -9,7 +9,7 @@ pub data Points { step: Span, first: Int, count: Size }
 pub data Times { earliest: Int, latest: Int }
 
 // Returns the points from `from` up to `to`, including the first but not the second.
-pub fn points_between(from: Time, to: Time, step: Span) -> Points {
+pub fn points_between(from: Int, to: Int, step: Span) -> Points {
   require from <= to
   claim result.step == step
   claim every number: Int {

@@ -158,6 +158,7 @@ pub proof fn moving_a_filter_alters_nothing(
 spec fn only_adds_conditions(asked: Query, planned: Query) -> Bool {
   planned.points == asked.points
     and planned.filters == asked.filters
+    and planned.grouping == asked.grouping
     and planned.columns.size == asked.columns.size
     and every at, column in asked.columns {
       keep = planned.columns[at].keep

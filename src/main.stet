@@ -11,6 +11,7 @@ import ./notation { Mistake, format_time, format_value, parse_zone }
 import ./parsing { Request, parse_query }
 import ./planner
 import ./store { StoreError }
+import ./summarizing
 
 // Stores sensor readings, and puts them on a common time grid.
 data Options {
@@ -82,9 +83,17 @@ fn query(dir: Path, request: Request, local: Zone?) {
     last parse_query(_, _) returned asked and mean_the_same(asked, planned)
   }
 
+  claim before summarizing.run(_, planned, _, _, _, _) {
+    last parse_query(_, _) returned asked and mean_the_same(asked, planned)
+  }
+
   planned = planner.optimize(parse_query(request, local))
   snapshot = store.open(dir)
-  io.with_stdout(write => execution.run(snapshot, planned, local, write: piece => write(piece)))
+  io.with_stdout(write => if planned.grouping is some(grouping) {
+    summarizing.run(snapshot, planned, grouping, local, write: piece => write(piece))
+  } else {
+    execution.run(snapshot, planned, local, write: piece => write(piece))
+  })
 }
 
 fn explain(dir: Path, request: Request, local: Zone?) {

@@ -311,3 +311,88 @@ test "a reader that races with the first writers sees no store or a sound one" w
     })
   })
 }
+
+const log = """
+  time,series,value
+  2027-01-07T06:00:00+01:00,humidity,88
+  2027-01-07T06:15:00+01:00,humidity,91
+  2027-01-07T06:30:00+01:00,humidity,93
+  2027-01-07T06:45:00+01:00,humidity,90
+  2027-01-07T07:00:00+01:00,humidity,89
+  2027-01-07T07:30:00+01:00,humidity,95
+  2027-01-07T08:10:00+01:00,humidity,0
+  2027-01-07T08:15:00+01:00,humidity,92
+  2027-01-07T08:40:00+01:00,humidity,87
+  2027-01-07T09:05:00+01:00,humidity,82
+  2026-10-20T12:00:00+02:00,vent,20
+  2026-10-25T02:30:00+01:00,vent,60
+  2026-10-26T06:00:00+01:00,vent,10
+  """
+
+// Runs a test's commands beside a store that has the log, and which `warsaw` names.
+fn with_log(scene: fn()) {
+  scenarios.run(main, autostart: false, () => {
+    expect run_command("init farm") == CommandResult {}
+    expect run_command("add farm", input: log) == printed(["added 13 readings"])
+    scene()
+  })
+}
+
+const warsaw = "farm --zone Europe/Warsaw"
+const rh = "'rh = humidity | keep > 0 | linear 30m'"
+const vent_fields = "time,points,vent_min,vent_mean,vent_max,vent_label,vent_unknown"
+
+test "a span with no points has a row, and the repeated hour has two" with scenarios {
+  with_log(() => {
+    period = "--from 2026-10-25T01:00 --to 2026-10-25T04:00 --every 2h --by hour"
+    expect run_command("query {warsaw} {period} 'vent | hold 30d'") == printed([
+      vent_fields,
+      "2026-10-25T01:00:00+02:00,0,,,,unknown,0",
+      "2026-10-25T02:00:00+02:00,1,20,20,20,filled,0",
+      "2026-10-25T02:00:00+01:00,0,,,,unknown,0",
+      "2026-10-25T03:00:00+01:00,1,60,60,60,filled,0",
+    ])
+  })
+}
+
+test "a week that starts in the period is covered whole" with scenarios {
+  with_log(() => {
+    period = "--from 2026-10-15 --to 2026-10-27 --every 1h --by week"
+    expect run_command("query {warsaw} {period} --need 50% 'vent | hold 30d'") == printed([
+      vent_fields,
+      "2026-10-19T00:00:00+02:00,169,20,26.315789,60,filled,36",
+      "2026-10-26T00:00:00+01:00,168,10,11.785714,60,filled,0",
+    ])
+  })
+}
+
+test "a period in which no span starts prints just the header" with scenarios {
+  with_log(() => {
+    period = "--from 2026-10-02 --to 2026-11-01 --every 1h --by month"
+    expect run_command("query {warsaw} {period} vent") == printed([vent_fields])
+  })
+}
+
+test "a span can end after the year 9999" with scenarios {
+  with_log(() => {
+    period = "--from 9999-12-31T00:00Z --to 9999-12-31T23:30Z --every 1h --by month"
+    expect run_command("query {warsaw} {period} 'vent | hold 9000y'")
+      == printed([vent_fields, "9999-12-31T23:00:00Z,744,10,10,10,filled,0"])
+  })
+}
+
+const one_day = "--from 2027-01-07 --to 2027-01-08 --every 15m"
+
+test "a summary that's wrongly asked for is refused" with scenarios {
+  with_log(() => {
+    (options, message) = each(
+      ("--by year", "--by takes hour, day, week or month, and not 'year'"),
+      ("--by day --need 0%", "--need takes a whole percentage from 1% to 100%, and not '0%'"),
+      ("--need 100%", "--need can only be used with --by"),
+      ("--by day --where 'rh > 90'", "--where can't be used with --by"),
+      ("--by day rh=vent", "two columns are named rh_min. To rename one, begin it with NAME ="),
+    )
+    expect run_command("{each("query", "explain")} {warsaw} {one_day} {options} {rh}")
+      == refused(1, message)
+  })
+}

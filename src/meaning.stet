@@ -74,7 +74,7 @@ pub spec fn agree_at(a: Query, b: Query, stored: Stored, number: Int) -> Bool {
 
 // Whether two queries show the same rows, whatever is in the store.
 pub spec fn mean_the_same(a: Query, b: Query) -> Bool {
-  a.points == b.points and every stored: Stored {
+  a.points == b.points and a.grouping == b.grouping and every stored: Stored {
     if every _, readings in stored { is_in_order(readings) } {
       every number: Int { agree_at(a, b, stored, number) }
     }

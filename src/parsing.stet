@@ -7,8 +7,10 @@ import ./filling { Fill }
 import ./grid { points_between }
 import ./notation { Mistake, parse_name, parse_span, parse_time, parse_value }
 import ./planner { spread }
-import ./query { Column, Filter, Query }
-import ./readings { Span }
+import ./query { Column, Filter, Grouping, Query }
+import ./readings { Span, Time }
+import ./spans { Unit, spans_between }
+import ./tallies { Percent }
 
 // A query as the user wrote it.
 pub data Request {
@@ -16,6 +18,8 @@ pub data Request {
   to: Text,                  // its end, which isn't included
   every: Text,               // the grid's step, such as 5m
   filters: List<Text> = [],  // print only the rows that meet this, such as 'rh > 90'
+  unit: Text? = none,        // print a summary of each hour, day, week or month
+  need: Text? = none,        // the share of a summary's points that must be known, if not 100%
   columns: Columns,          // such as 'rh = humidity | linear 15m | avg 30m' or 'vent | hold 6h'
 }
 
@@ -26,6 +30,8 @@ pub Request is cli.Cli {
   to as "--to TIME"
   every as "--every LENGTH"
   filters as "--where FILTER"
+  unit as "--by SPAN"
+  need as "--need PERCENT"
   columns as "COLUMN"
 }
 
@@ -47,12 +53,14 @@ pub fn parse_query(request: Request, local: Zone? = none) -> Query {
     fail Mistake { message: "in '{text}': {e.message}" }
   })
 
-  count = to.ceil_div(step) - from.ceil_div(step)
+  grouping = parse_grouping(request, from, to, local)
+  (start, end) = if grouping is some(by) { (by.spans.start, by.spans.end) } else { (from, to) }
+  count = end.ceil_div(step) - start.ceil_div(step)
   for column in columns {
     check_point_count(count + column.windows.sum(window => window.before + window.after))
   }
 
-  parsed = Query { points: points_between(from, to, step), columns, filters }
+  parsed = Query { points: points_between(start, end, step), columns, filters, grouping }
   var seen = Set<Text>()
   for name in parsed.header() {
     if seen.has(name) {
@@ -63,6 +71,32 @@ pub fn parse_query(request: Request, local: Zone? = none) -> Query {
   }
 
   parsed
+}
+
+fn parse_grouping(request: Request, from: Time, to: Time, local: Zone?) -> Grouping? {
+  word = request.unit else {
+    if request.need is not none {
+      fail Mistake { message: "--need can only be used with --by" }
+    }
+
+    return none
+  }
+
+  unit = Unit.from_name(word)
+    else fail Mistake { message: "--by takes hour, day, week or month, and not '{word}'" }
+  if not request.filters.is_empty() { fail Mistake { message: "--where can't be used with --by" } }
+  Grouping {
+    spans: spans_between(from, to, unit, local),
+    need: parse_need(request.need else "100%"),
+  }
+}
+
+fn parse_need(text: Str) -> Percent {
+  if text.strip_suffix("%")?.parse_digits(10) is some(number) and Percent.of(number) is some(need) {
+    return need
+  }
+
+  fail Mistake { message: "--need takes a whole percentage from 1% to 100%, and not '{text}'" }
 }
 
 // Reads `[NAME =] SERIES | OPERATOR | ...`.

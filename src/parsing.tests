@@ -77,3 +77,41 @@ test "the most extreme queries are either refused or planned" {
 
   expect planner.needs(parsed.columns[0], parsed.points).points.count >= parsed.points.count
 }
+
+fn need_of(text: Str) -> Int? {
+  parsed = parse_query(Request { ..request(["a"]), unit: "day", need: text }) catch _ {
+    return none
+  }
+
+  parsed.grouping?.need
+}
+
+test need_of {
+  "1%"                    => 1
+  "100%"                  => 100
+  "0%"                    => none
+  "101%"                  => none
+  "90"                    => none
+  "90.0%"                 => none
+  "+90%"                  => none
+  "%"                     => none
+  "99999999999999999999%" => none
+}
+
+test "only the fields that are printed need different names" {
+  expect parse_query(Request { ..request(["time", "a", "a_label"]), unit: "day" }).columns.size == 3
+}
+
+test "the limit on points counts the whole of the last span" {
+  longest = Request {
+    from: "2000-01-01T00:00Z",
+    to: "4283-05-15T00:00Z",
+    every: "1us",
+    columns: ["a | avg 10d"],
+  }
+
+  expect parse_query(longest).points.count < 1 << 56
+  expect parse_query(Request { ..longest, unit: "month" }) fails Mistake {
+    message: "that's too many points. Use a longer step for --every",
+  }
+}

@@ -4,6 +4,8 @@ import ./conditions { Condition }
 import ./filling { Fill }
 import ./grid { Points }
 import ./readings { Value }
+import ./spans { Spans }
+import ./tallies { Percent }
 
 // A series' readings that meet all of `keep`, put on the grid by `fill`, and then averaged over
 // each window in turn.
@@ -23,11 +25,29 @@ pub fn Column.is_raw(self) -> Bool { @fill is :exact and @windows.is_empty() }
 // Keeps the rows in which the finished cell of the column at this index meets the condition.
 pub data Filter { column: Size, condition: Condition }
 
-pub data Query { points: Points, columns: List<Column>, filters: List<Filter> = [] }
+// Asks for a row for each span, with figures for the columns that have `need` of its points known.
+pub data Grouping { spans: Spans, need: Percent }
+
+// With a grouping, the points are those in its spans, and there are no filters.
+pub data Query {
+  points: Points,
+  columns: List<Column>,
+  filters: List<Filter> = [],
+  grouping: Grouping? = none,
+}
 
 // The names of the output's columns.
 pub fn Query.header(self) -> List<Text> {
   var names: List<Text> = ["time"]
-  for column in @columns { names.append([column.name, "{column.name}_label"]) }
+  if @grouping is none {
+    for column in @columns { names.append([column.name, "{column.name}_label"]) }
+    return names
+  }
+
+  names.push("points")
+  for column in @columns {
+    for field in ["min", "mean", "max", "label", "unknown"] { names.push("{column.name}_{field}") }
+  }
+
   names
 }

@@ -342,6 +342,45 @@ const warsaw = "farm --zone Europe/Warsaw"
 const rh = "'rh = humidity | keep > 0 | linear 30m'"
 const vent_fields = "time,points,vent_min,vent_mean,vent_max,vent_label,vent_unknown"
 
+const wet = "--count 'wet = rh > 90'"
+const wet_fields = "time,points,rh_min,rh_mean,rh_max,rh_label,rh_unknown,wet,wet_label"
+
+test "a gap blanks a span's figures and its counts" with scenarios {
+  with_log(() => {
+    period = "--from 2027-01-07T06:00 --to 2027-01-07T09:00 --every 15m --by hour"
+    expect run_command("query {warsaw} {period} {wet} {rh}") == printed([
+      wet_fields,
+      "2027-01-07T06:00:00+01:00,4,88,90.5,93,measured,0,2,measured",
+      "2027-01-07T07:00:00+01:00,4,,,,unknown,1,,unknown",
+      "2027-01-07T08:00:00+01:00,4,,,,unknown,1,,unknown",
+    ])
+  })
+}
+
+test "--need allows a gap, and then the span is filled" with scenarios {
+  with_log(() => {
+    period = "--from 2027-01-07T06:20 --to 2027-01-07T08:01 --every 15m --by hour"
+    expect run_command("query {warsaw} {period} --need 75% {wet} {rh}") == printed([
+      wet_fields,
+      "2027-01-07T07:00:00+01:00,4,89,92,95,filled,1,2,filled",
+      "2027-01-07T08:00:00+01:00,4,86,89,92,filled,1,1,filled",
+    ])
+  })
+}
+
+test "a day can have 25 hours, and each column has its own label" with scenarios {
+  with_log(() => {
+    period = "--from 2026-10-24 --to 2026-10-27 --every 1h --by day"
+    columns = "--count 'open = vent >= 50' 'vent | hold 30d' {rh}"
+    expect run_command("query {warsaw} {period} {columns}") == printed([
+      "{vent_fields},rh_min,rh_mean,rh_max,rh_label,rh_unknown,open,open_label",
+      "2026-10-24T00:00:00+02:00,24,20,20,20,filled,0,,,,unknown,24,0,filled",
+      "2026-10-25T00:00:00+02:00,25,20,53.6,60,filled,0,,,,unknown,25,21,filled",
+      "2026-10-26T00:00:00+01:00,24,10,22.5,60,filled,0,,,,unknown,24,6,filled",
+    ])
+  })
+}
+
 test "a span with no points has a row, and the repeated hour has two" with scenarios {
   with_log(() => {
     period = "--from 2026-10-25T01:00 --to 2026-10-25T04:00 --every 2h --by hour"
@@ -389,6 +428,11 @@ test "a summary that's wrongly asked for is refused" with scenarios {
       ("--by year", "--by takes hour, day, week or month, and not 'year'"),
       ("--by day --need 0%", "--need takes a whole percentage from 1% to 100%, and not '0%'"),
       ("--need 100%", "--need can only be used with --by"),
+      ("--count 'wet = rh > 90'", "--count can only be used with --by"),
+      (
+        "--by day --count 'wet = co2 > 9'",
+        "in 'wet = co2 > 9': the query has no column named 'co2'",
+      ),
       ("--by day --where 'rh > 90'", "--where can't be used with --by"),
       ("--by day rh=vent", "two columns are named rh_min. To rename one, begin it with NAME ="),
     )

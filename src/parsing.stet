@@ -7,7 +7,7 @@ import ./filling { Fill }
 import ./grid { points_between }
 import ./notation { Mistake, parse_name, parse_span, parse_time, parse_value }
 import ./planner { spread }
-import ./query { Column, Filter, Grouping, Query }
+import ./query { Column, Count, Filter, Grouping, Query }
 import ./readings { Span, Time }
 import ./spans { Unit, spans_between }
 import ./tallies { Percent }
@@ -20,6 +20,7 @@ pub data Request {
   filters: List<Text> = [],  // print only the rows that meet this, such as 'rh > 90'
   unit: Text? = none,        // print a summary of each hour, day, week or month
   need: Text? = none,        // the share of a summary's points that must be known, if not 100%
+  counts: List<Text> = [],   // count a summary's points that meet this, such as 'wet = rh > 90'
   columns: Columns,          // such as 'rh = humidity | linear 15m | avg 30m' or 'vent | hold 6h'
 }
 
@@ -32,6 +33,7 @@ pub Request is cli.Cli {
   filters as "--where FILTER"
   unit as "--by SPAN"
   need as "--need PERCENT"
+  counts as "--count COUNT"
   columns as "COLUMN"
 }
 
@@ -53,7 +55,7 @@ pub fn parse_query(request: Request, local: Zone? = none) -> Query {
     fail Mistake { message: "in '{text}': {e.message}" }
   })
 
-  grouping = parse_grouping(request, from, to, local)
+  grouping = parse_grouping(request, columns, from, to, local)
   (start, end) = if grouping is some(by) { (by.spans.start, by.spans.end) } else { (from, to) }
   count = end.ceil_div(step) - start.ceil_div(step)
   for column in columns {
@@ -73,10 +75,20 @@ pub fn parse_query(request: Request, local: Zone? = none) -> Query {
   parsed
 }
 
-fn parse_grouping(request: Request, from: Time, to: Time, local: Zone?) -> Grouping? {
+fn parse_grouping(
+  request: Request,
+  columns: [Column],
+  from: Time,
+  to: Time,
+  local: Zone?,
+) -> Grouping? {
   word = request.unit else {
     if request.need is not none {
       fail Mistake { message: "--need can only be used with --by" }
+    }
+
+    if not request.counts.is_empty() {
+      fail Mistake { message: "--count can only be used with --by" }
     }
 
     return none
@@ -85,9 +97,14 @@ fn parse_grouping(request: Request, from: Time, to: Time, local: Zone?) -> Group
   unit = Unit.from_name(word)
     else fail Mistake { message: "--by takes hour, day, week or month, and not '{word}'" }
   if not request.filters.is_empty() { fail Mistake { message: "--where can't be used with --by" } }
+  counts = request.counts.map(text => parse_count(text, columns) catch e {
+    fail Mistake { message: "in '{text}': {e.message}" }
+  })
+
   Grouping {
     spans: spans_between(from, to, unit, local),
     need: parse_need(request.need else "100%"),
+    counts,
   }
 }
 
@@ -97,6 +114,16 @@ fn parse_need(text: Str) -> Percent {
   }
 
   fail Mistake { message: "--need takes a whole percentage from 1% to 100%, and not '{text}'" }
+}
+
+// Reads `NAME = FILTER`. Without a name, any `=` is part of the filter's comparison.
+fn parse_count(text: Str, columns: [Column]) -> Count {
+  (name, rest) = text.cut('=')
+  if rest is some(filter) and filter.find_in(comparison_chars) is not none {
+    return Count { name: parse_name(name.trim()), filter: parse_filter(filter, columns) }
+  }
+
+  fail Mistake { message: "a count needs a name and a comparison, such as wet = rh > 90" }
 }
 
 // Reads `[NAME =] SERIES | OPERATOR | ...`.

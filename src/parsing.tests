@@ -115,3 +115,33 @@ test "the limit on points counts the whole of the last span" {
     message: "that's too many points. Use a longer step for --every",
   }
 }
+
+fn count_complaint(count: Str) -> Text {
+  _ = parse_query(Request {
+    ..request(["a"]),
+    unit: "day",
+    counts: ["low = a < 1", count],
+  }) catch e {
+    return e.message.trim_prefix("in '{count}': ")
+  }
+
+  "accepted"
+}
+
+test count_complaint {
+  "n=a=1"      => "accepted"
+  "n = a != 1" => "accepted"
+  "n = a > x"  => "'x' isn't a number"
+  "n == a > 1" => "'a > 1' isn't a number"
+  "= a > 1"    => "'' isn't a name, which is a letter and then letters, digits, _, . or -"
+}
+
+test "a count needs a name and a comparison" {
+  expect count_complaint(each("a > 1", "a >= 1", "a = 1", "a != 1", "n = a", ""))
+    == "a count needs a name and a comparison, such as wet = rh > 90"
+}
+
+test "a count can't repeat the name of a field" {
+  name = each("time", "points", "a", "a_min", "a_unknown", "low", "low_label")
+  expect count_complaint("{name} = a > 1").starts_with("two columns are named")
+}

@@ -25,8 +25,11 @@ pub fn Column.is_raw(self) -> Bool { @fill is :exact and @windows.is_empty() }
 // Keeps the rows in which the finished cell of the column at this index meets the condition.
 pub data Filter { column: Size, condition: Condition }
 
+// Counts the points of a span that pass the filter.
+pub data Count { name: Text, filter: Filter }
+
 // Asks for a row for each span, with figures for the columns that have `need` of its points known.
-pub data Grouping { spans: Spans, need: Percent }
+pub data Grouping { spans: Spans, need: Percent, counts: List<Count> }
 
 // With a grouping, the points are those in its spans, and there are no filters.
 pub data Query {
@@ -39,7 +42,7 @@ pub data Query {
 // The names of the output's columns.
 pub fn Query.header(self) -> List<Text> {
   var names: List<Text> = ["time"]
-  if @grouping is none {
+  grouping = @grouping else {
     for column in @columns { names.append([column.name, "{column.name}_label"]) }
     return names
   }
@@ -49,5 +52,6 @@ pub fn Query.header(self) -> List<Text> {
     for field in ["min", "mean", "max", "label", "unknown"] { names.push("{column.name}_{field}") }
   }
 
+  for count in grouping.counts { names.append([count.name, "{count.name}_label"]) }
   names
 }

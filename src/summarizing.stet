@@ -4,13 +4,13 @@ import zone { Zone }
 import ./execution { Batch, batch_at, batch_size_for, check_series, points_per_batch }
 import ./grid { points_between }
 import ./notation { format_time, format_value }
-import ./query { Grouping, Query }
+import ./query { Count, Grouping, Query }
 import ./readings { Time }
 import ./store { Snapshot }
 import ./tallies { Figures, Tally }
 
-// The span from `start` up to `end`, with a tally of each column.
-data Row { start: Int, end: Int, points: Size, tallies: List<Tally> }
+// The span from `start` up to `end`, with a tally of each column and a number for each count.
+data Row { start: Int, end: Int, points: Size, tallies: List<Tally>, passed: List<Size> }
 
 // Passes the result to `write` as pieces of CSV.
 pub fn run<E>(
@@ -35,7 +35,7 @@ pub fn run<E>(
 
   var start = grouping.spans.start
   while start < grouping.spans.end {
-    row = reader.row_for(start, grouping.spans.unit.next_start(start, local))
+    row = reader.row_for(start, grouping.spans.unit.next_start(start, local), grouping.counts)
     write_row(row, grouping, local, piece => write(piece))
     start = row.end
   }
@@ -48,15 +48,21 @@ fn empty_batch(asked: Query) -> Batch {
   Batch { points: asked.points.part(0, 0), columns: asked.columns.map(_ => []), shown: [] }
 }
 
-fn Reader.row_for(edit self, start: Int, end: Int) -> Row {
+fn Reader.row_for(edit self, start: Int, end: Int, counts: [Count]) -> Row {
   points = points_between(start, end, @asked.points.step)
   var tallies = @asked.columns.map(_ => Tally.new())
+  var passed: List<Size> = counts.map(_ => 0)
   for number in points.first..points.first + points.count {
     at = @load(number)
     for index, edit tally in tallies { tally.add(@batch.columns[index][at]) }
+    for index, count in counts {
+      if count.filter.condition.accepts_cell(@batch.columns[count.filter.column][at]) {
+        passed[index] += 1
+      }
+    }
   }
 
-  Row { start, end, points: points.count, tallies }
+  Row { start, end, points: points.count, tallies, passed }
 }
 
 // Makes sure that the batch has this point, and returns its index there.
@@ -84,6 +90,13 @@ fn write_row<E>(row: Row, grouping: Grouping, local: Zone?, write: fn([u8]) fail
     }
 
     line.add(",{label_of(figures)},{tally.unknown}")
+  }
+
+  for index, count in grouping.counts {
+    figures = row.tallies[count.filter.column].figures(grouping.need)
+    line.push(',')
+    if figures is not none { line.add_int(row.passed[index]) }
+    line.add(",{label_of(figures)}")
   }
 
   line.push('\n')

@@ -6,7 +6,7 @@ import ./filling { Fill }
 import ./grid { Points }
 import ./notation { format_span, format_time, format_value }
 import ./planner
-import ./query { Column, Query }
+import ./query { Column, Grouping, Query }
 import ./readings { Time }
 import ./scan
 import ./store { Snapshot }
@@ -14,9 +14,21 @@ import ./store { Snapshot }
 pub fn explain(snapshot: Snapshot, planned: Query, local: Zone?) -> Text {
   execution.check_series(snapshot, planned)
   points = planned.points
+  var text = ""
+  if planned.grouping is some(grouping) {
+    if grouping.spans.start == grouping.spans.end {
+      return "no {grouping.spans.unit.name} starts in the period, so nothing is read\n"
+    }
+
+    text.add(explain_grouping(grouping, planned.columns, local))
+    if points.count == 0 {
+      return "{text}the spans have no points, so nothing is read\n"
+    }
+  }
+
   if points.count == 0 { return "the period has no points, so nothing is read\n" }
 
-  var text = "every {format_span(points.step)}: {describe_points(points, local)}\n"
+  text.add("every {format_span(points.step)}: {describe_points(points, local)}\n")
   for at, column in planned.columns {
     text.add("{column.name}\n")
     for filter in planned.filters {
@@ -31,6 +43,19 @@ pub fn explain(snapshot: Snapshot, planned: Query, local: Zone?) -> Text {
     }
 
     text.add(explain_column(snapshot, column, points, local))
+  }
+
+  text
+}
+
+fn explain_grouping(grouping: Grouping, columns: [Column], local: Zone?) -> Text {
+  spans = grouping.spans
+  times = describe_times(spans.start, spans.end, local)
+  var text = "by {spans.unit.name}: {spans.count(local).with_noun("span", "spans")} {times}\n"
+  text.add("  need {grouping.need}% of a span's points\n")
+  for count in grouping.counts {
+    filter = "{columns[count.filter.column].name} {describe_condition(count.filter.condition)}"
+    text.add("  count {count.name} = {filter}\n")
   }
 
   text

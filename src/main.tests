@@ -420,6 +420,35 @@ test "a span can end after the year 9999" with scenarios {
   })
 }
 
+test "explain shows the spans, and what covers them" with scenarios {
+  with_log(() => {
+    period = "--from 2027-01-07T06:20 --to 2027-01-07T08:01 --every 15m --by hour"
+    expect run_command("explain {warsaw} {period} --need 75% {wet} {rh}") == printed([
+      "by hour: 2 spans from 2027-01-07T07:00:00+01:00 to 2027-01-07T09:00:00+01:00",
+      "  need 75% of a span's points",
+      "  count wet = rh > 90",
+      "every 15m0s: 8 points from 2027-01-07T07:00:00+01:00 to 2027-01-07T08:45:00+01:00",
+      "rh",
+      "  linear 30m0s: needs readings from 2027-01-07T06:30:00.000001+01:00 to 2027-01-07T09:14:59.999999+01:00",
+      "  keep > 0",
+      "  scan humidity: at most 1 of 1 table",
+    ])
+  })
+}
+
+test "explain says when a summary reads nothing" with scenarios {
+  with_log(() => {
+    request = "{warsaw} --from 2027-01-07T06:00 --to 2027-01-07T06:01 --every 1d vent"
+    expect run_command("explain {request} --by day")
+      == printed(["no day starts in the period, so nothing is read"])
+    expect run_command("explain {request} --by hour") == printed([
+      "by hour: 1 span from 2027-01-07T06:00:00+01:00 to 2027-01-07T07:00:00+01:00",
+      "  need 100% of a span's points",
+      "the spans have no points, so nothing is read",
+    ])
+  })
+}
+
 const one_day = "--from 2027-01-07 --to 2027-01-08 --every 15m"
 
 test "a summary that's wrongly asked for is refused" with scenarios {

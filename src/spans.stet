@@ -25,6 +25,16 @@ pub fn spans_between(from: Time, to: Time, unit: Unit, local: Zone?) -> Spans {
   Spans { unit, start: unit.next_start(from - 1, local), end: unit.next_start(to - 1, local) }
 }
 
+pub fn Spans.count(self, local: Zone?) -> Int {
+  var count = 0, start = @start
+  while start < @end {
+    count += 1
+    start = @unit.next_start(start, local)
+  }
+
+  count
+}
+
 // Returns the first time later than `after` at which a span starts.
 pub fn Unit.next_start(self, after: Int, local: Zone?) -> Int {
   claim result > after

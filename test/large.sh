@@ -32,3 +32,24 @@ test "$(grep -c 'Z,,unknown' long)" -eq $((365 * 11 + 1))
 
 query 2026-06-01T00:00Z 2026-08-01T00:00Z | tail -n +2 > short
 grep '^2026-0[67]' long | cmp - short
+
+summarize() {
+  "$PROGRAM" query farm --zone Europe/Warsaw --from "$1" --to "$2" --every "$3" --by "$4" \
+    --need 99% --count 'late = line >= 82800' 'line = clock | linear 1m'
+}
+
+# Each day's points are those of the long query, which was made without --by.
+summarize 2026-01-01 2027-01-01 1m day > days
+test "$(wc -l < days)" -eq 366
+test "$(awk -F, 'NR > 1 { sum += $2 } END { print sum }' days)" -eq 525600
+expected=$(awk -F, '$1 >= "2026-10-24T22" && $1 < "2026-10-25T23" {
+    points++
+    if ($3 == "unknown") unknown++; else { sum += $2; late += $2 >= 82800 }
+  } END { printf "%d,%.6f,%d,%d", points, sum / (points - unknown), unknown, late }' long)
+test "$(grep '^2026-10-25T00:00:00+02:00' days | cut -d, -f2,4,7,8)" = "$expected"
+
+# A month by the second is a span of many batches.
+summarize 2026-01-01 2027-01-01 1s month > months
+test "$(wc -l < months)" -eq 13
+summarize 2026-09-02 2026-10-02 1s month | tail -n +2 > short
+grep '^2026-10-01T00:00:00+02:00,2682000,3,' months | cmp - short

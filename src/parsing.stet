@@ -43,6 +43,8 @@ pub fn parse_query(request: Request, local: Zone? = none) -> Query {
     every column in result.columns { result.points.count + spread(column.windows) <= 1 << 56 }
   }
 
+  claim if succeeds and result.grouping is some(grouping) { result.is_grouped_by(grouping, local) }
+
   from = parse_time(request.from, local)
   to = parse_time(request.to, local)
   if to < from { fail Mistake { message: "--to is earlier than --from" } }
@@ -82,6 +84,12 @@ fn parse_grouping(
   to: Time,
   local: Zone?,
 ) -> Grouping? {
+  claim if succeeds and result is some(grouping) {
+    request.filters.size == 0
+      and grouping.spans.are_whole(local)
+      and every count in grouping.counts { count.filter.column < columns.size }
+  }
+
   word = request.unit else {
     if request.need is not none {
       fail Mistake { message: "--need can only be used with --by" }
@@ -118,6 +126,8 @@ fn parse_need(text: Str) -> Percent {
 
 // Reads `NAME = FILTER`. Without a name, any `=` is part of the filter's comparison.
 fn parse_count(text: Str, columns: [Column]) -> Count {
+  claim if succeeds { result.filter.column < columns.size }
+
   (name, rest) = text.cut('=')
   if rest is some(filter) and filter.find_in(comparison_chars) is not none {
     return Count { name: parse_name(name.trim()), filter: parse_filter(filter, columns) }

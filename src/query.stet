@@ -1,4 +1,5 @@
 // What a user asks for.
+import zone { Zone }
 import ./averages { Window }
 import ./conditions { Condition }
 import ./filling { Fill }
@@ -31,12 +32,20 @@ pub data Count { name: Text, filter: Filter }
 // Asks for a row for each span, with figures for the columns that have `need` of its points known.
 pub data Grouping { spans: Spans, need: Percent, counts: List<Count> }
 
-// With a grouping, the points are those in its spans, and there are no filters.
 pub data Query {
   points: Points,
   columns: List<Column>,
   filters: List<Filter> = [],
   grouping: Grouping? = none,
+}
+
+// Whether the query has just the points of whole spans, and counts its own columns, unfiltered.
+pub spec fn Query.is_grouped_by(self, grouping: Grouping, local: Zone?) -> Bool {
+  grouping.spans.are_whole(local)
+    and @points.first == grouping.spans.start.ceil_div(@points.step)
+    and @points.first + @points.count == grouping.spans.end.ceil_div(@points.step)
+    and @filters.size == 0
+    and every count in grouping.counts { count.filter.column < @columns.size }
 }
 
 // The names of the output's columns.

@@ -1,9 +1,13 @@
 // Runs a query that has a row for each span. Its cells come in the same batches as any query's,
 // whatever the spans are, so a long span takes no more memory and short ones read no more tables.
 import zone { Zone }
-import ./execution { Batch, batch_at, batch_size_for, check_series, points_per_batch }
+import ./execution {
+  Batch, batch_at, batch_size_for, check_series, holds_all, is_within_reach, points_per_batch,
+}
 import ./grid { points_between }
+import ./meaning { Stored, row_of }
 import ./notation { format_time, format_value }
+import ./planner { earliest_needed, latest_needed }
 import ./query { Count, Grouping, Query }
 import ./readings { Time }
 import ./store { Snapshot }
@@ -11,6 +15,29 @@ import ./tallies { Figures, Tally }
 
 // The span from `start` up to `end`, with a tally of each column and a number for each count.
 data Row { start: Int, end: Int, points: Size, tallies: List<Tally>, passed: List<Size> }
+
+// Whether it has tallied each of its points once, with the cells that they have in any query.
+spec fn Row.answers(self, asked: Query, stored: Stored) -> Bool {
+  first = @start.ceil_div(asked.points.step)
+  @tallies.size == asked.columns.size and every index, tally in @tallies {
+    tally.cells.size == @points
+      and every at, cell in tally.cells { cell == row_of(asked, stored, first + at)[index] }
+  }
+}
+
+// Whether each count is the number of its column's cells that pass.
+spec fn Row.has_counted(self, counts: [Count]) -> Bool {
+  @passed.size == counts.size and every index, count in counts {
+    @tallies.get(count.filter.column) is some(tally)
+      and @passed[index] == tally.cells.count(cell => count.filter.condition.accepts_cell(cell))
+  }
+}
+
+// Whether the rows that have been written so far end just before this time.
+spec fn is_written_up_to(grouping: Grouping, time: Int) -> Bool {
+  (write_row never called and time == grouping.spans.start)
+    or (last write_row(row, _, _, _) returned _ and time == row.end)
+}
 
 // Passes the result to `write` as pieces of CSV.
 pub fn run<E>(
@@ -22,60 +49,118 @@ pub fn run<E>(
   write: fn([u8]) fails E,
 ) {
   require least_batch > 0
+  proved require asked.is_grouped_by(grouping, local)
+
+  // The rows join up, with no time left out or repeated, and each has just its own span's points.
+  claim before write_row(row, _, _, _) {
+    is_written_up_to(grouping, row.start)
+      and grouping.spans.start <= row.start < row.end <= grouping.spans.end
+      and grouping.spans.unit.is_span(row.start, row.end, local)
+      and row.points == row.end.ceil_div(asked.points.step) - row.start.ceil_div(asked.points.step)
+  }
+
+  claim if succeeds { is_written_up_to(grouping, grouping.spans.end) }
+
+  // It only opens a table that has times which one of the columns needs.
+  claim before Snapshot.read(_, summary) {
+    asked.points.count > 0
+      and any column in asked.columns { is_within_reach(summary, column, asked.points) }
+  }
+
+  // Whatever is written is whole and right, even if the query goes on to fail.
+  claim before write_row(row, _, _, _) { row.has_counted(grouping.counts) }
+  claim before write_row(row, _, _, _) {
+    every stored: Stored {
+      if holds_all(snapshot, asked, stored) { row.answers(asked, stored) }
+    }
+  }
 
   check_series(snapshot, asked)
   write("{asked.header().join(",")}\n")
 
-  var reader = Reader {
-    snapshot,
-    asked,
-    batch_size: batch_size_for(asked, least_batch),
-    batch: empty_batch(asked),
-  }
-
-  var start = grouping.spans.start
+  batch_size = batch_size_for(asked, least_batch)
+  var batch = empty_batch(asked), start = grouping.spans.start
   while start < grouping.spans.end {
-    row = reader.row_for(start, grouping.spans.unit.next_start(start, local), grouping.counts)
+    invariant is_written_up_to(grouping, start)
+    invariant grouping.spans.start <= start <= grouping.spans.end
+    invariant grouping.spans.unit.starts_at(start, local)
+    invariant every stored: Stored {
+      if holds_all(snapshot, asked, stored) { batch.answers(asked, stored) }
+    }
+
+    end = grouping.spans.unit.next_start(start, local)
+    points = points_between(start, end, asked.points.step)
+    var row = Row.new(start, end, asked.columns.size, grouping.counts)
+    for number in points.first..points.first + points.count {
+      invariant row.start == start and row.end == end and row.points == number - points.first
+      invariant row.tallies.size == asked.columns.size and row.has_counted(grouping.counts)
+      invariant every stored: Stored {
+        if holds_all(snapshot, asked, stored) {
+          batch.answers(asked, stored) and row.answers(asked, stored)
+        }
+      }
+
+      if not (0 <= number - batch.points.first < batch.points.count) {
+        // A batch can be as large as an average's window, so the old one is dropped first.
+        batch = empty_batch(asked)
+        done = number - asked.points.first
+        next = asked.points.part(done, min(batch_size, asked.points.count - done))
+        prove next.count > 0 and next.step == asked.points.step
+        prove every column in asked.columns {
+          earliest_needed(column, asked.points) <= earliest_needed(column, next)
+            and latest_needed(column, next) <= latest_needed(column, asked.points)
+        }
+
+        batch = batch_at(snapshot, asked, next)
+      }
+
+      row.add(batch, number - batch.points.first, grouping.counts)
+    }
+
     write_row(row, grouping, local, piece => write(piece))
-    start = row.end
+    start = end
   }
 }
-
-// Holds the latest batch of a query's points, which the next span may need more of.
-type Reader { snapshot: read Snapshot, asked: read Query, batch_size: Int, batch: Batch }
 
 fn empty_batch(asked: Query) -> Batch {
   Batch { points: asked.points.part(0, 0), columns: asked.columns.map(_ => []), shown: [] }
 }
 
-fn Reader.row_for(edit self, start: Int, end: Int, counts: [Count]) -> Row {
-  points = points_between(start, end, @asked.points.step)
-  var tallies = @asked.columns.map(_ => Tally.new())
-  var passed: List<Size> = counts.map(_ => 0)
-  for number in points.first..points.first + points.count {
-    at = @load(number)
-    for index, edit tally in tallies { tally.add(@batch.columns[index][at]) }
-    for index, count in counts {
-      if count.filter.condition.accepts_cell(@batch.columns[count.filter.column][at]) {
-        passed[index] += 1
+fn Row.new(start: Int, end: Int, columns: Size, counts: [Count]) -> Row {
+  Row {
+    start,
+    end,
+    points: 0,
+    tallies: List.filled(columns, Tally.new()),
+    passed: List.filled(counts.size, 0),
+  }
+}
+
+// Adds the batch's point at this index.
+fn Row.add(edit self, batch: Batch, at: Int, counts: [Count]) {
+  proved require @has_counted(counts)
+  claim @start == old @start and @end == old @end and @points == old @points + 1
+  claim @tallies.size == (old @tallies).size and @has_counted(counts)
+  claim every index, tally in @tallies {
+    tally.cells == (old @tallies)[index].cells + [batch.columns[index][at]]
+  }
+
+  claim every asked: Query {
+    every stored: Stored {
+      if (old self).answers(asked, stored)
+          and batch.answers(asked, stored)
+          and batch.points.first + at == @start.ceil_div(asked.points.step) + old @points {
+        @answers(asked, stored)
       }
     }
   }
 
-  Row { start, end, points: points.count, tallies, passed }
-}
-
-// Makes sure that the batch has this point, and returns its index there.
-fn Reader.load(edit self, number: Int) -> Int {
-  if not (0 <= number - @batch.points.first < @batch.points.count) {
-    // A batch can be as large as an average's window, so the old one is dropped first.
-    @batch = empty_batch(@asked)
-    done = number - @asked.points.first
-    points = @asked.points.part(done, min(@batch_size, @asked.points.count - done))
-    @batch = batch_at(@snapshot, @asked, points)
+  @points += 1
+  for index, edit tally in @tallies { tally.add(batch.columns[index][at]) }
+  for index, count in counts {
+    cell = batch.columns[count.filter.column][at]
+    @passed[index] += Int(count.filter.condition.accepts_cell(cell))
   }
-
-  number - @batch.points.first
 }
 
 fn write_row<E>(row: Row, grouping: Grouping, local: Zone?, write: fn([u8]) fails E) {

@@ -71,10 +71,24 @@ pub fn Tally.figures(self, need: Percent) -> Figures? {
   claim if result is some(figures) { figures.lowest <= figures.mean <= figures.highest }
 
   if @known == 0 or 100 * @known < need * (@known + @unknown) { return none }
+  proof a_total_is_within_the_extremes(@cells, @lowest, @highest)
   Figures {
     lowest: @lowest,
     mean: rounded_mean(@total, @known),
     highest: @highest,
     is_measured: @unknown == 0 and @filled == 0,
+  }
+}
+
+proof fn a_total_is_within_the_extremes(cells: [Cell], lowest: Int, highest: Int) {
+  require every cell in cells {
+    if cell.value() is some(value) { lowest <= value <= highest }
+  }
+
+  spec known = cells.size - cells.count(cell => cell is :unknown)
+  claim lowest * known <= cells.sum(cell => amount(cell)) <= highest * known
+
+  if cells.size > 0 {
+    a_total_is_within_the_extremes(cells[..cells.size - 1], lowest, highest)
   }
 }

@@ -131,10 +131,7 @@ fn Unit.next_shown(self, shown: Int) -> Int {
   match self {
     :hour => (shown.floor_div(hour) + 1) * hour
     :day => (today + 1) * day
-    :week => {
-      proof time.date_round_trip_from_day(today.floor_mod(days_in_400_years))
-      (today + 8 - date_like(today).weekday()) * day
-    }
+    :week => (today + 8 - date_like(today).weekday()) * day
     :month => {
       date = date_like(today)
       proof the_days_of_a_month(today)
@@ -180,7 +177,6 @@ fn first_showing(place: Zone, shown: Int) -> Int {
 
   var since = shown - beyond_any_offset
   loop {
-    invariant shown - beyond_any_offset <= since <= shown + beyond_any_offset
     invariant every earlier: Instant {
       if earlier < since { shown_at(place, earlier) < shown }
     }

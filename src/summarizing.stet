@@ -92,6 +92,7 @@ pub fn run<E>(
     points = points_between(start, end, asked.points.step)
     var row = Row.new(start, end, asked.columns.size, grouping.counts)
     for number in points.first..points.first + points.count {
+      // The row has all the span's points before this one, in its tallies and in its counts.
       invariant row.start == start and row.end == end and row.points == number - points.first
       invariant row.tallies.size == asked.columns.size and row.has_counted(grouping.counts)
       invariant every stored: Stored {

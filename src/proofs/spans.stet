@@ -10,15 +10,14 @@ proof fn the_days_of_a_month(today: Int) {
   claim day_of_month(today + left + 1) == 1
 
   time.date_round_trip_from_day(number)
+
+  // The 400 years from 1970 end with a whole month, so no month is cut in two.
   last = time.Date { year: 2369, month: 12, day: 31 }
-  time.epoch_day_is_monotonic(last, date)
-  prove date.year <= 2369
   month_end = time.Date { ..date, day: date.day + left }
   time.epoch_day_is_monotonic(last, month_end)
   prove number + left < days_in_400_years
   prove every later in today + 1..=today + left { day_of_month(later) != 1 } by {
     prove later.floor_mod(days_in_400_years) == number + later - today
-    time.epoch_day_round_trip(time.Date { ..date, day: date.day + later - today })
   }
 
   next = if date.month < 12 {
@@ -29,6 +28,4 @@ proof fn the_days_of_a_month(today: Int) {
 
   time.year_length(date.year)
   prove time.epoch_day(next) == number + left + 1
-  time.epoch_day_round_trip(next)
-  time.epoch_day_round_trip(time.Date { year: 1970, month: 1, day: 1 })
 }

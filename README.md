@@ -66,6 +66,36 @@ does. If it's repeated, a row has to pass them all.
 The exit code is 1 for a mistake in a file or a query, 2 for a wrong option or a file that can't be
 read or written, 3 for a damaged store, and 102 if memory runs out.
 
+## Summaries
+`--by hour`, `day`, `week` or `month` prints a row for each such span. This gives each day's lowest,
+mean and highest humidity, and the minutes for which it was over 90:
+
+    $ gapfill add farm examples/autumn.csv --zone Europe/Warsaw
+    added 9 readings
+    $ gapfill query farm --zone Europe/Warsaw --from 2026-10-24 --to 2026-10-27 --every 1m \
+        --by day --need 90% --count 'wet = rh > 90' 'rh = humidity | linear 8h'
+    time,points,rh_min,rh_mean,rh_max,rh_label,rh_unknown,wet,wet_label
+    2026-10-24T00:00:00+02:00,1440,86,89.665972,94,filled,0,559,filled
+    2026-10-25T00:00:00+02:00,1500,84,90.101667,96,filled,0,839,filled
+    2026-10-26T00:00:00+01:00,1440,,,,unknown,1019,,unknown
+
+Spans follow the clock of `--zone`, or UTC without it. An hour starts whenever the clock shows a
+whole hour or is changed, a day at the first moment of its date, and a week on Monday. Each span
+that starts in the period has a row, which covers all of it, even past `--to`. Its points are those
+of the `--every` grid, with the values and labels that they have without `--by`.
+
+The three figures come from the known points. `--need 90%` says what share of a span's points has to
+be known, for each column, and is 100% if it's not given. With less, or with no points, the figures
+are blank and the label is `unknown`. Otherwise it's `measured` if every point is, and else
+`filled`. `--need` doesn't loosen `avg`.
+
+`--count 'wet = rh > 90'` counts the known points that pass, with the comparisons of `--where`, and
+can be repeated. It has its column's label, and is blank when that's `unknown`.
+
+`--need` and `--count` only go with `--by`, and `--where` doesn't. No two fields can have the same
+name. `explain` shows the spans, from the start of the first to the end of the last, and what's read
+to cover them.
+
 ## Storage and speed
 A store has checksummed tables of up to 16,384 readings, which are never changed, and a catalog
 that's replaced in one step. src/store.stet describes how. There's no repair, so keep a copy of the
@@ -77,6 +107,10 @@ it all as one file took 14 s and 1.5 GB, since `add` holds its file in memory. A
 about 45 bytes for each point in its window, so `avg 1y` at `--every 1s` takes 1.4 GB. If `keep`
 drops every reading for years, and the fill's limit is years too, the time grows with the square of
 the period: four such years by the minute took 6 s.
+
+A summary's memory doesn't depend on its spans: a month of 535 million points took 11 s in under
+20 MB. A year at 10 seconds took 0.4 s to print and 0.2 s to summarize. A summary's row costs about
+as much as two or three plain ones, so with fewer points than that in a span, it's the slower.
 
 ## What's proved
 src/meaning.stet says what a query's rows are, from the readings alone. The proofs about queries
@@ -103,6 +137,20 @@ succeeds, or rules out a panic.
   the result. That leaves out a plan that reaches the ends of the calendar, and a column that keeps
   no value at all. A query opens no table that's wholly outside its columns' times.
 
+**Summaries**
+
+These proofs stop at each row's totals, and the figures that are worked out from them.
+- Spans start where the rules above say, going by the offsets in the zone's data, and nowhere else.
+  Those that are chosen for a period are just the ones that start in it.
+- A summary that succeeds has a row for each of its spans, once and in order. A row is for one whole
+  span, and has each of that span's points once, with the cell that the whole series gives it. So
+  it's the same in any period. That holds for the rows before a failure too.
+- Each unknown point is counted as unknown. The lowest, the highest and the mean, to the nearest
+  millionth, are those of the known points, and a count is the number of them that pass.
+- There are figures just if the span has points and the needed share is known. They're measured just
+  if every point is.
+- A summary opens no table that's wholly outside the times which its spans' points need.
+
 **The store**
 - The catalog that `add` saves lists a table for each reading that it was given, with the later row
   winning, and for each stored reading that wasn't replaced. A table's bytes decode to the readings
@@ -124,6 +172,9 @@ succeeds, or rules out a panic.
 ## What's only tested
 - Whole queries, from their text to their CSV, are compared with a plain model on generated data.
   Only tests cover parsing, what each comparison means, writing the CSV, `explain` and `list`.
+- Summaries are compared with a model that works from the rows printed without `--by`. Only tests
+  cover reading `--by`, `--need` and `--count`, and writing a row, which includes giving a count its
+  column's label and blanking it. A summary's time and memory were measured by hand.
 - That what's added is what's read later, with nothing made up, is compared with a plain map.
 - That a file is added whole or not at all, and stays once it's acknowledged, is tested with a
   simulated kill, power cut and failing disk at each file operation, and with two commands at once.

@@ -1,9 +1,10 @@
 # Notes
 
 ## Open questions
-- **Does a summary have to be as quick as printing when its spans have only a point or two?** We take
-  it that it doesn't, since it then prints more than the points would, and a span with no points
-  still has a row. `--every 1h --by hour` over 20 years takes 0.07 s, against 0.045 s without `--by`.
+- **Does a summary have to be as quick as printing when its spans have only a point or two?** We
+  take it that it doesn't, since it then prints about as much as the points would, or more, and a
+  span with no points still has a row. `--every 1h --by hour` over 20 years takes 0.07 s, against
+  0.045 s without `--by`.
 
 ## Rules that must always hold
 1. Asking for a shorter period gives exactly the same values and labels as cutting them from a

@@ -122,9 +122,9 @@ succeeds, or rules out a panic.
 **Queries**
 - Each cell is the one that the whole series gives at that point, whatever the period, and whichever
   tables are skipped. So a shorter period is exactly a cut of a longer one.
-- A query that succeeds covers every point of its period once, in order. A row is shown just if its
-  finished cells pass every filter. If a query fails, the rows before that are still right, so a
-  table that can't be read never turns into a gap.
+- Without `--by`, a query that succeeds covers every point of its period once, in order. A row is
+  shown just if its finished cells pass every filter. If a query fails, the rows before that are
+  still right, so a table that can't be read never turns into a gap.
 - `linear` fills a point if its whole gap is within the limit, and never otherwise. `hold` fills it
   just if the last reading is no older than the limit, so it does fill the start of a longer gap. A
   point is measured only if there's a reading at that time. A filled value is the held one, or is on

@@ -1,17 +1,14 @@
 # Notes
 
 ## Open questions
-- **Does a summary have to be as quick as printing when its spans have only a point or two?** We
-  take it that it doesn't, since it then prints about as much as the points would, or more, and a
-  span with no points still has a row. `--every 1h --by hour` over 20 years takes 0.07 s, against
-  0.045 s without `--by`.
+None.
 
 ## Rules that must always hold
 1. Asking for a shorter period gives exactly the same values and labels as cutting them from a
    longer one.
 2. A gap beyond the allowed length stays unknown, and no average papers over it. For `hold`, that's
    the part of the gap that's beyond the limit, so it does fill the start of a longer gap. Only
-   `--need` lets a figure leave out a gap.
+   `--need` lets a figure leave out a gap in the points that it's for.
 3. A filter on values is never moved ahead of the filling or averaging that it would alter.
 4. Nothing is called measured unless it was, and a filled value never lies outside the readings that
    it came from. An average has its weakest point's label.
@@ -20,13 +17,16 @@
    or not at all, and nobody sees half of one.
 7. A damaged store is reported, and is never passed off as readings or as a gap. A span that
    couldn't be finished has no row.
-8. A span's row says just what its points say. Each point is in exactly one span, and each unknown
-   point is counted as unknown, never as a value.
+8. A span's row says just what its remaining points say, which are those that pass every `--while`.
+   Each point is in exactly one span, and each unknown point that remains is counted as unknown,
+   never as a value.
 9. A span's row is the same whatever period it was asked for in.
-10. A summary with a gap in it is never called measured, and is blank unless `--need` allows that
-    much gap.
+10. A summary with a gap in its remaining points is never called measured, and is blank unless
+    `--need` allows that much gap.
 11. A summary's memory doesn't grow with its spans' length, and it takes no longer than printing the
-    same points, if a span has more than two or so.
+    same points. It may be slower when its spans have only one or two points, or none.
+12. A point that fails a `--while` adds nothing to any figure or count.
+13. A `--while` that every point passes changes nothing, and the order of several doesn't matter.
 
 ## Other rules
 - The grid's points are the multiples of its step since the start of 1970 in UTC, whatever `--from`
@@ -37,6 +37,10 @@
 - An offset is printed in whole minutes. Where an old one had seconds too, a span's start is the
   right moment but isn't printed as a round time.
 - A span that starts in the year 9999 is covered whole, even if it ends after that year.
+- An unknown value fails a `--while`, even `!=`, as it does a `--where`. So while the vent's setting
+  is unknown, its points are in neither `points` nor any `_unknown` field, and `--need` ignores them.
+- `--while` names a column, and can't name a `--count`.
+- If no span starts in the period, `explain` says only that, and shows no `--while` or `--count`.
 - `--need` is digits and then `%`, so `90`, `90.0%` and `+90%` are refused.
 - Times are kept to the microsecond, in the years 0 to 9999. Finer digits are dropped, from readings
   and from `--from` and `--to` alike, so two readings in one microsecond have the same time.
@@ -46,7 +50,7 @@
   than 2^56 points, which is about 2,280 years at a step of a microsecond. A window has no
   other limit, even if it won't fit in memory.
 - Values run from -1e12 to 1e12, with six decimal places. Extra places in the input are rounded, with
-  a tie going away from zero, and so are those in `keep`, `--where` and `--count`. In
+  a tie going away from zero, and so are those in `keep`, `--where`, `--while` and `--count`. In
   interpolation, averages and a span's mean, a tie goes up.
 - A name is a letter, in any alphabet, and then letters, digits, `_`, `.` or `-`. Case matters. A
   combining mark, such as an accent that's stored apart from its letter, is refused.

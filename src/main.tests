@@ -453,6 +453,7 @@ const one_day = "--from 2027-01-07 --to 2027-01-08 --every 15m"
 
 test "a summary that's wrongly asked for is refused" with scenarios {
   with_log(() => {
+    use_while = "--where can't be used with --by. To summarize only some points, use --while"
     (options, message) = each(
       ("--by year", "--by takes hour, day, week or month, and not 'year'"),
       ("--by day --need 0%", "--need takes a whole percentage from 1% to 100%, and not '0%'"),
@@ -462,10 +463,129 @@ test "a summary that's wrongly asked for is refused" with scenarios {
         "--by day --count 'wet = co2 > 9'",
         "in 'wet = co2 > 9': the query has no column named 'co2'",
       ),
-      ("--by day --where 'rh > 90'", "--where can't be used with --by"),
+      ("--by day --where 'rh > 90'", use_while),
+      ("--by day --while 'rh > 80' --where 'rh > 90'", use_while),
+      ("--while 'rh > 90'", "--while can only be used with --by"),
+      ("--while 'rh > 80' --where 'rh > 90'", "--while can only be used with --by"),
+      ("--by day --while rh", "in 'rh': expected <, <=, =, !=, >= or >, and then a number"),
+      ("--by day --while 'rh > x'", "in 'rh > x': 'x' isn't a number"),
+      ("--by day --while 'vent > 9'", "in 'vent > 9': the query has no column named 'vent'"),
+      ("--by day {wet} --while 'wet > 0'", "in 'wet > 0': the query has no column named 'wet'"),
       ("--by day rh=vent", "two columns are named rh_min. To rename one, begin it with NAME ="),
     )
     expect run_command("{each("query", "explain")} {warsaw} {one_day} {options} {rh}")
       == refused(1, message)
+  })
+}
+
+const airing = """
+  time,series,value
+  2027-01-07T05:45:00+01:00,humidity,86
+  2027-01-07T06:00:00+01:00,humidity,88
+  2027-01-07T06:15:00+01:00,humidity,91
+  2027-01-07T06:30:00+01:00,humidity,93
+  2027-01-07T06:45:00+01:00,humidity,90
+  2027-01-07T07:00:00+01:00,humidity,89
+  2027-01-07T07:30:00+01:00,humidity,95
+  2027-01-07T07:45:00+01:00,humidity,94
+  2027-01-07T08:00:00+01:00,humidity,86
+  2027-01-07T08:15:00+01:00,humidity,85
+  2027-01-07T08:30:00+01:00,humidity,87
+  2027-01-07T08:45:00+01:00,humidity,90
+  2027-01-07T06:00:00+01:00,temperature,17
+  2027-01-07T06:15:00+01:00,temperature,17.5
+  2027-01-07T06:45:00+01:00,temperature,18.5
+  2027-01-07T07:00:00+01:00,temperature,18
+  2027-01-07T07:15:00+01:00,temperature,17.5
+  2027-01-07T07:30:00+01:00,temperature,17
+  2027-01-07T07:45:00+01:00,temperature,16
+  2027-01-07T05:00:00+01:00,vent,20
+  2027-01-07T06:10:00+01:00,vent,60
+  2027-01-07T07:20:00+01:00,vent,50
+  2027-01-07T07:40:00+01:00,vent,20
+  """
+
+// Runs a test's commands beside a store whose vent is open from 06:10 to 07:40 in Warsaw.
+fn with_airing(scene: fn()) {
+  scenarios.run(main, autostart: false, () => {
+    expect run_command("init farm") == CommandResult {}
+    expect run_command("add farm", input: airing) == printed(["added 23 readings"])
+    scene()
+  })
+}
+
+const two_hours = "{warsaw} --from 2027-01-07T06:00 --to 2027-01-07T08:00 --every 15m --by hour"
+const three_hours = "{warsaw} --from 2027-01-07T06:00 --to 2027-01-07T09:00 --every 15m --by hour"
+const while_open = "--while 'vent >= 50'"
+const rh_and_vent = "'rh = humidity | linear 30m' 'vent | hold 6h'"
+
+test "--while leaves points out of every field, and a span with none left has a row"
+    with scenarios {
+  with_airing(() => {
+    expect run_command("query {three_hours} {while_open} {wet} {rh_and_vent}") == printed([
+      "time,points,rh_min,rh_mean,rh_max,rh_label,rh_unknown,vent_min,vent_mean,vent_max,vent_label,vent_unknown,wet,wet_label",
+      "2027-01-07T06:00:00+01:00,3,90,91.333333,93,measured,0,60,60,60,filled,0,2,measured",
+      "2027-01-07T07:00:00+01:00,3,89,92,95,filled,0,50,56.666667,60,filled,0,2,filled",
+      "2027-01-07T08:00:00+01:00,0,,,,unknown,0,,,,unknown,0,,unknown",
+    ])
+  })
+}
+
+test "a point has to pass every --while, in either order" with scenarios {
+  with_airing(() => {
+    whiles = each("{while_open} --while 'rh < 93'", "--while 'rh < 93' {while_open}")
+    expect run_command("query {two_hours} {whiles} {rh_and_vent}") == printed([
+      "time,points,rh_min,rh_mean,rh_max,rh_label,rh_unknown,vent_min,vent_mean,vent_max,vent_label,vent_unknown",
+      "2027-01-07T06:00:00+01:00,2,90,90.5,91,measured,0,60,60,60,filled,0",
+      "2027-01-07T07:00:00+01:00,2,89,90.5,92,filled,0,60,60,60,filled,0",
+    ])
+  })
+}
+
+test "--need is a share of the points that remain" with scenarios {
+  with_airing(() => {
+    request = "{two_hours} {while_open} 'temp = temperature' 'vent | hold 6h'"
+    expect run_command("query {request} --need 66%") == printed([
+      "time,points,temp_min,temp_mean,temp_max,temp_label,temp_unknown,vent_min,vent_mean,vent_max,vent_label,vent_unknown",
+      "2027-01-07T06:00:00+01:00,3,17.5,18,18.5,filled,1,60,60,60,filled,0",
+      "2027-01-07T07:00:00+01:00,3,17,17.5,18,measured,0,50,56.666667,60,filled,0",
+    ])
+    expect run_command("query {request} --need 75%") == printed([
+      "time,points,temp_min,temp_mean,temp_max,temp_label,temp_unknown,vent_min,vent_mean,vent_max,vent_label,vent_unknown",
+      "2027-01-07T06:00:00+01:00,3,,,,unknown,1,60,60,60,filled,0",
+      "2027-01-07T07:00:00+01:00,3,17,17.5,18,measured,0,50,56.666667,60,filled,0",
+    ])
+  })
+}
+
+test "--while comes after the filling and averaging" with scenarios {
+  with_airing(() => {
+    column = "'rh = humidity | linear 30m | avg 30m'"
+    expect run_command("query {three_hours} --while 'rh > 90' {column}") == printed([
+      "time,points,rh_min,rh_mean,rh_max,rh_label,rh_unknown",
+      "2027-01-07T06:00:00+01:00,2,91.5,91.75,92,measured,0",
+      "2027-01-07T07:00:00+01:00,3,90.5,92.833333,94.5,filled,0",
+      "2027-01-07T08:00:00+01:00,0,,,,unknown,0",
+    ])
+  })
+}
+
+// The vent is only known at 06:15, 06:30, 07:30 and 07:45.
+test "an unknown value fails a --while, even one with !=" with scenarios {
+  with_airing(() => {
+    expect run_command("query {two_hours} --while 'vent != 20' 'vent | hold 20m'") == printed([
+      vent_fields,
+      "2027-01-07T06:00:00+01:00,2,60,60,60,filled,0",
+      "2027-01-07T07:00:00+01:00,1,50,50,50,filled,0",
+    ])
+  })
+}
+
+test "a --while that every point passes changes nothing, even beside gaps" with scenarios {
+  with_airing(() => {
+    request = "{three_hours} --need 75% {wet} {rh_and_vent} temperature"
+    unfiltered = run_command("query {request}")
+    expect unfiltered.stdout.lines().size == 4
+    expect run_command("query {request} --while 'vent >= 20'") == unfiltered
   })
 }

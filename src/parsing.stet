@@ -19,6 +19,7 @@ pub data Request {
   every: Text,               // the grid's step, such as 5m
   filters: List<Text> = [],  // print only the rows that meet this, such as 'rh > 90'
   unit: Text? = none,        // print a summary of each hour, day, week or month
+  whiles: List<Text> = [],   // summarize only the points that meet this, such as 'vent >= 50'
   need: Text? = none,        // the share of a summary's points that must be known, if not 100%
   counts: List<Text> = [],   // count a summary's points that meet this, such as 'wet = rh > 90'
   columns: Columns,          // such as 'rh = humidity | linear 15m | avg 30m' or 'vent | hold 6h'
@@ -32,6 +33,7 @@ pub Request is cli.Cli {
   every as "--every LENGTH"
   filters as "--where FILTER"
   unit as "--by SPAN"
+  whiles as "--while FILTER"
   need as "--need PERCENT"
   counts as "--count COUNT"
   columns as "COLUMN"
@@ -53,7 +55,9 @@ pub fn parse_query(request: Request, local: Zone? = none) -> Query {
     fail Mistake { message: "in '{text}': {e.message}" }
   })
 
-  filters = request.filters.map(text => parse_filter(text, columns) catch e {
+  // `parse_grouping` refuses whichever of --where and --while doesn't apply.
+  written = if request.unit is none { request.filters } else { request.whiles }
+  filters = written.map(text => parse_filter(text, columns) catch e {
     fail Mistake { message: "in '{text}': {e.message}" }
   })
 
@@ -85,12 +89,15 @@ fn parse_grouping(
   local: Zone?,
 ) -> Grouping? {
   claim if succeeds and result is some(grouping) {
-    request.filters.size == 0
-      and grouping.spans.are_whole(local)
+    grouping.spans.are_whole(local)
       and every count in grouping.counts { count.filter.column < columns.size }
   }
 
   word = request.unit else {
+    if not request.whiles.is_empty() {
+      fail Mistake { message: "--while can only be used with --by" }
+    }
+
     if request.need is not none {
       fail Mistake { message: "--need can only be used with --by" }
     }
@@ -104,7 +111,12 @@ fn parse_grouping(
 
   unit = Unit.from_name(word)
     else fail Mistake { message: "--by takes hour, day, week or month, and not '{word}'" }
-  if not request.filters.is_empty() { fail Mistake { message: "--where can't be used with --by" } }
+  if not request.filters.is_empty() {
+    fail Mistake {
+      message: "--where can't be used with --by. To summarize only some points, use --while",
+    }
+  }
+
   counts = request.counts.map(text => parse_count(text, columns) catch e {
     fail Mistake { message: "in '{text}': {e.message}" }
   })

@@ -23,7 +23,7 @@ pub fn Column.keeps(self, value: Value) -> Bool { @keep.all(condition => conditi
 // Whether the column's cells are just its readings, with nothing filled or averaged.
 pub fn Column.is_raw(self) -> Bool { @fill is :exact and @windows.is_empty() }
 
-// Keeps the rows in which the finished cell of the column at this index meets the condition.
+// Keeps the points at which the finished cell of the column at this index meets the condition.
 pub data Filter { column: Size, condition: Condition }
 
 // Counts the points of a span that pass the filter.
@@ -35,16 +35,15 @@ pub data Grouping { spans: Spans, need: Percent, counts: List<Count> }
 pub data Query {
   points: Points,
   columns: List<Column>,
-  filters: List<Filter> = [],
+  filters: List<Filter> = [],  // These are from --while if there's a grouping, and else --where.
   grouping: Grouping? = none,
 }
 
-// Whether the query has just the points of whole spans, and counts its own columns, unfiltered.
+// Whether the query has just the points of whole spans, and counts its own columns.
 pub spec fn Query.is_grouped_by(self, grouping: Grouping, local: Zone?) -> Bool {
   grouping.spans.are_whole(local)
     and @points.first == grouping.spans.start.ceil_div(@points.step)
     and @points.first + @points.count == grouping.spans.end.ceil_div(@points.step)
-    and @filters.size == 0
     and every count in grouping.counts { count.filter.column < @columns.size }
 }
 

@@ -115,7 +115,8 @@ pub fn run<E>(
         batch = batch_at(snapshot, asked, next)
       }
 
-      row.add(batch, number - batch.points.first, grouping.counts)
+      at = number - batch.points.first
+      if batch.shown[at] { row.add(batch, at, grouping.counts) }
     }
 
     write_row(row, grouping, local, piece => write(piece))

@@ -6,7 +6,7 @@ import ./filling { Fill }
 import ./grid { Points }
 import ./notation { format_span, format_time, format_value }
 import ./planner
-import ./query { Column, Grouping, Query }
+import ./query { Column, Filter, Grouping, Query }
 import ./readings { Time }
 import ./scan
 import ./store { Snapshot }
@@ -20,7 +20,7 @@ pub fn explain(snapshot: Snapshot, planned: Query, local: Zone?) -> Text {
       return "no {grouping.spans.unit.name} starts in the period, so nothing is read\n"
     }
 
-    text.add(explain_grouping(grouping, planned.columns, local))
+    text.add(explain_grouping(grouping, planned, local))
     if points.count == 0 {
       return "{text}the spans have no points, so nothing is read\n"
     }
@@ -29,6 +29,7 @@ pub fn explain(snapshot: Snapshot, planned: Query, local: Zone?) -> Text {
   if points.count == 0 { return "the period has no points, so nothing is read\n" }
 
   text.add("every {format_span(points.step)}: {describe_points(points, local)}\n")
+  option = if planned.grouping is none { "where" } else { "while" }
   for at, column in planned.columns {
     text.add("{column.name}\n")
     for filter in planned.filters {
@@ -39,7 +40,7 @@ pub fn explain(snapshot: Snapshot, planned: Query, local: Zone?) -> Text {
         "stays after the filling and averaging"
       }
 
-      text.add("  where {describe_condition(filter.condition)}: {place}\n")
+      text.add("  {option} {describe_condition(filter.condition)}: {place}\n")
     }
 
     text.add(explain_column(snapshot, column, points, local))
@@ -48,14 +49,14 @@ pub fn explain(snapshot: Snapshot, planned: Query, local: Zone?) -> Text {
   text
 }
 
-fn explain_grouping(grouping: Grouping, columns: [Column], local: Zone?) -> Text {
+fn explain_grouping(grouping: Grouping, planned: Query, local: Zone?) -> Text {
   spans = grouping.spans
   times = describe_times(spans.start, spans.end, local)
   var text = "by {spans.unit.name}: {spans.count(local).with_noun("span", "spans")} {times}\n"
+  for filter in planned.filters { text.add("  while {describe_filter(filter, planned)}\n") }
   text.add("  need {grouping.need}% of a span's points\n")
   for count in grouping.counts {
-    filter = "{columns[count.filter.column].name} {describe_condition(count.filter.condition)}"
-    text.add("  count {count.name} = {filter}\n")
+    text.add("  count {count.name} = {describe_filter(count.filter, planned)}\n")
   }
 
   text
@@ -85,6 +86,10 @@ fn describe_fill(fill: Fill) -> Text {
     :hold(limit) => "hold {format_span(limit)}"
     :linear(limit) => "linear {format_span(limit)}"
   }
+}
+
+fn describe_filter(filter: Filter, planned: Query) -> Text {
+  "{planned.columns[filter.column].name} {describe_condition(filter.condition)}"
 }
 
 fn describe_condition(condition: Condition) -> Text {

@@ -589,3 +589,37 @@ test "a --while that every point passes changes nothing, even beside gaps" with 
     expect run_command("query {request} --while 'vent >= 20'") == unfiltered
   })
 }
+
+test "explain shows each --while, and where it's applied" with scenarios {
+  with_airing(() => {
+    request = "{two_hours} {while_open} --while 'temp>19' 'temp = temperature' 'vent | hold 6h'"
+    expect run_command("explain {request}") == printed([
+      "by hour: 2 spans from 2027-01-07T06:00:00+01:00 to 2027-01-07T08:00:00+01:00",
+      "  while vent >= 50",
+      "  while temp > 19",
+      "  need 100% of a span's points",
+      "every 15m0s: 8 points from 2027-01-07T06:00:00+01:00 to 2027-01-07T07:45:00+01:00",
+      "temp",
+      "  while > 19: also applied in the scan, as nothing is filled or averaged",
+      "  no filling: needs readings from 2027-01-07T06:00:00+01:00 to 2027-01-07T07:45:00+01:00",
+      "  keep > 19",
+      "  scan temperature: at most 0 of 1 table",
+      "vent",
+      "  while >= 50: stays after the filling and averaging",
+      "  hold 6h0m0s: needs readings from 2027-01-07T00:00:00+01:00 to 2027-01-07T07:45:00+01:00",
+      "  scan vent: at most 1 of 1 table",
+    ])
+  })
+}
+
+test "explain shows a --while even if the spans have no points" with scenarios {
+  with_airing(() => {
+    period = "--from 2027-01-07T06:00 --to 2027-01-07T06:01 --every 1d --by hour"
+    expect run_command("explain {warsaw} {period} {while_open} vent") == printed([
+      "by hour: 1 span from 2027-01-07T06:00:00+01:00 to 2027-01-07T07:00:00+01:00",
+      "  while vent >= 50",
+      "  need 100% of a span's points",
+      "the spans have no points, so nothing is read",
+    ])
+  })
+}

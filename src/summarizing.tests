@@ -2,8 +2,10 @@
 // as a spreadsheet would. It's written from the README's words, and mustn't call spans or tallies.
 import io
 import system { FakeDisk }
+import ./conditions { Comparison }
 import ./notation { parse_time, parse_value, parse_zone }
 import ./parsing { Request, parse_query }
+import ./planner
 import ./readings { Reading }
 import ./spans { Unit }
 import ./store { StoreError }
@@ -31,7 +33,16 @@ const shapes = [
   "| linear 9h | avg 3h centered",
 ]
 
+data While { is_on_a: Bool, comparison: Comparison, level: Level }
+
+// Any more would seldom leave a point.
+type Whiles = List<While> where 1 <= it.size <= 3
+
 data Asked { unit: Unit, step: Step, need: Percent, a: Shape, b: Shape, level: Level }
+
+fn While.option(self) -> Text {
+  "{if @is_on_a { "a" } else { "b" }} {@comparison.symbol} {@level}"
+}
 
 fn time_of(ticks: Int) -> Int { 1_635_681_600_000_000 + ticks * tick }
 
@@ -59,16 +70,25 @@ fn Asked.plain(self, from: Int, to: Int) -> Request {
 }
 
 // Adds to `output` as it goes, so that a failure leaves what was printed.
-fn Asked.summarize(self, snapshot: Snapshot, from: Int, to: Int, batch: Size, edit output: Text) {
+fn Asked.summarize(
+  self,
+  snapshot: Snapshot,
+  from: Int,
+  to: Int,
+  batch: Size,
+  edit output: Text,
+  whiles: [While] = [],
+) {
   local: Zone? = parse_zone("Europe/Warsaw")
   request = Request {
     ..@plain(from, to),
     unit: @unit.name,
+    whiles: whiles.map(filter => filter.option()),
     need: "{@need}%",
     counts: ["high = b > {@level}", "other = a != {@level}"],
   }
 
-  parsed = parse_query(request, local)
+  parsed = planner.optimize(parse_query(request, local))
   grouping = parsed.grouping else panic("it has --by")
   run(snapshot, parsed, grouping, local, batch, piece => output.add(piece.utf8_lossy()))
 }
@@ -116,14 +136,31 @@ fn ModelColumn.count(self, passes: fn(Int) -> Bool) -> Text {
   if @label == "unknown" { ",unknown" } else { "{@values.count(value => passes(value))},{@label}" }
 }
 
-fn Asked.model_row(self, snapshot: Snapshot, place: Zone, start: Int, end: Int) -> Text {
+fn While.passes(self, row: [Text]) -> Bool {
+  field = if @is_on_a { 1 } else { 3 }
+  if row[field + 1] == "unknown" { return false }
+  (value, bound) = (parse_value(row[field]), @level * 1_000_000)
+  if value < bound { return @comparison is :below | :at_most | :unequal }
+  if value > bound { return @comparison is :above | :at_least | :unequal }
+  @comparison is :equal | :at_most | :at_least
+}
+
+fn Asked.model_row(
+  self,
+  snapshot: Snapshot,
+  place: Zone,
+  start: Int,
+  end: Int,
+  whiles: [While],
+) -> Text {
   var output = ""
   execution.run(
     snapshot,
     parse_query(@plain(start, end)),
     write: piece => output.add(piece.utf8_lossy()),
   )
-  rows = output.lines()[1..].map(line => line.split(',').map(field => "{field}"))
+  var rows = output.lines()[1..].map(line => line.split(',').map(field => "{field}"))
+  for filter in whiles { rows = rows.filter(row => filter.passes(row)) }
   (a, b) = (model_column(rows, 1, @need), model_column(rows, 3, @need))
   bound = @level * 1_000_000
   counts = "{b.count(value => value > bound)},{a.count(value => value != bound)}"
@@ -131,11 +168,12 @@ fn Asked.model_row(self, snapshot: Snapshot, place: Zone, start: Int, end: Int) 
 }
 
 // The model works out each row by itself, so a row can't depend on its period.
-test "every summary matches the model" (
+fn compare_with_model(
   extra: Logged,
   asked: Asked,
   ends: (Tick, Tick),
   batch: BatchSize,
+  whiles: [While],
 ) {
   snapshot = store_of(extra)
   place = parse_zone("Europe/Warsaw")
@@ -143,14 +181,38 @@ test "every summary matches the model" (
     var expected = List<Text>(), start = model_start(asked.unit, place, from)
     while start < to {
       end = model_start(asked.unit, place, start + 1)
-      expected.push(asked.model_row(snapshot, place, start, end))
+      expected.push(asked.model_row(snapshot, place, start, end, whiles))
       start = end
     }
 
     var output = ""
-    asked.summarize(snapshot, from, to, batch, edit output)
+    asked.summarize(snapshot, from, to, batch, edit output, whiles)
     expect output.lines()[1..].map(line => "{line}") == expected
   }
+}
+
+test "every summary matches the model" (
+  extra: Logged,
+  asked: Asked,
+  ends: (Tick, Tick),
+  batch: BatchSize,
+) {
+  compare_with_model(extra, asked, ends, batch, [])
+}
+
+test "every summary with --while matches the model, in either order" (
+  extra: Logged,
+  asked: Asked,
+  ends: (Tick, Tick),
+  batch: BatchSize,
+  whiles: Whiles,
+) {
+  compare_with_model(extra, asked, ends, batch, whiles)
+  var forward = "", backward = ""
+  snapshot = store.open("farm")
+  asked.summarize(snapshot, -30, 25, batch, edit forward, whiles)
+  asked.summarize(snapshot, -30, 25, batch, edit backward, whiles.reversed())
+  expect forward == backward
 }
 
 fn remove_tables(snapshot: Snapshot, is_chosen: fn(Summary) -> Bool) {
@@ -164,15 +226,18 @@ test "a span that damage cuts short has no row, and the rows before it are right
   asked: Asked,
   batch: BatchSize,
   position: u8,
+  drawn: Whiles,
 ) {
+  // A table that can't be read mustn't pass for points that failed a --while.
+  whiles = drawn[..each(0, drawn.size)]
   snapshot = store_of(extra)
   var whole = "", output = ""
-  asked.summarize(snapshot, -80, 60, batch, edit whole)
+  asked.summarize(snapshot, -80, 60, batch, edit whole, whiles)
   summaries = snapshot.catalog.series["air"]
   victim = summaries[Int(position) % summaries.size]
   remove_tables(snapshot, summary => summary == victim)
 
-  asked.summarize(snapshot, -80, 60, batch, edit output) catch StoreError(e) {
+  asked.summarize(snapshot, -80, 60, batch, edit output, whiles) catch StoreError(e) {
     expect e == :damaged("tables/{victim.file_name()}")
     expect output.ends_with("\n") and whole.starts_with(output) and output != whole
     return

@@ -53,3 +53,16 @@ summarize 2026-01-01 2027-01-01 1s month > months
 test "$(wc -l < months)" -eq 13
 summarize 2026-09-02 2026-10-02 1s month | tail -n +2 > short
 grep '^2026-10-01T00:00:00+02:00,2682000,3,' months | cmp - short
+
+# With --while, a month has just those of the long query's points that pass, across many batches.
+"$PROGRAM" query farm --from 2026-01-01T00:00Z --to 2027-01-01T00:00Z --every 1m --by month \
+  --while 'mean >= 40000' --while 'line < 80000' --count 'late = line >= 72000' \
+  'line = clock | linear 1m' 'mean = clock | hold 1m | avg 1h centered' > months
+awk -F, 'NR > 1 && $3 != "unknown" && $5 != "unknown" && $4 >= 40000 && $2 < 80000 {
+    month = substr($1, 1, 7)
+    points[month]++
+    late[month] += $2 >= 72000
+  } END {
+    for (month in points) printf "%s-01T00:00:00Z,%d,%d\n", month, points[month], late[month]
+  }' long | sort > expected
+tail -n +2 months | cut -d, -f1,2,13 | cmp - expected

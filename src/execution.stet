@@ -116,6 +116,7 @@ pub fn batch_size_for(asked: Query, least: Size) -> Int {
 pub fn batch_at(snapshot: Snapshot, asked: Query, points: Points) -> Batch {
   proved require points.step == asked.points.step
   claim if succeeds { result.points == points }
+  claim if succeeds and asked.filters.size == 0 { not result.shown.has(false) }
   claim every stored: Stored {
     if succeeds and holds_all(snapshot, asked, stored) { result.answers(asked, stored) }
   }

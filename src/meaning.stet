@@ -66,6 +66,15 @@ pub spec fn is_shown(asked: Query, stored: Stored, number: Int) -> Bool {
   }
 }
 
+// The points from `first` up to `end` that a summary goes by.
+pub spec fn remaining(asked: Query, stored: Stored, first: Int, end: Int) -> [Int] {
+  decreases end - first
+
+  if end <= first { return [] }
+  earlier = remaining(asked, stored, first, end - 1)
+  if is_shown(asked, stored, end - 1) { earlier + [end - 1] } else { earlier }
+}
+
 // Whether both queries show this row or neither does, and it has the same cells if they do.
 pub spec fn agree_at(a: Query, b: Query, stored: Stored, number: Int) -> Bool {
   is_shown(a, stored, number) == is_shown(b, stored, number)

@@ -5,7 +5,7 @@ import ./execution {
   Batch, batch_at, batch_size_for, check_series, holds_all, is_within_reach, points_per_batch,
 }
 import ./grid { points_between }
-import ./meaning { Stored, row_of }
+import ./meaning { Stored, remaining, row_of }
 import ./notation { format_time, format_value }
 import ./planner { earliest_needed, latest_needed }
 import ./query { Count, Grouping, Query }
@@ -14,15 +14,23 @@ import ./store { Snapshot }
 import ./tallies { Figures, Tally }
 
 // The span from `start` up to `end`, with a tally of each column and a number for each count.
+// It only has the points that pass the query's filters.
 data Row { start: Int, end: Int, points: Size, tallies: List<Tally>, passed: List<Size> }
 
-// Whether it has tallied each of its points once, with the cells that they have in any query.
+// Whether it has tallied just these points, once each, with the cells that they have in any query.
+spec fn Row.has_tallied(self, asked: Query, stored: Stored, numbers: [Int]) -> Bool {
+  @points == numbers.size
+    and @tallies.size == asked.columns.size
+    and every index, tally in @tallies {
+      tally.cells.size == @points
+        and every at, cell in tally.cells { cell == row_of(asked, stored, numbers[at])[index] }
+    }
+}
+
+// Whether it has tallied those of its span's points that pass every filter, and no others.
 spec fn Row.answers(self, asked: Query, stored: Stored) -> Bool {
-  first = @start.ceil_div(asked.points.step)
-  @tallies.size == asked.columns.size and every index, tally in @tallies {
-    tally.cells.size == @points
-      and every at, cell in tally.cells { cell == row_of(asked, stored, first + at)[index] }
-  }
+  step = asked.points.step
+  @has_tallied(asked, stored, remaining(asked, stored, @start.ceil_div(step), @end.ceil_div(step)))
 }
 
 // Whether each count is the number of its column's cells that pass.
@@ -51,12 +59,14 @@ pub fn run<E>(
   require least_batch > 0
   proved require asked.is_grouped_by(grouping, local)
 
-  // The rows join up, with no time left out or repeated, and each has just its own span's points.
+  // The rows join up, with no time left out or repeated. Only a filter can leave out a point.
   claim before write_row(row, _, _, _) {
     is_written_up_to(grouping, row.start)
       and grouping.spans.start <= row.start < row.end <= grouping.spans.end
       and grouping.spans.unit.is_span(row.start, row.end, local)
-      and row.points == row.end.ceil_div(asked.points.step) - row.start.ceil_div(asked.points.step)
+      and if asked.filters.size == 0 {
+        row.points == row.end.ceil_div(asked.points.step) - row.start.ceil_div(asked.points.step)
+      }
   }
 
   claim if succeeds { is_written_up_to(grouping, grouping.spans.end) }
@@ -84,6 +94,7 @@ pub fn run<E>(
     invariant is_written_up_to(grouping, start)
     invariant grouping.spans.start <= start <= grouping.spans.end
     invariant grouping.spans.unit.starts_at(start, local)
+    invariant if asked.filters.size == 0 { not batch.shown.has(false) }
     invariant every stored: Stored {
       if holds_all(snapshot, asked, stored) { batch.answers(asked, stored) }
     }
@@ -92,12 +103,17 @@ pub fn run<E>(
     points = points_between(start, end, asked.points.step)
     var row = Row.new(start, end, asked.columns.size, grouping.counts)
     for number in points.first..points.first + points.count {
-      // The row has all the span's points before this one, in its tallies and in its counts.
-      invariant row.start == start and row.end == end and row.points == number - points.first
+      // The row has the remaining points before this one, in its tallies and in its counts.
+      invariant row.start == start and row.end == end
+      invariant if asked.filters.size == 0 {
+        not batch.shown.has(false) and row.points == number - points.first
+      }
+
       invariant row.tallies.size == asked.columns.size and row.has_counted(grouping.counts)
       invariant every stored: Stored {
         if holds_all(snapshot, asked, stored) {
-          batch.answers(asked, stored) and row.answers(asked, stored)
+          batch.answers(asked, stored)
+            and row.has_tallied(asked, stored, remaining(asked, stored, points.first, number))
         }
       }
 
@@ -149,10 +165,13 @@ fn Row.add(edit self, batch: Batch, at: Int, counts: [Count]) {
 
   claim every asked: Query {
     every stored: Stored {
-      if (old self).answers(asked, stored)
+      first = @start.ceil_div(asked.points.step)
+      number = batch.points.first + at
+      if (old self).has_tallied(asked, stored, remaining(asked, stored, first, number))
           and batch.answers(asked, stored)
-          and batch.points.first + at == @start.ceil_div(asked.points.step) + old @points {
-        @answers(asked, stored)
+          and first <= number
+          and batch.shown.get(at) == true {
+        @has_tallied(asked, stored, remaining(asked, stored, first, number + 1))
       }
     }
   }

@@ -69,6 +69,9 @@ pub spec fn is_shown(asked: Query, stored: Stored, number: Int) -> Bool {
 // The points from `first` up to `end` that a summary goes by.
 pub spec fn remaining(asked: Query, stored: Stored, first: Int, end: Int) -> [Int] {
   decreases end - first
+  claim every number: Int {
+    result.has(number) == (first <= number < end and is_shown(asked, stored, number))
+  }
 
   if end <= first { return [] }
   earlier = remaining(asked, stored, first, end - 1)

@@ -1,15 +1,17 @@
 // Runs a query that has a row for each span. Its cells come in the same batches as any query's,
 // whatever the spans are, so a long span takes no more memory and short ones read no more tables.
+part proofs/summarizing
+
 import zone { Zone }
 import ./execution {
   Batch, batch_at, batch_size_for, check_series, holds_all, is_within_reach, points_per_batch,
 }
 import ./grid { points_between }
-import ./meaning { Stored, remaining, row_of }
+import ./meaning { Stored, agree_at, is_shown, mean_the_same, remaining, row_of }
 import ./notation { format_time, format_value }
 import ./planner { earliest_needed, latest_needed }
-import ./query { Count, Grouping, Query }
-import ./readings { Time }
+import ./query { Count, Filter, Grouping, Query }
+import ./readings { Time, is_in_order }
 import ./store { Snapshot }
 import ./tallies { Figures, Tally }
 

@@ -7,7 +7,7 @@ import ./execution {
   Batch, batch_at, batch_size_for, check_series, holds_all, is_within_reach, points_per_batch,
 }
 import ./grid { points_between }
-import ./meaning { Stored, agree_at, is_shown, mean_the_same, remaining, row_of }
+import ./meaning { Stored, is_shown, mean_the_same, remaining, row_of }
 import ./notation { format_time, format_value }
 import ./planner { earliest_needed, latest_needed }
 import ./query { Count, Filter, Grouping, Query }

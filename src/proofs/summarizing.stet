@@ -82,7 +82,5 @@ pub proof fn optimizing_changes_no_row(row: Row, asked: Query, planned: Query, s
   require every _, readings in stored { is_in_order(readings) }
   claim row.answers(asked, stored) == row.answers(planned, stored)
 
-  prove every number: Int { agree_at(asked, planned, stored, number) }
-
   a_failed_point_adds_nothing(row, asked, stored, planned, stored)
 }

@@ -38,7 +38,8 @@ None.
   right moment but isn't printed as a round time.
 - A span that starts in the year 9999 is covered whole, even if it ends after that year.
 - An unknown value fails a `--while`, even `!=`, as it does a `--where`. So while the vent's setting
-  is unknown, its points are in neither `points` nor any `_unknown` field, and `--need` ignores them.
+  is unknown, its points are in neither `points` nor any `_unknown` field, and `--need` ignores
+  them.
 - `--while` names a column, and can't name a `--count`.
 - If no span starts in the period, `explain` says only that, and shows no `--while` or `--count`.
 - `--need` is digits and then `%`, so `90`, `90.0%` and `+90%` are refused.
@@ -50,8 +51,8 @@ None.
   than 2^56 points, which is about 2,280 years at a step of a microsecond. A window has no
   other limit, even if it won't fit in memory.
 - Values run from -1e12 to 1e12, with six decimal places. Extra places in the input are rounded, with
-  a tie going away from zero, and so are those in `keep`, `--where`, `--while` and `--count`. In
-  interpolation, averages and a span's mean, a tie goes up.
+  a tie going away from zero, and so are those in `keep`, `--where`, `--while` and `--count`.
+  In interpolation, averages and a span's mean, a tie goes up.
 - A name is a letter, in any alphabet, and then letters, digits, `_`, `.` or `-`. Case matters. A
   combining mark, such as an accent that's stored apart from its letter, is refused.
 - A file has commas or semicolons, whichever makes its header name the three columns. With

@@ -92,9 +92,25 @@ are blank and the label is `unknown`. Otherwise it's `measured` if every point i
 `--count 'wet = rh > 90'` counts the known points that pass, with the comparisons of `--where`, and
 can be repeated. It has its column's label, and is blank when that's `unknown`.
 
-`--need` and `--count` only go with `--by`, and `--where` doesn't. No two fields can have the same
-name. `explain` shows the spans, from the start of the first to the end of the last, and what's read
-to cover them.
+`--while 'vent >= 50'` summarizes only the points whose finished value passes, with the comparisons
+of `--where`. If it's repeated, a point has to pass them all. This gives the minutes for which the
+vent was open in each hour, and the humidity during them:
+
+    $ gapfill query farm --zone Europe/Warsaw \
+        --from 2027-01-07T05:00 --to 2027-01-07T07:00 --every 1m --by hour \
+        --while 'vent >= 50' 'rh = humidity | hold 30m' 'vent | hold 6h'
+    time,points,rh_min,rh_mean,rh_max,rh_label,rh_unknown,vent_min,vent_mean,vent_max,vent_label,vent_unknown
+    2027-01-07T05:00:00+01:00,0,,,,unknown,0,,,,unknown,0
+    2027-01-07T06:00:00+01:00,48,80,87,92,filled,0,60,60,60,filled,0
+
+Filling and averaging come first. A point that fails is then left out for every column, so `points`,
+the figures, the labels, the `_unknown` fields, `--count` and `--need` all go by those that remain.
+**An unknown value never passes,** so time for which the vent's setting is unknown is left out just
+as if it had been shut. To see how much there is, read `vent_unknown` without `--while`.
+
+`--need`, `--count` and `--while` only go with `--by`, and `--where` doesn't. No two fields can have
+the same name. `explain` shows the spans, from the start of the first to the end of the last, each
+`--while`, and what's read to cover the spans.
 
 ## Storage and speed
 A store has checksummed tables of up to 16,384 readings, which are never changed, and a catalog
@@ -143,11 +159,14 @@ These proofs stop at each row's totals, and the figures that are worked out from
 - Spans start where the rules above say, going by the offsets in the zone's data, and nowhere else.
   Those that are chosen for a period are just the ones that start in it.
 - A summary that succeeds has a row for each of its spans, once and in order. A row is for one whole
-  span, and has each of that span's points once, with the cell that the whole series gives it. So
-  it's the same in any period. That holds for the rows before a failure too.
-- Each unknown point is counted as unknown. The lowest, the highest and the mean, to the nearest
-  millionth, are those of the known points, and a count is the number of them that pass.
-- There are figures just if the span has points and the needed share is known. They're measured just
+  span, and has just those of its points whose finished cells pass every `--while`, once each, with
+  the cells that the whole series give them. So it's the same in any period. That holds for the rows
+  before a failure too.
+- The values and gaps at points that fail a `--while` make no difference to a row. Nor does a
+  `--while` that all of the span's points pass, or the order of several.
+- Each of a row's unknown points is counted as unknown. The lowest, the highest and the mean, to the
+  nearest millionth, are those of its known points, and a count is the number of them that pass.
+- There are figures just if the row has points and the needed share is known. They're measured just
   if every point is.
 - A summary opens no table that's wholly outside the times which its spans' points need.
 
@@ -173,8 +192,8 @@ These proofs stop at each row's totals, and the figures that are worked out from
 - Whole queries, from their text to their CSV, are compared with a plain model on generated data.
   Only tests cover parsing, what each comparison means, writing the CSV, `explain` and `list`.
 - Summaries are compared with a model that works from the rows printed without `--by`. Only tests
-  cover reading `--by`, `--need` and `--count`, and writing a row, which includes giving a count its
-  column's label and blanking it. A summary's time and memory were measured by hand.
+  cover reading `--by`, `--need`, `--count` and `--while`, and writing a row, which includes giving
+  a count its column's label and blanking it. A summary's time and memory were measured by hand.
 - That what's added is what's read later, with nothing made up, is compared with a plain map.
 - That a file is added whole or not at all, and stays once it's acknowledged, is tested with a
   simulated kill, power cut and failing disk at each file operation, and with two commands at once.

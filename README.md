@@ -129,56 +129,60 @@ A summary's memory doesn't depend on its spans: a month of 535 million points to
 as much as two or three plain ones, so with fewer points than that in a span, it's the slower.
 
 ## What's proved
-src/meaning.stet says what a query's rows are, from the readings alone. The proofs about queries
-start from the parsed query and stop at the cells that are handed on to be written as CSV. They
-suppose that each table which is read has its series' readings for its times, and that the catalog
-gives the right times and range of values for those that are skipped. No proof says that a command
-succeeds, or rules out a panic.
+The proofs start after a query or a file has been parsed, and stop before the results are written as
+CSV. Both of those steps are only tested, and so is what each comparison means, including that an
+unknown value never passes. The proofs about queries and summaries suppose that the store's files
+hold the series' readings, and that the catalog describes them correctly. No proof says that a
+command succeeds, or rules out a panic.
 
 **Queries**
-- Each cell is the one that the whole series gives at that point, whatever the period, and whichever
-  tables are skipped. So a shorter period is exactly a cut of a longer one.
-- Without `--by`, a query that succeeds covers every point of its period once, in order. A row is
-  shown just if its finished cells pass every filter. If a query fails, the rows before that are
-  still right, so a table that can't be read never turns into a gap.
+
+A cell is one column's value and label at one point. src/meaning.stet defines it from the readings.
+- A cell is the same as if its whole series had been read, whatever the period. So a shorter period
+  is exactly a cut of a longer one.
+- Without `--by`, a query that succeeds works out every point of its period once, in order, and
+  whether its finished cells pass every `--where`. Printing just those that pass is only tested.
+- If a query fails, the rows before that are still right. A table that can't be read never turns
+  into a gap.
 - `linear` fills a point if its whole gap is within the limit, and never otherwise. `hold` fills it
   just if the last reading is no older than the limit, so it does fill the start of a longer gap. A
   point is measured only if there's a reading at that time. A filled value is the held one, or is on
   the line between its two readings to the nearest millionth.
 - An average is its window's mean to the nearest millionth. However many averages a column has, a
   cell has the weakest label of the points that they cover.
-- The optimized query shows the same rows as the one that was asked, with any number of filters. A
-  column that's filled or averaged is left as it was written.
-- A plan's times are no wider than they have to be: for some series, a reading at either end changes
-  the result. That leaves out a plan that reaches the ends of the calendar, and a column that keeps
-  no value at all. A query opens no table that's wholly outside its columns' times.
+- A `--where` or `--while` is never moved ahead of filling or averaging. In a column that has
+  neither, it's applied early, and that changes no row.
+- A query opens no table that's wholly outside the times which its columns need. Those times are no
+  wider than they have to be, since a reading at either end could change the result. That last part
+  isn't proved at the ends of the calendar, or for a `keep` that no value can pass.
 
 **Summaries**
-
-These proofs stop at each row's totals, and the figures that are worked out from them.
 - Spans start where the rules above say, going by the offsets in the zone's data, and nowhere else.
   Those that are chosen for a period are just the ones that start in it.
-- A summary that succeeds has a row for each of its spans, once and in order. A row is for one whole
-  span, and has just those of its points whose finished cells pass every `--while`, once each, with
-  the cells that the whole series give them. So it's the same in any period. That holds for the rows
-  before a failure too.
+- A summary that succeeds has a row for each of its spans, once and in order.
+- A row covers one whole span, so it's the same in any period. It has just the points whose finished
+  cells pass every `--while`, once each. That holds even if the summary fails later on.
 - The values and gaps at points that fail a `--while` make no difference to a row. Nor does a
   `--while` that all of the span's points pass, or the order of several.
 - Each of a row's unknown points is counted as unknown. The lowest, the highest and the mean, to the
   nearest millionth, are those of its known points, and a count is the number of them that pass.
-- There are figures just if the row has points and the needed share is known. They're measured just
-  if every point is.
+- A column has figures just if the row has points and the needed share of them is known. They're
+  measured just if every point is. That the printed row uses the share from `--need`, and shows
+  these figures and labels, is only tested.
 - A summary opens no table that's wholly outside the times which its spans' points need.
 
 **The store**
-- The catalog that `add` saves lists a table for each reading that it was given, with the later row
-  winning, and for each stored reading that wasn't replaced. A table's bytes decode to the readings
-  that they were made from. That those bytes reach the disk is only tested.
-- In every catalog that's saved, a series' tables are in time order and never overlap, and each id
-  is below the next one to be given out.
-- `add` syncs every table that it has made before it replaces the catalog. It removes no table that
-  the new catalog lists. If it hasn't saved one, it removes none that's listed by the catalog which
-  it has last read and then synced.
+
+These rules are about the steps that one command takes. That they keep the files right through a
+crash, or while other commands run, is only tested.
+- `add` puts each reading that it's given into a table that the new catalog lists, with the later
+  row winning, and keeps each stored reading that isn't replaced. A table's bytes decode to the
+  readings that they were made from. That those bytes reach the disk, in a file that no other table
+  uses, is only tested.
+- In every catalog that's saved, a series' tables are in time order and never overlap, and each
+  table's id is one that has been given out.
+- `add` syncs every table that it has made before it replaces the catalog.
+- `add` removes no table that the catalog lists, even when it's clearing up after a failure.
 - Only `init` and `add` change files, and `init` saves a catalog only if it has just found none.
 - `check` passes a store only if it has read every table.
 

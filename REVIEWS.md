@@ -43,3 +43,49 @@
    - Rule 11 of NOTES.md lets a summary be slower than printing only with two points a span or fewer.
      It's slower with three as well. Fifty years at `--every 20m --by hour`, with three columns,
      took 0.27 s against 0.25 s. With four points it's faster.
+
+## 2027-01-08, a second look at the same code
+**No bug found.** This review went where the last one didn't. It found five more things for the
+owner to decide, which are numbered after the six above.
+
+### What was tried
+- 2,786 runs of the built `init`, `add`, `query`, `check` and `list`, with a fault injected at each
+  file operation in turn: a full disk, once and for good, an I/O error, an interrupted call, Ctrl-C,
+  SIGTERM and a kill. Each file was stored whole or not at all, no failed sync in `add` was
+  acknowledged, a retry always worked, and no output was wrong, or short with exit code 0.
+- A trace of `add` shows that it syncs its table, tables/, the catalog and the folder, in that order,
+  before it removes anything or prints its count. A real power cut wasn't tried.
+- 70,000 series in one file, and 64 loggers that made 1,920 `add`s at once. Nothing was lost.
+- `--by day` in 598 zones against Python, for 1880 to 2044 and some far years. 539 agreed on every
+  day, including Warsaw. The rest differ before 1993 or from late 2026 on. That looks like a
+  difference in the zone data (2026f here, 2025b there), but it wasn't confirmed.
+- Files with a byte-order mark, CR alone, UTF-16, Windows-1250, NULs at the end, stray quotes or a
+  50 MB cell. Named pipes, closed standard streams, and empty, repeated and non-UTF-8 arguments.
+
+### For the owner to decide
+Each input starts from a store with examples/morning.csv, and uses `--zone Europe/Warsaw`.
+
+7. **Damage to a series' newest table stops its logging for good.** NOTES.md says that `add` refuses
+   readings that would go into a damaged table, and every future reading would. Remove the table
+   that has `vent`. Adding a vent reading for February, or for 2030, then exits with 3, and the
+   humidity in the same file is refused with it. So is morning.csv, which has all that was lost.
+   Without a copy of the store, the series can't be used again. Should later readings start a new
+   table, or should there be a way to give up a damaged one?
+8. **An average that's no longer than the step does nothing, with no warning.** Add a humidity of 70
+   at 07:00, and ask for `humidity | hold 1h | avg 1h` at 07:00. With `--every 1m` it's 81.133333,
+   `filled`. With `--every 1h` it's 70, `measured`, since the window has one point. That follows
+   README.md, but it's a natural way to ask for hourly averages. Should it be refused, with a
+   pointer to `--by hour`?
+9. **A mistaken `add` can't be undone.** Add morning.csv with `--zone UTC` as well. Its readings now
+   also stand an hour late, such as 92 `measured` at 07:10, and nothing removes them. A row with a
+   blank value leaves the stored reading there. And though README.md says that it's safe to add a
+   file twice, that undoes any correction made in between: set the humidity at 06:06 to 90, add
+   morning.csv again, and it's back to 0. Should there be a way to remove readings, and should `add`
+   say how many values it changed?
+10. **A logger that writes local times has its file refused each autumn.** One row at
+    `2026-10-25 02:00` refuses the whole file, as NOTES.md says. The message is clear, but an
+    unattended logger loses all of that file until someone edits in the offsets. README.md's own
+    examples use local times, and it doesn't mention this. Should it?
+11. **One long average makes every other column take more memory.** For 30 days at `--every 1s`,
+    twelve columns of `vent | hold 1y` took 13 MB, and one with `avg 30d` took 242 MB. Together they
+    took 691 MB, where README.md's 45 bytes a point suggests about 130 MB. This adds to item 6.

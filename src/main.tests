@@ -623,3 +623,75 @@ test "explain shows a --while even if the spans have no points" with scenarios {
     ])
   })
 }
+
+test "a dead vent logger doesn't look like a shut vent" with scenarios {
+  with_farm(() => {
+    hour = "--from 2027-01-07T06:00Z --to 2027-01-07T07:00Z --every 1m --by hour"
+    (column, unknown) = each(("vent | hold 10m", 49), ("vent", 59))
+    expect run_command("query farm {hour} {while_open} '{column}'")
+      == printed([vent_fields, "2027-01-07T06:00:00Z,60,,,,unknown,{unknown}"])
+  })
+}
+
+const patchy = """
+  time;series;value
+  2027-01-07 06:00;rh;80
+  2027-01-07 06:15;rh;95
+  2027-01-07 06:30;rh;97
+  2027-01-07 06:45;rh;99
+  2027-01-07 07:00;rh;88
+  2027-01-07 07:15;rh;92
+  2027-01-07 07:30;rh;94
+  2027-01-07 07:45;rh;98
+  2027-01-07 08:00;rh;91
+  2027-01-07 08:15;rh;85
+  2027-01-07 08:30;rh;93
+  2027-01-07 06:00;vent;60
+  2027-01-07 07:00;vent;20
+  2027-01-07 07:15;vent;70
+  2027-01-07 08:00;vent;50
+  2027-01-07 08:15;vent;20
+  2027-01-07 08:30;vent;60
+  2027-01-07 08:45;vent;10
+  2027-01-07 06:00;co2;17.5
+  2027-01-07 06:15;co2;0.125
+  2027-01-07 06:30;co2;1200.125
+  2027-01-07 06:45;co2;1,200
+  """
+
+// Runs a test's commands beside a store whose vent logger missed some quarters of an hour.
+fn with_patchy(scene: fn()) {
+  scenarios.run(main, autostart: false, () => {
+    expect run_command("init farm") == CommandResult {}
+    expect run_command("add {warsaw}", input: patchy) == printed(["added 22 readings"])
+    scene()
+  })
+}
+
+const patchy_fields = "time,points,rh_min,rh_mean,rh_max,rh_label,rh_unknown,vent_min,vent_mean,vent_max,vent_label,vent_unknown,wet,wet_label"
+
+test "a gap in a column that --while tests is a gap in every column" with scenarios {
+  with_patchy(() => {
+    expect run_command("query {three_hours} {while_open} {wet} rh 'vent | hold 10m'") == printed([
+      patchy_fields,
+      "2027-01-07T06:00:00+01:00,4,,,,unknown,3,,,,unknown,3,,unknown",
+      "2027-01-07T07:00:00+01:00,3,,,,unknown,2,,,,unknown,2,,unknown",
+      "2027-01-07T08:00:00+01:00,2,91,92,93,measured,0,50,55,60,measured,0,2,measured",
+    ])
+  })
+}
+
+test "a known value that fails leaves its point out, even with no fill or beside a gap"
+    with scenarios {
+  with_patchy(() => {
+    period = "--from 2027-01-07T06:00 --to 2027-01-07T10:00 --every 15m --by hour"
+    whiles = each("{while_open} --while 'rh < 96'", "--while 'rh < 96' {while_open}")
+    expect run_command("query {warsaw} {period} --need 50% {whiles} {wet} rh vent") == printed([
+      patchy_fields,
+      "2027-01-07T06:00:00+01:00,2,80,80,80,filled,1,60,60,60,filled,1,0,filled",
+      "2027-01-07T07:00:00+01:00,2,92,92,92,filled,1,70,70,70,filled,1,1,filled",
+      "2027-01-07T08:00:00+01:00,2,91,92,93,measured,0,50,55,60,measured,0,2,measured",
+      "2027-01-07T09:00:00+01:00,4,,,,unknown,4,,,,unknown,4,,unknown",
+    ])
+  })
+}

@@ -8,7 +8,7 @@ None.
    longer one.
 2. A gap beyond the allowed length stays unknown, and no average papers over it. For `hold`, that's
    the part of the gap that's beyond the limit, so it does fill the start of a longer gap. Only
-   `--need` lets a figure leave out a gap in the points that it's for.
+   `--need` lets a figure leave out a gap, except at a point that's known to fail a `--while`.
 3. A filter on values is never moved ahead of the filling or averaging that it would alter.
 4. Nothing is called measured unless it was, and a filled value never lies outside the readings that
    it came from. An average has its weakest point's label.
@@ -17,15 +17,15 @@ None.
    or not at all, and nobody sees half of one.
 7. A damaged store is reported, and is never passed off as readings or as a gap. A span that
    couldn't be finished has no row.
-8. A span's row says just what its remaining points say, which are those that pass every `--while`.
-   Each point is in exactly one span, and each unknown point that remains is counted as unknown,
-   never as a value.
+8. A span's row says just what its points say. Each point is in exactly one span, and each unknown
+   point is counted as unknown, never as a value. A point is left out only if a known value fails a
+   `--while`. Otherwise, if a column that a `--while` tests is unknown there, every column is.
 9. A span's row is the same whatever period it was asked for in.
-10. A summary with a gap in its remaining points is never called measured, and is blank unless
-    `--need` allows that much gap.
+10. A summary with a gap in it, even in a column that `--while` tests, is never called measured, and
+    is blank unless `--need` allows that much gap. Only points that are known to fail are excepted.
 11. A summary's memory doesn't grow with its spans' length, and it takes no longer than printing the
     same points. It may be slower when its spans have only one or two points, or none.
-12. A point that fails a `--while` adds nothing to any figure or count.
+12. A point that's known to fail a `--while` adds nothing to any figure or count.
 13. A `--while` that every point passes changes nothing, and the order of several doesn't matter.
 
 ## Other rules
@@ -37,9 +37,7 @@ None.
 - An offset is printed in whole minutes. Where an old one had seconds too, a span's start is the
   right moment but isn't printed as a round time.
 - A span that starts in the year 9999 is covered whole, even if it ends after that year.
-- An unknown value fails a `--while`, even `!=`, as it does a `--where`. So while the vent's setting
-  is unknown, its points are in neither `points` nor any `_unknown` field, and `--need` ignores
-  them.
+- A reading that `keep` drops isn't a known value, so it can't fail a `--while`.
 - `--while` names a column, and can't name a `--count`.
 - If no span starts in the period, `explain` says only that, and shows no `--while` or `--count`.
 - `--need` is digits and then `%`, so `90`, `90.0%` and `+90%` are refused.

@@ -66,22 +66,42 @@ pub spec fn is_shown(asked: Query, stored: Stored, number: Int) -> Bool {
   }
 }
 
+// Whether a filter refuses a value here. A gap isn't a value, so it can't be known to fail.
+pub spec fn is_known_to_fail(asked: Query, stored: Stored, number: Int) -> Bool {
+  any filter in asked.filters {
+    row_of(asked, stored, number).get(filter.column) is some(cell)
+      and cell.value() is some(value)
+      and not filter.condition.accepts(value)
+  }
+}
+
 // The points from `first` up to `end` that a summary goes by.
 pub spec fn remaining(asked: Query, stored: Stored, first: Int, end: Int) -> [Int] {
   decreases end - first
   claim every number: Int {
-    result.has(number) == (first <= number < end and is_shown(asked, stored, number))
+    result.has(number) == (first <= number < end and not is_known_to_fail(asked, stored, number))
   }
 
   if end <= first { return [] }
   earlier = remaining(asked, stored, first, end - 1)
-  if is_shown(asked, stored, end - 1) { earlier + [end - 1] } else { earlier }
+  if is_known_to_fail(asked, stored, end - 1) { earlier } else { earlier + [end - 1] }
+}
+
+// A column's cell at one of those points, as a summary takes it. If the filters can't tell whether
+// the point belongs, it's a gap in every column.
+pub spec fn summarized_cell(asked: Query, stored: Stored, number: Int, column: Int) -> Cell {
+  if not is_shown(asked, stored, number) { return :unknown }
+  row_of(asked, stored, number).get(column) else :unknown
 }
 
 // Whether both queries show this row or neither does, and it has the same cells if they do.
+// Summaries also have to agree on whether it's left out or is a gap.
 pub spec fn agree_at(a: Query, b: Query, stored: Stored, number: Int) -> Bool {
   is_shown(a, stored, number) == is_shown(b, stored, number)
-    and if is_shown(a, stored, number) { row_of(a, stored, number) == row_of(b, stored, number) }
+    and (if is_shown(a, stored, number) { row_of(a, stored, number) == row_of(b, stored, number) })
+    and if a.grouping is not none {
+      is_known_to_fail(a, stored, number) == is_known_to_fail(b, stored, number)
+    }
 }
 
 // Whether two queries show the same rows, whatever is in the store.

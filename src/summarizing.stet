@@ -3,33 +3,37 @@
 part proofs/summarizing
 
 import zone { Zone }
+import ./cells { Cell }
 import ./execution {
   Batch, batch_at, batch_size_for, check_series, holds_all, is_within_reach, points_per_batch,
 }
 import ./grid { points_between }
-import ./meaning { Stored, is_shown, mean_the_same, remaining, row_of }
+import ./meaning {
+  Stored, is_known_to_fail, is_shown, mean_the_same, remaining, row_of, summarized_cell,
+}
 import ./notation { format_time, format_value }
 import ./planner { earliest_needed, latest_needed }
 import ./query { Count, Filter, Grouping, Query }
 import ./readings { Time, is_in_order }
 import ./store { Snapshot }
-import ./tallies { Figures, Tally }
+import ./tallies { Figures, Percent, Tally }
 
 // The span from `start` up to `end`, with a tally of each column and a number for each count.
 // It only has the points that pass the query's filters.
 data Row { start: Int, end: Int, points: Size, tallies: List<Tally>, passed: List<Size> }
 
-// Whether it has tallied just these points, once each, with the cells that they have in any query.
+// Whether it has tallied just these points, once each.
 spec fn Row.has_tallied(self, asked: Query, stored: Stored, numbers: [Int]) -> Bool {
   @points == numbers.size
     and @tallies.size == asked.columns.size
     and every index, tally in @tallies {
-      tally.cells.size == @points
-        and every at, cell in tally.cells { cell == row_of(asked, stored, numbers[at])[index] }
+      tally.cells.size == @points and every at, cell in tally.cells {
+        cell == summarized_cell(asked, stored, numbers[at], index)
+      }
     }
 }
 
-// Whether it has tallied those of its span's points that pass every filter, and no others.
+// Whether it has tallied all of its span's points but those that are known to fail, and no others.
 spec fn Row.answers(self, asked: Query, stored: Stored) -> Bool {
   step = asked.points.step
   @has_tallied(asked, stored, remaining(asked, stored, @start.ceil_div(step), @end.ceil_div(step)))

@@ -136,9 +136,10 @@ fn ModelColumn.count(self, passes: fn(Int) -> Bool) -> Text {
   if @label == "unknown" { ",unknown" } else { "{@values.count(value => passes(value))},{@label}" }
 }
 
-fn While.passes(self, row: [Text]) -> Bool {
+// Returns none if the value that it tests is unknown.
+fn While.passes(self, row: [Text]) -> Bool? {
   field = if @is_on_a { 1 } else { 3 }
-  if row[field + 1] == "unknown" { return false }
+  if row[field + 1] == "unknown" { return none }
   (value, bound) = (parse_value(row[field]), @level * 1_000_000)
   if value < bound { return @comparison is :below | :at_most | :unequal }
   if value > bound { return @comparison is :above | :at_least | :unequal }
@@ -160,7 +161,13 @@ fn Asked.model_row(
     write: piece => output.add(piece.utf8_lossy()),
   )
   var rows = output.lines()[1..].map(line => line.split(',').map(field => "{field}"))
-  for filter in whiles { rows = rows.filter(row => filter.passes(row)) }
+  for filter in whiles { rows = rows.filter(row => filter.passes(row) != false) }
+  for edit row in rows {
+    if whiles.any(filter => filter.passes(row) is none) {
+      row = [row[0], "", "unknown", "", "unknown"]
+    }
+  }
+
   (a, b) = (model_column(rows, 1, @need), model_column(rows, 3, @need))
   bound = @level * 1_000_000
   counts = "{b.count(value => value > bound)},{a.count(value => value != bound)}"

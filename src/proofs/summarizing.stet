@@ -5,7 +5,59 @@ spec fn Row.covers(self, asked: Query, number: Int) -> Bool {
   @start.ceil_div(asked.points.step) <= number < @end.ceil_div(asked.points.step)
 }
 
-// A row is the same whatever values or gaps there are at the points that fail.
+// Whether this column, or one that a filter tests, is unknown at a point that isn't known to fail.
+spec fn is_gap(asked: Query, stored: Stored, number: Int, column: Int) -> Bool {
+  cells = row_of(asked, stored, number)
+  not is_known_to_fail(asked, stored, number)
+    and (cells.get(column)?.value() is none
+      or any filter in asked.filters { cells.get(filter.column)?.value() is none })
+}
+
+// No filter hides a gap. This counts over the whole span, whichever points the row goes by.
+pub proof fn no_gap_is_hidden(row: Row, asked: Query, stored: Stored, column: Size, need: Percent) {
+  require row.answers(asked, stored), column < asked.columns.size
+
+  spec first = row.start.ceil_div(asked.points.step)
+  spec end = row.end.ceil_div(asked.points.step)
+  spec span = range_list(first, end)
+  spec gaps = span.count(number => is_gap(asked, stored, number, column))
+  claim row.points == span.size - span.count(number => is_known_to_fail(asked, stored, number))
+  claim row.tallies[column].unknown == gaps
+  claim if row.tallies[column].figures(need) is some(figures) {
+    100 * gaps <= (100 - need) * row.points and (gaps == 0 or not figures.is_measured)
+  }
+
+  every_gap_remains(row.tallies[column].cells, asked, stored, column, first, end)
+}
+
+proof fn every_gap_remains(
+  cells: [Cell],
+  asked: Query,
+  stored: Stored,
+  column: Size,
+  first: Int,
+  end: Int,
+) {
+  spec numbers = remaining(asked, stored, first, end)
+
+  require cells.size == numbers.size
+  require every at, cell in cells { cell == summarized_cell(asked, stored, numbers[at], column) }
+
+  spec span = range_list(first, end)
+  claim cells.size == span.size - span.count(number => is_known_to_fail(asked, stored, number))
+  claim cells.count(cell => cell is :unknown)
+    == span.count(number => is_gap(asked, stored, number, column))
+
+  decreases end - first
+
+  if first < end {
+    earlier = remaining(asked, stored, first, end - 1)
+    prove span == range_list(first, end - 1) + [end - 1]
+    every_gap_remains(cells[..earlier.size], asked, stored, column, first, end - 1)
+  }
+}
+
+// A row is the same whatever values or gaps there are at the points that don't pass.
 pub proof fn a_failed_point_adds_nothing(
   row: Row,
   a: Query,
@@ -19,6 +71,12 @@ pub proof fn a_failed_point_adds_nothing(
       is_shown(a, a_stored, number)
         and is_shown(b, b_stored, number)
         and row_of(a, a_stored, number) == row_of(b, b_stored, number)
+    }
+  }
+
+  require every number: Int {
+    if row.covers(a, number) {
+      is_known_to_fail(a, a_stored, number) == is_known_to_fail(b, b_stored, number)
     }
   }
 
@@ -37,7 +95,7 @@ proof fn the_same_points_remain(
   end: Int,
 ) {
   require every number in first..end {
-    is_shown(a, a_stored, number) == is_shown(b, b_stored, number)
+    is_known_to_fail(a, a_stored, number) == is_known_to_fail(b, b_stored, number)
   }
 
   claim remaining(a, a_stored, first, end) == remaining(b, b_stored, first, end)
@@ -79,6 +137,7 @@ pub proof fn the_order_of_filters_changes_nothing(row: Row, a: Query, b: Query, 
 // `run` is given the optimized query, and its rows are those of the one that was asked.
 pub proof fn optimizing_changes_no_row(row: Row, asked: Query, planned: Query, stored: Stored) {
   require mean_the_same(asked, planned), asked.columns.size == planned.columns.size
+  require asked.grouping is not none
   require every _, readings in stored { is_in_order(readings) }
   claim row.answers(asked, stored) == row.answers(planned, stored)
 

@@ -92,9 +92,9 @@ are blank and the label is `unknown`. Otherwise it's `measured` if every point i
 `--count 'wet = rh > 90'` counts the known points that pass, with the comparisons of `--where`, and
 can be repeated. It has its column's label, and is blank when that's `unknown`.
 
-`--while 'vent >= 50'` summarizes only the points whose finished value passes, with the comparisons
-of `--where`. If it's repeated, a point has to pass them all. This gives the minutes for which the
-vent was open in each hour, and the humidity during them:
+`--while 'vent >= 50'` leaves out the points whose finished value fails, with the comparisons of
+`--where`. If it's repeated, failing one is enough. This gives the minutes for which the vent was
+open in each hour, and the humidity during them:
 
     $ gapfill query farm --zone Europe/Warsaw \
         --from 2027-01-07T05:00 --to 2027-01-07T07:00 --every 1m --by hour \
@@ -105,8 +105,8 @@ vent was open in each hour, and the humidity during them:
 
 Filling and averaging come first. A point that fails is then left out for every column, so `points`,
 the figures, the labels, the `_unknown` fields, `--count` and `--need` all go by those that remain.
-**An unknown value never passes,** so time for which the vent's setting is unknown is left out just
-as if it had been shut. To see how much there is, read `vent_unknown` without `--while`.
+**Only a known value can fail.** If none does, but a column that a `--while` tests is unknown, the
+point stays in `points` and is unknown in every column. So a dead vent logger shows as a gap.
 
 `--need`, `--count` and `--while` only go with `--by`, and `--where` doesn't. No two fields can have
 the same name. `explain` shows the spans, from the start of the first to the end of the last, each
@@ -130,10 +130,9 @@ as much as two or three plain ones, so with fewer points than that in a span, it
 
 ## What's proved
 The proofs start after a query or a file has been parsed, and stop before the results are written as
-CSV. Both of those steps are only tested, and so is what each comparison means, including that an
-unknown value never passes. The proofs about queries and summaries suppose that the store's files
-hold the series' readings, and that the catalog describes them correctly. No proof says that a
-command succeeds, or rules out a panic.
+CSV. Both of those steps are only tested, and so is what each comparison means. The proofs about
+queries and summaries suppose that the store's files hold the series' readings, and that the catalog
+describes them correctly. No proof says that a command succeeds, or rules out a panic.
 
 **Queries**
 
@@ -150,8 +149,8 @@ A cell is one column's value and label at one point. src/meaning.stet defines it
   the line between its two readings to the nearest millionth.
 - An average is its window's mean to the nearest millionth. However many averages a column has, a
   cell has the weakest label of the points that they cover.
-- A `--where` or `--while` is never moved ahead of filling or averaging. In a column that has
-  neither, it's applied early, and that changes no row.
+- A `--where` is never moved ahead of filling or averaging. In a column that has neither, it's
+  applied early, and that changes no row. A `--while` is never moved at all.
 - A query opens no table that's wholly outside the times which its columns need. Those times are no
   wider than they have to be, since a reading at either end could change the result. That last part
   isn't proved at the ends of the calendar, or for a `keep` that no value can pass.
@@ -160,12 +159,13 @@ A cell is one column's value and label at one point. src/meaning.stet defines it
 - Spans start where the rules above say, going by the offsets in the zone's data, and nowhere else.
   Those that are chosen for a period are just the ones that start in it.
 - A summary that succeeds has a row for each of its spans, once and in order.
-- A row covers one whole span, so it's the same in any period. It has just the points whose finished
-  cells pass every `--while`, once each. That holds even if the summary fails later on.
-- The values and gaps at points that fail a `--while` make no difference to a row. Nor does a
+- A row covers one whole span, so it's the same in any period. It has each of the span's points
+  once, except where a known value fails a `--while`. That holds even if the summary fails later on.
+- The values and gaps at the points that are left out make no difference to a row. Nor does a
   `--while` that all of the span's points pass, or the order of several.
-- Each of a row's unknown points is counted as unknown. The lowest, the highest and the mean, to the
-  nearest millionth, are those of its known points, and a count is the number of them that pass.
+- A row's point is counted as unknown in a column just if that column, or one that a `--while`
+  tests, is unknown there. The lowest, the highest and the mean, to the nearest millionth, are those
+  of its known points, and a count is the number of them that pass.
 - A column has figures just if the row has points and the needed share of them is known. They're
   measured just if every point is. That the printed row uses the share from `--need`, and shows
   these figures and labels, is only tested.

@@ -4,10 +4,10 @@ import zone { Zone }
 import ./cells { Cell }
 import ./grid { Points }
 import ./guarantees { a_plan_gives_each_point_its_cell }
-import ./meaning { Stored, cell_of, is_shown, row_of, series_of }
+import ./meaning { Stored, cell_of, is_known_to_fail, is_shown, row_of, series_of }
 import ./notation { Mistake, format_time, format_value }
 import ./planner { earliest_needed, latest_needed }
-import ./query { Column, Query }
+import ./query { Column, Filter, Query }
 import ./readings { Reading, Time }
 import ./scan
 import ./store { Snapshot }
@@ -15,15 +15,21 @@ import ./tables { Summary }
 
 pub const points_per_batch = 32_768
 
-// The cells of each column at some of a query's points, and which of those points pass its filters.
-pub data Batch { points: Points, columns: List<List<Cell>>, shown: List<Bool> }
+// What a query's filters make of a point. It's undecided if no value fails, but one is unknown.
+pub type Verdict = passed | failed | undecided
 
-// Whether each point has the row that the query means, and is shown just if it should be.
+// The cells of each column at some of a query's points, and the verdict on each of those points.
+pub data Batch { points: Points, columns: List<List<Cell>>, verdicts: List<Verdict> }
+
+// Whether each point has the row and the verdict that the query means.
 pub spec fn Batch.answers(self, asked: Query, stored: Stored) -> Bool {
   @points.step == asked.points.step
     and @columns.size == asked.columns.size
-    and @shown.size == @points.count
-    and (every at, passes in @shown { passes == is_shown(asked, stored, @points.first + at) })
+    and @verdicts.size == @points.count
+    and (every at, verdict in @verdicts {
+      (verdict is :passed) == is_shown(asked, stored, @points.first + at)
+        and (verdict is :failed) == is_known_to_fail(asked, stored, @points.first + at)
+    })
     and every index, cells in @columns {
       cells.size == @points.count
         and every at, cell in cells { cell == row_of(asked, stored, @points.first + at)[index] }
@@ -116,7 +122,10 @@ pub fn batch_size_for(asked: Query, least: Size) -> Int {
 pub fn batch_at(snapshot: Snapshot, asked: Query, points: Points) -> Batch {
   proved require points.step == asked.points.step
   claim if succeeds { result.points == points }
-  claim if succeeds and asked.filters.size == 0 { not result.shown.has(false) }
+  claim if succeeds and asked.filters.size == 0 {
+    every verdict in result.verdicts { verdict is :passed }
+  }
+
   claim every stored: Stored {
     if succeeds and holds_all(snapshot, asked, stored) { result.answers(asked, stored) }
   }
@@ -142,11 +151,30 @@ pub fn batch_at(snapshot: Snapshot, asked: Query, points: Points) -> Batch {
     columns.push(cells_of(snapshot, column, points))
   }
 
-  shown = List.filled_by(points.count, at => {
-    asked.filters.all(filter => filter.condition.accepts_cell(columns[filter.column][at]))
-  })
+  verdicts = List.filled_by(points.count, at => verdict_at(asked.filters, columns, at))
+  Batch { points, columns, verdicts }
+}
 
-  Batch { points, columns, shown }
+fn verdict_at(filters: [Filter], columns: [List<Cell>], at: Int) -> Verdict {
+  claim (result is :passed) == every filter in filters {
+    columns.get(filter.column)?.get(at) is some(cell) and filter.condition.accepts_cell(cell)
+  }
+
+  claim (result is :failed) == any filter in filters {
+    columns.get(filter.column)?.get(at)?.value() is some(value)
+      and not filter.condition.accepts(value)
+  }
+
+  var verdict = Verdict.passed
+  for filter in filters {
+    if columns[filter.column][at].value() is some(value) {
+      if not filter.condition.accepts(value) { return :failed }
+    } else {
+      verdict = :undecided
+    }
+  }
+
+  verdict
 }
 
 fn cells_of(snapshot: Snapshot, column: Column, points: Points) -> List<Cell> {
@@ -178,8 +206,8 @@ fn cells_of(snapshot: Snapshot, column: Column, points: Points) -> List<Cell> {
 
 fn write_batch<E>(batch: Batch, local: Zone?, write: fn([u8]) fails E) {
   var rows = ""
-  for at, passes in batch.shown {
-    if not passes { continue }
+  for at, verdict in batch.verdicts {
+    if verdict is not :passed { continue }
     time = Time.of(batch.points.time_at(at)) else panic("a point is in the period")
     rows.add(format_time(time, local))
     for cells in batch.columns {

@@ -34,7 +34,7 @@ pub fn explain(snapshot: Snapshot, planned: Query, local: Zone?) -> Text {
     text.add("{column.name}\n")
     for filter in planned.filters {
       if filter.column != at { continue }
-      place = if column.keep.has(filter.condition) and column.is_raw() {
+      place = if planned.grouping is none and column.is_raw() {
         "also applied in the scan, as nothing is filled or averaged"
       } else {
         "stays after the filling and averaging"

@@ -154,11 +154,12 @@ pub proof fn moving_a_filter_alters_nothing(
   if column.is_raw() { an_exact_cell(column, readings, time) }
 }
 
-// Whether the only change is that raw columns have gained conditions from their own filters.
+// Whether the only change is that raw columns have gained conditions from their own --where.
 spec fn only_adds_conditions(asked: Query, planned: Query) -> Bool {
   planned.points == asked.points
     and planned.filters == asked.filters
-    and planned.grouping == asked.grouping
+    and planned.grouping is none
+    and asked.grouping is none
     and planned.columns.size == asked.columns.size
     and every at, column in asked.columns {
       keep = planned.columns[at].keep

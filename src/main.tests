@@ -571,12 +571,12 @@ test "--while comes after the filling and averaging" with scenarios {
 }
 
 // The vent is only known at 06:15, 06:30, 07:30 and 07:45.
-test "an unknown value fails a --while, even one with !=" with scenarios {
+test "an unknown value neither passes nor fails a --while, even one with !=" with scenarios {
   with_airing(() => {
     expect run_command("query {two_hours} --while 'vent != 20' 'vent | hold 20m'") == printed([
       vent_fields,
-      "2027-01-07T06:00:00+01:00,2,60,60,60,filled,0",
-      "2027-01-07T07:00:00+01:00,1,50,50,50,filled,0",
+      "2027-01-07T06:00:00+01:00,4,,,,unknown,2",
+      "2027-01-07T07:00:00+01:00,3,,,,unknown,2",
     ])
   })
 }
@@ -600,10 +600,9 @@ test "explain shows each --while, and where it's applied" with scenarios {
       "  need 100% of a span's points",
       "every 15m0s: 8 points from 2027-01-07T06:00:00+01:00 to 2027-01-07T07:45:00+01:00",
       "temp",
-      "  while > 19: also applied in the scan, as nothing is filled or averaged",
+      "  while > 19: stays after the filling and averaging",
       "  no filling: needs readings from 2027-01-07T06:00:00+01:00 to 2027-01-07T07:45:00+01:00",
-      "  keep > 19",
-      "  scan temperature: at most 0 of 1 table",
+      "  scan temperature: at most 1 of 1 table",
       "vent",
       "  while >= 50: stays after the filling and averaging",
       "  hold 6h0m0s: needs readings from 2027-01-07T00:00:00+01:00 to 2027-01-07T07:45:00+01:00",

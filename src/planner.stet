@@ -12,13 +12,14 @@ import ./query { Column, Filter, Query }
 // The points that have to be filled, and the times at which readings can affect them.
 pub data Needs { points: Points, times: Times }
 
-// Copies each filter into its column's scan where that can't change the result, so that the scan
+// Copies each --where into its column's scan where that can't change the result, so that the scan
 // can skip tables. The filter stays on the rows too, where it drops those that became unknown.
 pub fn optimize(asked: Query) -> Query {
   claim mean_the_same(asked, result)
 
   claim result.points == asked.points and result.filters == asked.filters
   claim result.columns.size == asked.columns.size
+  claim if asked.grouping is not none { result == asked }
   claim every at, column in asked.columns {
     if column.fill is not :exact or column.windows.size > 0 { result.columns[at] == column }
   }
@@ -32,6 +33,9 @@ pub fn optimize(asked: Query) -> Query {
         column.keep.has(condition) or asked.filters.has(Filter { column: at, condition })
       }
   }
+
+  // A summary leaves out a value that fails, but counts the gap that the scan would make of it.
+  if asked.grouping is not none { return asked }
 
   var optimized = asked
   for filter in asked.filters {

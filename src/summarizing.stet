@@ -19,7 +19,7 @@ import ./store { Snapshot }
 import ./tallies { Figures, Percent, Tally }
 
 // The span from `start` up to `end`, with a tally of each column and a number for each count.
-// It only has the points that pass the query's filters.
+// It leaves out the points at which a known value fails one of the query's filters.
 data Row { start: Int, end: Int, points: Size, tallies: List<Tally>, passed: List<Size> }
 
 // Whether it has tallied just these points, once each.
@@ -100,7 +100,7 @@ pub fn run<E>(
     invariant is_written_up_to(grouping, start)
     invariant grouping.spans.start <= start <= grouping.spans.end
     invariant grouping.spans.unit.starts_at(start, local)
-    invariant if asked.filters.size == 0 { not batch.shown.has(false) }
+    invariant if asked.filters.size == 0 { not batch.verdicts.has(:failed) }
     invariant every stored: Stored {
       if holds_all(snapshot, asked, stored) { batch.answers(asked, stored) }
     }
@@ -112,7 +112,7 @@ pub fn run<E>(
       // The row has the remaining points before this one, in its tallies and in its counts.
       invariant row.start == start and row.end == end
       invariant if asked.filters.size == 0 {
-        not batch.shown.has(false) and row.points == number - points.first
+        not batch.verdicts.has(:failed) and row.points == number - points.first
       }
 
       invariant row.tallies.size == asked.columns.size and row.has_counted(grouping.counts)
@@ -138,7 +138,7 @@ pub fn run<E>(
       }
 
       at = number - batch.points.first
-      if batch.shown[at] { row.add(batch, at, grouping.counts) }
+      if batch.verdicts[at] is not :failed { row.add(batch, at, grouping.counts) }
     }
 
     write_row(row, grouping, local, piece => write(piece))
@@ -147,7 +147,7 @@ pub fn run<E>(
 }
 
 fn empty_batch(asked: Query) -> Batch {
-  Batch { points: asked.points.part(0, 0), columns: asked.columns.map(_ => []), shown: [] }
+  Batch { points: asked.points.part(0, 0), columns: asked.columns.map(_ => []), verdicts: [] }
 }
 
 fn Row.new(start: Int, end: Int, columns: Size, counts: [Count]) -> Row {
@@ -166,7 +166,7 @@ fn Row.add(edit self, batch: Batch, at: Int, counts: [Count]) {
   claim @start == old @start and @end == old @end and @points == old @points + 1
   claim @tallies.size == (old @tallies).size and @has_counted(counts)
   claim every index, tally in @tallies {
-    tally.cells == (old @tallies)[index].cells + [batch.columns[index][at]]
+    tally.cells == (old @tallies)[index].cells + [cell_to_tally(batch, index, at)]
   }
 
   claim every asked: Query {
@@ -176,18 +176,23 @@ fn Row.add(edit self, batch: Batch, at: Int, counts: [Count]) {
       if (old self).has_tallied(asked, stored, remaining(asked, stored, first, number))
           and batch.answers(asked, stored)
           and first <= number
-          and batch.shown.get(at) == true {
+          and batch.verdicts.get(at) is some(:passed | :undecided) {
         @has_tallied(asked, stored, remaining(asked, stored, first, number + 1))
       }
     }
   }
 
   @points += 1
-  for index, edit tally in @tallies { tally.add(batch.columns[index][at]) }
+  for index, edit tally in @tallies { tally.add(cell_to_tally(batch, index, at)) }
   for index, count in counts {
-    cell = batch.columns[count.filter.column][at]
+    cell = cell_to_tally(batch, count.filter.column, at)
     @passed[index] += Int(count.filter.condition.accepts_cell(cell))
   }
+}
+
+// A point that may or may not belong in the summary is a gap in every column.
+fn cell_to_tally(batch: Batch, column: Int, at: Int) -> Cell {
+  if batch.verdicts[at] is :undecided { :unknown } else { batch.columns[column][at] }
 }
 
 fn write_row<E>(row: Row, grouping: Grouping, local: Zone?, write: fn([u8]) fails E) {

@@ -54,15 +54,16 @@ test "$(wc -l < months)" -eq 13
 summarize 2026-09-02 2026-10-02 1s month | tail -n +2 > short
 grep '^2026-10-01T00:00:00+02:00,2682000,3,' months | cmp - short
 
-# With --while, a month has just those of the long query's points that pass, across many batches.
+# With --while, a month has the long query's points that aren't known to fail, across many batches.
 "$PROGRAM" query farm --from 2026-01-01T00:00Z --to 2027-01-01T00:00Z --every 1m --by month \
-  --while 'mean >= 40000' --while 'line < 80000' --count 'late = line >= 72000' \
+  --while 'mean >= 40000' --while 'line < 80000' --need 80% --count 'late = line >= 72000' \
   'line = clock | linear 1m' 'mean = clock | hold 1m | avg 1h centered' > months
-awk -F, 'NR > 1 && $3 != "unknown" && $5 != "unknown" && $4 >= 40000 && $2 < 80000 {
+awk -F, 'NR > 1 && ($5 == "unknown" || $4 >= 40000) && ($3 == "unknown" || $2 < 80000) {
     month = substr($1, 1, 7)
     points[month]++
-    late[month] += $2 >= 72000
+    if ($3 == "unknown" || $5 == "unknown") unknown[month]++; else late[month] += $2 >= 72000
   } END {
-    for (month in points) printf "%s-01T00:00:00Z,%d,%d\n", month, points[month], late[month]
+    for (month in points)
+      printf "%s-01T00:00:00Z,%d,%d,%d\n", month, points[month], unknown[month], late[month]
   }' long | sort > expected
-tail -n +2 months | cut -d, -f1,2,13 | cmp - expected
+tail -n +2 months | cut -d, -f1,2,7,13 | cmp - expected

@@ -694,3 +694,35 @@ test "a known value that fails leaves its point out, even with no fill or beside
     ])
   })
 }
+
+test "a lost table doesn't stop its series' logging, and a copy of it mends the store"
+    with scenarios {
+  with_farm(() => {
+    vent = read_file_bytes("farm/tables/00000002.table") else panic("vent has the second table")
+    remove_file("farm/tables/00000002.table")
+    rows = "2030-01-01T00:00Z,humidity,70\n2030-01-01T00:00Z,vent,30\n"
+    expect run_command("add farm", input: "time,series,value\n{rows}")
+      == printed(["added 2 readings"])
+    new_year = "--from 2030-01-01T00:00Z --to 2030-01-01T01:00Z --every 1h"
+    expect run_command("query farm {new_year} humidity 'vent | hold 5y'") == printed([
+      "time,humidity,humidity_label,vent,vent_label",
+      "2030-01-01T00:00:00Z,70,measured,30,measured",
+    ])
+
+    lost = "the store's tables/00000002.table is damaged or missing"
+    across =
+      "query farm --from 2029-12-31T23:00Z --to 2030-01-01T01:00Z --every 1h 'vent | hold 5y'"
+    expect run_command(across)
+      == CommandResult { ..refused(3, lost), stdout: "time,vent,vent_label\n" }
+    expect run_command("check farm")
+      == refused(3, "{lost}: it has vent from 2027-01-07T05:00:00Z to 2027-01-07T06:12:00Z")
+
+    write_file("farm/tables/00000002.table", vent)
+    expect run_command("check farm") == printed(["ok"])
+    expect run_command(across) == printed([
+      "time,vent,vent_label",
+      "2029-12-31T23:00:00Z,60,filled",
+      "2030-01-01T00:00:00Z,30,measured",
+    ])
+  })
+}

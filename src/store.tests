@@ -172,3 +172,13 @@ test "whatever came before, an add that finds the disk full frees every unused f
   Disk.restart(seed)
   expect all_readings() == before
 }
+
+test "a batch that's refused for one series leaves no table of another behind" {
+  create("farm")
+  add("farm", batch_of([(:air, 1, 10), (:compost, 1, 20)]))
+  io.remove("farm/tables/00000002.table")
+  expect add("farm", batch_of([(:air, 2, 11), (:compost, 1, 21)])) fails StoreError.damaged(
+    "tables/00000002.table"
+  )
+  expect io.list_names("farm/tables") == ["00000001.table"]
+}

@@ -726,3 +726,26 @@ test "a lost table doesn't stop its series' logging, and a copy of it mends the 
     ])
   })
 }
+
+// Runs a test's commands beside a store that has lost the vent's table, and a file with vent
+// readings on both sides of it.
+fn with_lost_vent(scene: fn()) {
+  with_farm(() => {
+    remove_file("farm/tables/00000002.table")
+    write_file("around.csv", "{correction}\n2027-01-07T04:00Z,vent,5\n2027-01-07T07:00Z,vent,7\n")
+    scene()
+  })
+}
+
+test "whatever fails, readings around a lost table are added whole or not at all" with scenarios {
+  with_lost_vent(() => {
+    check_all_or_nothing("add farm around.csv", reads: reads)
+    expect run_command("add farm around.csv") == printed(["added 4 readings"])
+  })
+}
+
+test "two commands at once beside a lost table act as if one ran after the other" (
+  other: Concurrent,
+) with scenarios {
+  with_lost_vent(() => check_concurrent("add farm around.csv", other.arguments, reads: reads))
+}

@@ -111,6 +111,13 @@ spec fn loses_nothing(stored: [Summary], given: [Reading], summaries: [Summary])
   }) and every summary in stored { was_carried_over(summary, given, summaries) }
 }
 
+// Whether one of these readings is within the times of one of these tables that couldn't be read.
+spec fn meets_damage(fresh: [Reading], stored: [Summary]) -> Bool {
+  any read_table(_, summary) failed _ {
+    stored.has(summary) and any reading in fresh { summary.spans(reading.time) }
+  }
+}
+
 spec fn tables_of(contents: Catalog, name: Str) -> [Summary] { contents.series.get(name) else [] }
 
 spec fn are_all_made_among(names: [Text]) -> Bool {
@@ -233,6 +240,9 @@ fn TableWriter.add_to_series(edit self, stored: [Summary], fresh: [Reading]) -> 
   claim if succeeds {
     every summary in stored { was_carried_over(summary, fresh, result) }
   }
+
+  // Damage only keeps out readings that fall in the damaged table's times.
+  claim if fails StoreError(_) { meets_damage(fresh, stored) }
 
   if stored.is_empty() { return @write(fresh) }
   var summaries = List<Summary>(), rest = fresh

@@ -182,3 +182,79 @@ test "a batch that's refused for one series leaves no table of another behind" {
   )
   expect io.list_names("farm/tables") == ["00000001.table"]
 }
+
+type Harm = removed | emptied | changed
+type Entries = List<(Sensor, FewTimes, Value)> where 1 <= it.size <= 4
+type Event = add(Entries) | damage(Sensor, u8, Harm)
+data DamagedTable { sensor: Sensor, summary: Summary, good_copy: List<u8> }
+
+fn path_of(summary: Summary) -> Path { "farm/tables/{summary.file_name()}" }
+
+fn damage_table(sensor: Sensor, summary: Summary, harm: Harm) -> DamagedTable {
+  good_copy = io.read(path_of(summary))
+  match harm {
+    :removed => io.remove(path_of(summary))
+    :emptied => io.save(path_of(summary), "")
+    :changed => io.save(path_of(summary), good_copy.map(byte => byte ^ 1))
+  }
+
+  DamagedTable { sensor, summary, good_copy }
+}
+
+fn all_files() -> Map<Text, List<u8>> {
+  var files = Map.of(io.list_names("farm/tables"), name => (name, io.read("farm/tables/{name}")))
+  files["catalog"] = io.read("farm/catalog")
+  files
+}
+
+test "damage keeps out only the batches with a reading in its times, and can be mended" (
+  events: List<Event>,
+) {
+  // Each series starts with three tables, which have room before, inside, between and after them.
+  var accepted = List<(Sensor, FewTimes, Value)>(), damaged = List<DamagedTable>()
+  for time in [4, 6, 13, 15, 22, 24] { accepted.append([(:air, time, 1), (:compost, time, 2)]) }
+  create("farm")
+  add("farm", batch_of(accepted), capacity: 2)
+
+  for event in events {
+    match event {
+      :damage(sensor, position, harm) => {
+        current = open("farm")
+        summaries = current.catalog.series[sensor.name]
+        victim = summaries[Int(position) % summaries.size]
+        if damaged.any(table => table.summary == victim) { continue }
+        damaged.push(damage_table(sensor, victim, harm))
+      }
+      :add(entries) => {
+        is_refused = damaged.any(table => entries.any(((sensor, time, _)) => {
+          sensor == table.sensor and table.summary.first <= time <= table.summary.last
+        }))
+
+        if is_refused {
+          before = all_files()
+          expect add("farm", batch_of(entries), capacity: 2) fails StoreError.damaged(_)
+          expect all_files() == before
+        } else {
+          add("farm", batch_of(entries), capacity: 2)
+          accepted.extend(entries)
+        }
+      }
+    }
+  }
+
+  snapshot = open("farm")
+  for table in damaged {
+    expect snapshot.catalog.series[table.sensor.name].has(table.summary)
+    expect snapshot.read(table.summary) fails StoreError.damaged(_)
+    io.save(path_of(table.summary), table.good_copy)
+  }
+
+  for sensor in Sensor.all {
+    var latest = Map<Int, Reading>()
+    for (logger, time, value) in accepted {
+      if logger == sensor { latest[time] = Reading { time, value } }
+    }
+
+    expect snapshot.all_of(sensor) == latest.values().sorted_by(reading => reading.time)
+  }
+}

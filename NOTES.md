@@ -14,9 +14,9 @@ None.
    it came from. An average has its weakest point's label.
 5. A query reaches outside its period only as far as its operators and its spans need.
 6. Readings that were acknowledged survive a crash or a power cut. A file of readings is added whole
-   or not at all, and nobody sees half of one.
-7. A damaged store is reported, and is never passed off as readings or as a gap. A span that
-   couldn't be finished has no row.
+   or not at all, and nobody sees half of one. A refused file changes nothing.
+7. A damaged store is reported, and is never passed off as readings or as a gap, whatever is added
+   later. A span that couldn't be finished has no row.
 8. A span's row says just what its points say. Each point is in exactly one span, and each unknown
    point is counted as unknown, never as a value. A point is left out only if a known value fails a
    `--while`. Otherwise, if a column that a `--while` tests is unknown there, every column is.
@@ -69,4 +69,6 @@ None.
 - An `add` that finds the disk full fails, and removes the tables that aren't in use, unless another
   command is reading the store. So the next one may fit.
 - An `add` that exits with 2 may still have added its whole file, as when it can't print its count.
-- `add` refuses a file whose readings would go into a damaged table.
+- `add` gives no warning when it stores readings beside a damaged table.
+- A table that the system won't read, as for lack of permission, doesn't count as damaged. An `add`
+  that would have rewritten it exits with 2.

@@ -117,6 +117,11 @@ A store has checksummed tables of up to 16,384 readings, which are never changed
 that's replaced in one step. src/store.stet describes how. There's no repair, so keep a copy of the
 folder, made while nothing is being added.
 
+If a table is damaged or missing, `check` names it with its series and its first and last times.
+`add` refuses a file with a reading of that series from the one time to the other, inclusive, and
+stores earlier and later readings as usual. `check`, and any query that needs the table, exit with 3
+until you put back a good copy of that one file. That mends the store, and keeps the new readings.
+
 Ten years of three sensors at 10 seconds is 95 million readings and 720 MB. On that store, adding a
 reading took 8 ms, a day's query 3 ms, and all ten years by the minute 4 s in under 20 MB. Adding
 it all as one file took 14 s and 1.5 GB, since `add` holds its file in memory. An average needs
@@ -179,6 +184,7 @@ crash, or while other commands run, is only tested.
   row winning, and keeps each stored reading that isn't replaced. A table's bytes decode to the
   readings that they were made from. That those bytes reach the disk, in a file that no other table
   uses, is only tested.
+- A table that `add` couldn't read stays in the catalog, unchanged.
 - In every catalog that's saved, a series' tables are in time order and never overlap, and each
   table's id is one that has been given out.
 - `add` syncs every table that it has made before it replaces the catalog.
@@ -204,5 +210,7 @@ crash, or while other commands run, is only tested.
 - That a full disk is cleared of unused tables is tested, and so is the locking.
 - That a changed, emptied or missing file is noticed is tested, and so is that a query isn't
   disturbed by damage beyond its reach.
+- Which files a damaged table keeps out, that they change nothing, and that a good copy mends the
+  store are tested on generated histories. Adding beside such a table is also tested with crashes.
 - That a query skips the tables within its reach that it can do without is tested by examples.
 - The catalog's format, CSV input and time zones are tested.

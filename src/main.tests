@@ -737,10 +737,22 @@ fn with_lost_vent(scene: fn()) {
   })
 }
 
+fn vent_at(hour: Str) -> Text {
+  "query farm --from 2027-01-07T{hour}:00Z --to 2027-01-07T{hour}:01Z --every 1m vent"
+}
+
+test "readings are added on both sides of a lost table" with scenarios {
+  with_lost_vent(() => {
+    expect run_command("add farm around.csv") == printed(["added 4 readings"])
+    (hour, value) = each(("04", 5), ("07", 7))
+    expect run_command(vent_at(hour))
+      == printed(["time,vent,vent_label", "2027-01-07T{hour}:00:00Z,{value},measured"])
+  })
+}
+
 test "whatever fails, readings around a lost table are added whole or not at all" with scenarios {
   with_lost_vent(() => {
-    check_all_or_nothing("add farm around.csv", reads: reads)
-    expect run_command("add farm around.csv") == printed(["added 4 readings"])
+    check_all_or_nothing("add farm around.csv", reads: reads + [vent_at("04"), vent_at("07")])
   })
 }
 

@@ -5,6 +5,9 @@
 // of its tables. Writers take turns by locking the folder. Readers share a lock on tables/, which
 // only holds off the removals, so a slow query never holds up a logger. A change that finds the
 // disk full also removes the unused tables, which could otherwise keep every later change out.
+//
+// A damaged table stays in the catalog as it was, so that it's still reported and a good copy of it
+// still fits. Readings on either side of its times go into other tables.
 import file_trees
 import io
 import ./catalog { Catalog, are_in_order, is_sound_series }
@@ -118,6 +121,13 @@ spec fn meets_damage(fresh: [Reading], stored: [Summary]) -> Bool {
   }
 }
 
+// Whether `fresh` has the last of the given readings at each time, in order, and no others.
+spec fn is_ordering_of(fresh: [Reading], given: [Reading]) -> Bool {
+  is_in_order(fresh)
+    and (every reading in given { fresh.any(other => other.time == reading.time) })
+    and every reading in fresh { latest_at(given, reading.time) == reading }
+}
+
 spec fn tables_of(contents: Catalog, name: Str) -> [Summary] { contents.series.get(name) else [] }
 
 spec fn are_all_made_among(names: [Text]) -> Bool {
@@ -184,8 +194,28 @@ inline fn commit(
   var contents = read_catalog(folder)
   spec was = contents
   spec given = batch
-  var writer = TableWriter { folder: table_folder, capacity, next_id: contents.next_id }
   for name, edit fresh in batch {
+    invariant every other: Text {
+      batch.has(other) == given.has(other)
+        and if given.has(other) {
+          if _rest.has(other) {
+            batch[other] == given[other]
+          } else {
+            is_ordering_of(batch[other], given[other])
+          }
+        }
+    }
+
+    put_in_order(edit fresh)
+
+    // If damage keeps the batch out, this fails before any table has been written.
+    for summary in contents.series.get(name) else [] {
+      if summary.spans_any(fresh) { _ = read_table(table_folder, summary) }
+    }
+  }
+
+  var writer = TableWriter { folder: table_folder, capacity, next_id: contents.next_id }
+  for name, fresh in batch {
     invariant every _, summaries in contents.series { is_sound_series(summaries, writer.next_id) }
     invariant are_all_made_among(writer.written)
     invariant every other: Text {
@@ -197,7 +227,6 @@ inline fn commit(
     }
 
     if fresh.is_empty() { continue }
-    put_in_order(edit fresh)
     edit summaries = contents.series.get_or_insert(name, [])
     summaries = writer.add_to_series(summaries, fresh)
   }
@@ -270,9 +299,7 @@ fn TableWriter.add_to_series(edit self, stored: [Summary], fresh: [Reading]) -> 
     if count == 0 {
       summaries.push(summary)
     } else {
-      merged = merge(read_table(@folder, summary), rest[..count])
-      prove every reading in merged { at + 1 == stored.size or reading.time < stored[at + 1].first }
-      parts = @write(merged)
+      parts = @add_to_table(summary, rest[..count])
       prove every done in summaries {
         every part in parts { done.last < part.first }
       }
@@ -285,10 +312,10 @@ fn TableWriter.add_to_series(edit self, stored: [Summary], fresh: [Reading]) -> 
   summaries
 }
 
-// Splits the readings evenly. Filling each table in turn would leave a tiny one behind whenever a
-// late reading lands in a full table.
-fn TableWriter.write(edit self, readings: [Reading]) -> List<Summary> {
-  proved require readings.size > 0 and is_in_order(readings)
+// Returns the tables that take this one's place. If it's damaged, it's still one of them.
+fn TableWriter.add_to_table(edit self, summary: Summary, fresh: [Reading]) -> List<Summary> {
+  proved require fresh.size > 0 and is_in_order(fresh)
+  proved require summary.first <= summary.last and summary.id < @next_id
   claim @next_id >= old @next_id
   claim if succeeds {
     (old @written).is_prefix_of(@written) and are_all_made_among(@written)
@@ -296,6 +323,44 @@ fn TableWriter.write(edit self, readings: [Reading]) -> List<Summary> {
 
   claim if succeeds { is_sound_series(result, @next_id) }
   claim if succeeds {
+    every part in result {
+      min(summary.first, fresh[0].time) <= part.first
+        and part.last <= max(summary.last, fresh[fresh.size - 1].time)
+    }
+  }
+
+  claim if succeeds {
+    every reading in fresh { was_written(reading, result) }
+  }
+
+  claim if succeeds { was_carried_over(summary, fresh, result) }
+  claim if fails StoreError(_) { meets_damage(fresh, [summary]) }
+
+  stored = read_table(@folder, summary) catch StoreError(e) {
+    if summary.spans_any(fresh) { fail e }
+    count = fresh.partition_point(reading => reading.time < summary.first)
+    earlier = @write(fresh[..count])
+    later = @write(fresh[count..])
+    return earlier + [summary] + later
+  }
+
+  @write(merge(stored, fresh))
+}
+
+// Splits the readings evenly. Filling each table in turn would leave a tiny one behind whenever a
+// late reading lands in a full table.
+fn TableWriter.write(edit self, readings: [Reading]) -> List<Summary> {
+  proved require is_in_order(readings)
+  claim @next_id >= old @next_id
+  claim if succeeds {
+    (old @written).is_prefix_of(@written) and are_all_made_among(@written)
+  }
+
+  claim if succeeds {
+    if readings.size == 0 { result.size == 0 } else { is_sound_series(result, @next_id) }
+  }
+
+  claim if succeeds and readings.size > 0 {
     every summary in result {
       readings[0].time <= summary.first and summary.last <= readings[readings.size - 1].time
     }

@@ -30,6 +30,15 @@ pub spec fn Summary.describes(self, readings: [Reading]) -> Bool {
 
 pub spec fn Summary.spans(self, time: Int) -> Bool { @first <= time <= @last }
 
+// Whether any of these readings is within the table's times.
+pub fn Summary.spans_any(self, readings: [Reading]) -> Bool {
+  proved require is_in_order(readings)
+  claim result == any reading in readings { @spans(reading.time) }
+
+  at = readings.partition_point(reading => reading.time < @first)
+  at < readings.size and readings[at].time <= @last
+}
+
 pub spec fn Summary.overlaps(self, times: Times) -> Bool {
   times.earliest <= @last and @first <= times.latest
 }

@@ -761,3 +761,28 @@ test "two commands at once beside a lost table act as if one ran after the other
 ) with scenarios {
   with_lost_vent(() => check_concurrent("add farm around.csv", other.arguments, reads: reads))
 }
+
+test "an average of one point is refused" with scenarios {
+  with_patchy(() => {
+    period = "--from 2027-01-07T07:00 --to 2027-01-07T09:00 --every 1h {each("", "--by hour")}"
+    column = "rh | hold 1h | {each("avg 1h", "avg 119m centered", "avg 3h | avg 1m")}"
+    expect run_command("{each("query", "explain")} {warsaw} {period} '{column}'") == refused(
+      1,
+      "in '{column}': an avg would cover just one point of the grid. Use a smaller --every, or summarize with --by in its place",
+    )
+  })
+}
+
+test "an average that only just reaches a second point is accepted" with scenarios {
+  with_patchy(() => {
+    period = "--from 2027-01-07T06:00 --to 2027-01-07T07:00 --every 15m"
+    columns = "rh co2 'back = rh | avg 16m' 'mid = rh | avg 30m centered'"
+    expect run_command("query {warsaw} {period} {columns}") == printed([
+      "time,rh,rh_label,co2,co2_label,back,back_label,mid,mid_label",
+      "2027-01-07T06:00:00+01:00,80,measured,17.5,measured,,unknown,,unknown",
+      "2027-01-07T06:15:00+01:00,95,measured,0.125,measured,87.5,measured,90.666667,measured",
+      "2027-01-07T06:30:00+01:00,97,measured,1200.125,measured,96,measured,97,measured",
+      "2027-01-07T06:45:00+01:00,99,measured,1.2,measured,98,measured,94.666667,measured",
+    ])
+  })
+}

@@ -64,6 +64,10 @@ fn model_fill(logged: Map<Int, Int>, fill: ModelFill, second: Int) -> Known? {
   }
 }
 
+fn ModelAverage.covers(self, offset: Int) -> Bool {
+  if @is_centered { 2 * offset.abs() <= @length } else { -@length < offset <= 0 }
+}
+
 fn model_cell(
   logged: Map<Int, Int>,
   fill: ModelFill,
@@ -74,13 +78,7 @@ fn model_cell(
   average = averages.last() else return model_fill(logged, fill, second)
   var window = List<Known>()
   for other in second - 12..=second + 12 {
-    is_inside = if average.is_centered {
-      2 * (other - second).abs() <= average.length
-    } else {
-      second - average.length < other <= second
-    }
-
-    if is_inside and other % step == 0 {
+    if average.covers(other - second) and other % step == 0 {
       window.push(try model_cell(logged, fill, averages[..averages.size - 1], step, other))
     }
   }
@@ -104,6 +102,11 @@ fn ModelColumn.kept(self, take logged: Map<Int, Int>) -> Map<Int, Int> {
   }
 
   logged
+}
+
+// The column without those of its averages that have just one point.
+fn ModelColumn.allowed_at(self, step: Step) -> ModelColumn {
+  ModelColumn { ..self, averages: @averages.filter(average => average.covers(-step)) }
 }
 
 fn ModelColumn.text(self, name: Str) -> Text {
@@ -206,6 +209,18 @@ fn request_for(column: ModelColumn, step: Step, from: Int, to: Int) -> Request {
     to: time_text(to),
     every: "{step}s",
     columns: [column.text("a")],
+  }
+}
+
+test "a column is refused just if one of its averages has one point" (
+  column: ModelColumn,
+  step: Step,
+) {
+  request = request_for(column, step, -25, 25)
+  if column.allowed_at(step) == column {
+    expect parse_query(request).columns[0].windows.size == column.averages.size
+  } else {
+    expect parse_query(request) fails Mistake { .. }
   }
 }
 

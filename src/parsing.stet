@@ -45,6 +45,13 @@ pub fn parse_query(request: Request, local: Zone? = none) -> Query {
     every column in result.columns { result.points.count + spread(column.windows) <= 1 << 56 }
   }
 
+  // No single point can pass for an average.
+  claim if succeeds {
+    every column in result.columns {
+      every window in column.windows { window.before + window.after > 0 }
+    }
+  }
+
   claim if succeeds and result.grouping is some(grouping) { result.is_grouped_by(grouping, local) }
 
   from = parse_time(request.from, local)

@@ -60,6 +60,9 @@ in this order, each after a `|`:
 A column has one `hold` or `linear` at most. With neither, only a reading that's exactly on a point
 counts. An average is unknown if any of its points is, and measured only if they all are.
 
+**An `avg` needs more than one point,** so it's refused unless it's longer than `--every`, or at
+least twice as long if it's centered. For each hour's average, use `--every 1m --by hour`.
+
 `--where 'rh > 90'` prints only the rows whose finished value passes, which an unknown one never
 does. If it's repeated, a row has to pass them all.
 
@@ -152,6 +155,8 @@ A cell is one column's value and label at one point. src/meaning.stet defines it
   just if the last reading is no older than the limit, so it does fill the start of a longer gap. A
   point is measured only if there's a reading at that time. A filled value is the held one, or is on
   the line between its two readings to the nearest millionth.
+- No query is accepted that has an average of just one point. That longer averages are accepted is
+  only tested.
 - An average is its window's mean to the nearest millionth. However many averages a column has, a
   cell has the weakest label of the points that they cover.
 - A `--where` is never moved ahead of filling or averaging. In a column that has neither, it's

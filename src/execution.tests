@@ -146,13 +146,13 @@ fn result_of(snapshot: Snapshot, request: Request, batch: Size) -> List<Text> {
 
 test "every period matches the model" (
   extra: Logged,
-  a: ModelColumn,
-  b: ModelColumn,
+  drawn: (ModelColumn, ModelColumn),
   filters: ModelFilters,
   step: Step,
   ends: (Second, Second),
   batch: Length,
 ) {
+  (a, b) = (drawn.0.allowed_at(step), drawn.1.allowed_at(step))
   logged = with_usual_readings(extra)
   snapshot = store_of(logged)
   var latest = Map<Int, Int>()
@@ -226,14 +226,14 @@ test "a column is refused just if one of its averages has one point" (
 
 test "a damaged table never alters a row, and only an error cuts the rows short" (
   extra: Logged,
-  column: ModelColumn,
+  drawn: ModelColumn,
   step: Step,
   batch: Length,
   damage: Damage,
   position: u8,
 ) {
   snapshot = store_of(with_usual_readings(extra))
-  request = request_for(column, step, -25, 25)
+  request = request_for(drawn.allowed_at(step), step, -25, 25)
   whole = result_of(snapshot, request, batch)
   summaries = snapshot.catalog.series["air"]
   victim = summaries[Int(position) % summaries.size]
@@ -258,11 +258,12 @@ test "a damaged table never alters a row, and only an error cuts the rows short"
 // The reach is worked out from the README's words, and not by the planner.
 test "damage beyond a query's reach doesn't disturb it" (
   extra: Logged,
-  column: ModelColumn,
+  drawn: ModelColumn,
   step: Step,
   point: Level,
   batch: Length,
 ) {
+  column = drawn.allowed_at(step)
   var earliest = Int(point) * step, latest = earliest
   request = request_for(column, step, earliest, latest + 1)
   for average in column.averages {

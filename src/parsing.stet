@@ -157,6 +157,10 @@ fn parse_count(text: Str, columns: [Column]) -> Count {
 
 // Reads `[NAME =] SERIES | OPERATOR | ...`.
 fn parse_column(text: Str, step: Span) -> Column {
+  claim if succeeds {
+    every window in result.windows { window.before + window.after > 0 }
+  }
+
   parts = text.split('|').list()
   (name, series) = parts[0].cut('=')
   var column = Column {
@@ -176,6 +180,12 @@ fn parse_column(text: Str, step: Span) -> Column {
       else => fail Mistake {
         message: "'{operator.trim()}' isn't one of keep > N, hold LIMIT, linear LIMIT or avg LENGTH [centered]",
       }
+    }
+  }
+
+  if column.windows.any(window => window.before + window.after == 0) {
+    fail Mistake {
+      message: "an avg would cover just one point of the grid. Use a smaller --every, or summarize with --by in its place",
     }
   }
 

@@ -62,13 +62,19 @@ test "a keep that's written after filling or averaging isn't moved ahead of it" 
 }
 
 test "the most extreme queries are either refused or planned" {
-  lengths = ["1us", "1d", "2283y", "2284y", "5000y", "10000y"]
-  column = "a | linear {each("1us", "10000y")} | avg {each(lengths)} | avg {each(lengths)} centered"
+  lengths = ["1us", "2us", "1d", "2283y", "2284y", "5000y", "10000y"]
+  step = each("1us", "1s", "10000y")
+  (trailing, centered) = (each(lengths), each(lengths))
+
+  // An average of one point is left out, or its refusal would hide all the rest.
+  var column = "a | linear {each("1us", "10000y")}"
+  if parse_span(trailing) > parse_span(step) { column.add(" | avg {trailing}") }
+  if parse_span(centered) >= 2 * parse_span(step) { column.add(" | avg {centered} centered") }
   (from, to) = each(("0000", "0000"), ("0000", "9999"), ("9998", "9999"))
   parsed = parse_query(Request {
     from: "{from}-01-01T00:00Z",
     to: "{to}-12-31T00:00Z",
-    every: each("1us", "1s", "10000y"),
+    every: step,
     columns: [column],
   }) catch e {
     expect e.message.contains("too many points") or e.message.contains("more than 10,000 years")

@@ -30,7 +30,7 @@ const shapes = [
   "| hold 2h",
   "| hold 90d",
   "| keep != 0 | linear 5h",
-  "| linear 9h | avg 3h centered",
+  "| linear 9h | avg 5h centered",
 ]
 
 data While { is_on_a: Bool, comparison: Comparison, level: Level }

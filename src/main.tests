@@ -786,3 +786,17 @@ test "an average that only just reaches a second point is accepted" with scenari
     ])
   })
 }
+
+const needs_break = "the last row may have been cut short, so it needs a line break after it"
+
+test "a row that's cut short in its time doesn't replace another reading" with scenarios {
+  with_patchy(() => {
+    before = read_file_bytes("farm/catalog")
+    cut = "series,value,time\nrh,70,2027-01-07T06:30\nrh,95,2027-01-07T06"
+    write_file("cut.csv", cut)
+    expect run_command("add {warsaw} {each("cut.csv", "-")}", input: cut)
+      == refused(1, "line 3: {needs_break}")
+    expect read_file_bytes("farm/catalog") == before
+    expect run_command("add {warsaw}", input: "{cut}:45\n") == printed(["added 2 readings"])
+  })
+}

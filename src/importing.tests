@@ -1,5 +1,5 @@
 fn read_all(text: Str) -> Batch {
-  var importer = Importer.new()
+  var importer = Importer.new(Zone.new_utc())
   for line in text.lines() { importer.add_line(line) }
   importer.finish()
 }
@@ -74,4 +74,47 @@ test complaint {
   "time,series,value\n1970-01-01T00:00:00Z,air,17,5" => "line 2: expected 3 cells, but found 4"
   "time,series,value\n\n1970-01-01T00:00:00Z,air,wet" => "line 3: 'wet' isn't a number"
   "time,series,value\n1970-01-01T00:00:00Z,air,\"1" => "line 2: a quote isn't closed"
+}
+
+// Most beginnings of these cells could pass for whole ones.
+table Field | first: Str         | second: Str {
+  time      | "2027-01-07T06:30" | "2027-01-07T06:45:10+01:30"
+  series    | "wilgotność"       | "\"humidity\""
+  value     | "70"               | "95.25"
+  note      | "a"                | "bc"
+}
+
+test "wherever a file is cut, no reading gets another time or series" (
+  ranks: [u8; 4],
+  has_semicolons: Bool,
+  has_crlf: Bool,
+) {
+  fields = Field.all.sorted_by(field => ranks[Int(field)])
+  separator = if has_semicolons { ";" } else { "," }
+  text = [
+    fields.map(field => field.name).join(separator),
+    fields.map(field => field.first).join(separator),
+    fields.map(field => field.second).join(separator),
+    "",
+  ].join(if has_crlf { "\r\n" } else { "\n" })
+
+  whole = read_all(text)
+  for size in text.lines()[0].size..=text.size {
+    cut = text.first_bytes(size)
+    line = cut.lines().size
+    if fields[3] is :time | :series and line > 1 and not cut.ends_with("\n") {
+      expect complaint(cut)
+        == "line {line}: the last row may have been cut short, so it needs a line break after it"
+      continue
+    }
+
+    batch = read_all(cut) catch _ {
+      expect cut.lines().last() != text.lines()[line - 1]  // Only part of a line can be refused.
+      continue
+    }
+
+    for name, readings in batch {
+      expect whole.get(name)?.first()?.time == readings[0].time and readings.size == 1
+    }
+  }
 }

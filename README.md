@@ -41,9 +41,11 @@ order of time. It may use semicolons and decimal commas. A reading replaces an e
 same series and time, so it's safe to add a file twice. Times need an offset, such as `Z` or
 `+01:00`, unless you give `--zone`. Loggers can add while others add or query.
 
-**A last row that was cut short is stored as it stands,** since a file needn't end with a line
-break. If a logger is cut off in the middle of `88`, an 8 is stored as measured, until that row is
-added again.
+**If the last column is `time` or `series`, the last row needs a line break after it,** or the whole
+file is refused. That row may have been cut short, and could then replace another reading. With any
+other last column, or a header alone, a file needn't end with a line break. So if a logger is cut
+off in the middle of a last value of `88`, an 8 is stored as measured, until that row is added
+again.
 
 ## Queries
 The period includes `--from` and not `--to`. A column is `[NAME =] SERIES`, and then any of these,

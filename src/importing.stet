@@ -1,5 +1,7 @@
 // Reads a CSV file of readings, a line at a time.
 import csv
+import streams
+import system
 import zone { Zone }
 import ./notation { Mistake, parse_name, parse_time, parse_value }
 import ./readings { Reading }
@@ -8,7 +10,10 @@ import ./store { Batch }
 // Where each part of a reading is in a row.
 data Layout { time: Size, series: Size, value: Size, width: Size }
 
-pub unique type Importer {
+// Part of a time or a name can pass for another one, and adding the whole row wouldn't undo that.
+fn Layout.needs_line_break(self) -> Bool { max(@time, @series) == @width - 1 }
+
+unique type Importer {
   local: Zone?,
   rows: csv.LineReader = csv.line_reader(','),
   semicolon_rows: csv.LineReader? = csv.line_reader(';'),  // Only until the separator is known.
@@ -18,10 +23,26 @@ pub unique type Importer {
   batch: Batch = Map(),
 }
 
-pub fn Importer.new(take local: Zone? = none) -> Importer { Importer { local } }
+const byte_order_mark = "\u{feff}"
 
-pub fn Importer.add_line(edit self, line: [u8]) {
+// Reads a whole file, whose bytes come from `source` in pieces of any size.
+pub fn read_batch<E>(take local: Zone?, source: fn() -> List<u8>? fails E) -> Batch {
+  var importer = Importer { local }, lines = streams.LineReader.new(system.no_limit)
+  while (lines.next(() => source()) catch streams.LineTooLong(_) { panic("lines have no limit") }) {
+    var line = lines.line()
+    if lines.number == 1 { line = line.strip_prefix(byte_order_mark) else line }
+    importer.add_line(line, has_break: lines.line_with_ending().ends_with("\n"))
+  }
+
+  importer.finish()
+}
+
+fn Importer.add_line(edit self, line: [u8], has_break: Bool) {
   @line_number += 1
+  if not has_break and @layout is some(layout) and layout.needs_line_break() {
+    fail @on_this_line("the last row may have been cut short, so it needs a line break after it")
+  }
+
   match @read_line(line) {
     :need_input => {}
     :invalid(problem) => fail @on_this_line("{problem.message()}")
@@ -52,7 +73,7 @@ fn Importer.read_line(edit self, line: [u8]) -> csv.LineResult {
   by_semicolons
 }
 
-pub fn Importer.finish(take self) -> Batch {
+fn Importer.finish(take self) -> Batch {
   if @rows.is_mid_row() { fail @on_this_line("a quote isn't closed") }
   if @layout is none { fail Mistake { message: "the input is empty" } }
   take @batch

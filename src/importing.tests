@@ -1,7 +1,7 @@
+// The text arrives a byte at a time, as it might from a pipe.
 fn read_all(text: Str) -> Batch {
-  var importer = Importer.new(Zone.new_utc())
-  for line in text.lines() { importer.add_line(line) }
-  importer.finish()
+  var unread = text.bytes.reversed()
+  read_batch(Zone.new_utc(), () => [try unread.pop()])
 }
 
 fn complaint(text: Str) -> Text {
@@ -13,9 +13,13 @@ const air_at_one_second: Batch =
   Map.of_pairs([("air", [Reading { time: 1_000_000, value: 17_500_000 }])])
 
 test "columns are found by name, and blank lines and values are passed over" {
-  text =
-    "Value,note,series,time\n17.5,\"a,b\", air ,1970-01-01T00:00:01Z\n\n,,air,1970-01-01T00:00:02Z"
+  text = "Value,note,series,time\n17.5,\"a,b\", air ,1970-01-01T00:00:01Z\n\n,,air,1970-01-01T00:00:02Z\n"
   expect read_all(text) == air_at_one_second
+}
+
+test "a byte-order mark is passed over" {
+  expect read_all("\u{feff}time,series,value\r\n1970-01-01T00:00:01Z,air,17.5\r\n")
+    == air_at_one_second
 }
 
 test "a file with semicolons may have decimal commas" {

@@ -5,7 +5,7 @@ import system
 import zone { Zone }
 import ./execution
 import ./explaining
-import ./importing { Importer }
+import ./importing
 import ./meaning { mean_the_same }
 import ./notation { Mistake, format_time, format_value, parse_zone }
 import ./parsing { Request, parse_query }
@@ -70,9 +70,8 @@ fn run(options: Options) -> u8 {
 }
 
 fn add(dir: Path, file: Path?, local: Zone?) {
-  var importer = Importer.new(local)
-  io.reader_or_stdin(file).each_line(line => importer.add_line(line))
-  batch = importer.finish()
+  var input = io.reader_or_stdin(file)
+  batch = importing.read_batch(local, () => input.next())
   count = batch.map((_, readings) => readings.size).sum()
   store.add(dir, batch)
   print("added {count.with_noun("reading", "readings")}")

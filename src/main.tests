@@ -800,3 +800,15 @@ test "a row that's cut short in its time doesn't replace another reading" with s
     expect run_command("add {warsaw}", input: "{cut}:45\n") == printed(["added 2 readings"])
   })
 }
+
+test "a thousands mark isn't read as a decimal mark" with scenarios {
+  with_patchy(() => {
+    before = read_file_bytes("farm/catalog")
+    co2 = "time;series;value\n2027-01-07 06:00;co2;980\n2027-01-07 06:15;co2;1.200\n"
+    expect run_command("add {warsaw}", input: co2) == refused(
+      1,
+      "line 3: the point in 1.200 could be a thousands mark. Use a decimal comma, or drop the mark",
+    )
+    expect read_file_bytes("farm/catalog") == before
+  })
+}

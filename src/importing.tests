@@ -122,3 +122,26 @@ test "wherever a file is cut, no reading gets another time or series" (
     }
   }
 }
+
+fn value_in(separator: Str, cell: Str) -> Int? {
+  text = "time;series;value\n1970-01-01T00:00Z;co2;".replace(";", separator) + cell
+  batch = read_all(text) catch _ { return none }
+  batch["co2"][0].value
+}
+
+// A spreadsheet that groups thousands with points writes 1200 as 1.200, and never as 01.200.
+test "a point is refused just if it could be a thousands mark, and only with semicolons" {
+  sign = each("", "+", "-")
+  whole = each("", "0", "1", "01", "17", "012", "100", "999", "1000")
+  fraction = each("5", "50", "000", "125", "1250")
+  number = "{sign}{whole}.{fraction}"
+  cell = each(number, " {number} ", "\"{number}\"")
+
+  unmarked = "{whole}{fraction}".to_int() else panic("they're digits")
+  is_ambiguous = unmarked.with_commas() == "{whole},{fraction}"
+  value = parse_value(number)
+  expect value_in(";", cell) == if is_ambiguous { none } else { some(value) }
+  expect value_in(",", cell) == value
+  expect value_in(";", cell.replace(".", ",")) == value
+  expect value_in(";", "{number}e0") == value
+}

@@ -54,9 +54,11 @@ None.
 - A name is a letter, in any alphabet, and then letters, digits, `_`, `.` or `-`. Case matters. A
   combining mark, such as an accent that's stored apart from its letter, is refused.
 - A file has commas or semicolons, whichever makes its header name the three columns. With
-  semicolons, a point is a decimal mark too, so `1.200` is 1.2.
+  semicolons, a point is a decimal mark too, unless it could be a thousands mark.
 - A row with a blank value is skipped, which leaves a gap, and other columns are ignored. Any other
   row that can't be read, such as one with NaN, refuses the whole file.
+- A line break is LF or CR LF. A last row that needs one is refused for that, whatever else is wrong
+  with it, and even if its value is blank.
 - If one file has the same series and time twice, the later row wins. Both count in "added".
 - A local time that comes twice or never, as the clocks change, is refused unless it has an offset.
 - A query for a series that the store doesn't have is an error.

@@ -47,6 +47,11 @@ other last column, or a header alone, a file needn't end with a line break. So i
 off in the middle of a last value of `88`, an 8 is stored as measured, until that row is added
 again.
 
+**With semicolons, a value such as `1.200` or `17.125` refuses the whole file,** since its point
+could be a thousands mark. That's an optional sign, one to three digits that don't start with 0, a
+point and exactly three digits. Write `1,200` or `1200`, whichever you mean. Any other point, as in
+`17.5`, `0.125` or `1200.125`, is a decimal mark.
+
 ## Queries
 The period includes `--from` and not `--to`. A column is `[NAME =] SERIES`, and then any of these,
 in this order, each after a `|`:
@@ -220,4 +225,5 @@ crash, or while other commands run, is only tested.
 - Which files a damaged table keeps out, that they change nothing, and that a good copy mends the
   store are tested on generated histories. Adding beside such a table is also tested with crashes.
 - That a query skips the tables within its reach that it can do without is tested by examples.
-- The catalog's format, CSV input and time zones are tested.
+- The catalog's format, time zones and CSV input are tested, including files that are cut short and
+  points that could be thousands marks.

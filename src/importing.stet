@@ -4,7 +4,7 @@ import streams
 import system
 import zone { Zone }
 import ./notation { Mistake, parse_name, parse_time, parse_value }
-import ./readings { Reading }
+import ./readings { Reading, Value }
 import ./store { Batch }
 
 // Where each part of a reading is in a row.
@@ -94,11 +94,7 @@ fn Importer.add_row(edit self) {
   if number.is_empty() { return }  // The sensor had nothing to say, which leaves a gap.
   reading = Reading {
     time: parse_time(row[layout.time].trim(), @local),
-    value: if @has_decimal_commas {
-      parse_value(number.replace(",", "."))
-    } else {
-      parse_value(number)
-    },
+    value: if @has_decimal_commas { parse_with_either_mark(number) } else { parse_value(number) },
   }
 
   name = row[layout.series].trim()
@@ -107,6 +103,27 @@ fn Importer.add_row(edit self) {
   } else {
     @batch[parse_name(name)] = [reading]
   }
+}
+
+// Where numbers have decimal commas, 1.200 may mean 1200, and the file can't say whether it does.
+fn parse_with_either_mark(number: Str) -> Value {
+  if may_have_thousands_mark(number) {
+    fail Mistake {
+      message: "the point in {number} could be a thousands mark. Use a decimal comma, or drop the mark",
+    }
+  }
+
+  parse_value(number.replace(",", "."))
+}
+
+fn may_have_thousands_mark(number: Str) -> Bool {
+  unsigned = number.strip_prefix("-") else number.trim_prefix("+")
+  (whole, some(fraction)) = unsigned.cut('.') else return false
+  whole.size <= 3
+    and fraction.size == 3
+    and not whole.starts_with("0")
+    and whole.parse_digits(10) is not none
+    and fraction.parse_digits(10) is not none
 }
 
 fn read_header(row: [Text]) -> Layout {

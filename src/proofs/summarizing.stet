@@ -57,7 +57,7 @@ proof fn every_gap_remains(
   }
 }
 
-// A row is the same whatever values or gaps there are at the points that don't pass.
+// Of a point that doesn't pass, all that matters to a row is whether it's known to fail.
 pub proof fn a_failed_point_adds_nothing(
   row: Row,
   a: Query,
@@ -84,6 +84,17 @@ pub proof fn a_failed_point_adds_nothing(
 
   spec step = a.points.step
   the_same_points_remain(a, a_stored, b, b_stored, row.start.ceil_div(step), row.end.ceil_div(step))
+
+  // Each of those has the same cells in both, or is a gap in both.
+  spec numbers = remaining(a, a_stored, row.start.ceil_div(step), row.end.ceil_div(step))
+  prove every at in 0..numbers.size {
+    every column in 0..a.columns.size {
+      summarized_cell(a, a_stored, numbers[at], column)
+        == summarized_cell(b, b_stored, numbers[at], column)
+    }
+  } by {
+    prove row.covers(a, numbers[at])
+  }
 }
 
 proof fn the_same_points_remain(

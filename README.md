@@ -145,9 +145,10 @@ as much as two or three plain ones, so with fewer points than that in a span, it
 
 ## What's proved
 The proofs start after a query or a file has been parsed, and stop before the results are written as
-CSV. Both of those steps are only tested, and so is what each comparison means. The proofs about
-queries and summaries suppose that the store's files hold the series' readings, and that the catalog
-describes them correctly. No proof says that a command succeeds, or rules out a panic.
+CSV. Both of those steps are only tested, apart from refusing an average of one point, and so is
+what each comparison means. The proofs about queries and summaries suppose that the store's files
+hold the series' readings, and that the catalog describes them correctly. No proof says that a
+command succeeds, or rules out a panic.
 
 **Queries**
 

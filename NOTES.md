@@ -1,14 +1,10 @@
 # Notes
 
-## Open questions
-None.
-
 ## Rules that must always hold
 1. Asking for a shorter period gives exactly the same values and labels as cutting them from a
-   longer one.
+   longer one. A span's row, too, is the same whatever period it was asked for in.
 2. A gap beyond the allowed length stays unknown, and no average papers over it. For `hold`, that's
-   the part of the gap that's beyond the limit, so it does fill the start of a longer gap. Only
-   `--need` lets a figure leave out a gap, except at a point that's known to fail a `--while`.
+   the part of the gap that's beyond the limit, so it does fill the start of a longer gap.
 3. A filter on values is never moved ahead of the filling or averaging that it would alter.
 4. Nothing is called measured unless it was, and a filled value never lies outside the readings that
    it came from. An average has its weakest point's label.
@@ -17,23 +13,21 @@ None.
    or not at all, and nobody sees half of one. A refused file changes nothing.
 7. A damaged store is reported, and is never passed off as readings or as a gap, whatever is added
    later. A span that couldn't be finished has no row.
-8. A span's row says just what its points say. Each point is in exactly one span, and each unknown
-   point is counted as unknown, never as a value. A point is left out only if a known value fails a
-   `--while`. Otherwise, if a column that a `--while` tests is unknown there, every column is.
-9. A span's row is the same whatever period it was asked for in.
-10. A summary with a gap in it, even in a column that `--while` tests, is never called measured, and
-    is blank unless `--need` allows that much gap. Only points that are known to fail are excepted.
-11. A summary's memory doesn't grow with its spans' length, and it takes no longer than printing the
-    same points. It may be slower when its spans have only one or two points, or none.
-12. A point that's known to fail a `--while` adds nothing to any figure or count.
-13. A `--while` that every point passes changes nothing, and the order of several doesn't matter.
+8. A span's row says just what its points say, and each point is in exactly one span.
+   - A point is left out just if a known value fails a `--while`, and then adds nothing to any figure
+     or count. So a `--while` that every point passes changes nothing, and nor does their order.
+   - At any other point, if a column that a `--while` tests is unknown, every column is.
+   - Each unknown point that remains is counted as unknown, never as a value. A summary with such a
+     gap is never called measured, and is blank unless `--need` allows that much gap.
+9. A summary's memory doesn't grow with its spans' length. It takes no longer than printing the same
+   points, except that it may be slower with up to three points in a span.
 
 ## Other rules
 - The grid's points are the multiples of its step since the start of 1970 in UTC, whatever `--from`
   and `--zone` say. A day is 24 hours, so `--every 1d` falls at 01:00 or 02:00 in Poland.
-- Spans follow the clock of `--zone`. A change that only renames the zone's time doesn't start an
-  hour. A date that the clocks skip has no row. If they go back over midnight, the repeated time
-  belongs to the day that had already begun, and the same goes for weeks and months.
+- A change that only renames a zone's time doesn't start an hour. A date that the clocks skip has no
+  row. If they go back over midnight, the repeated time belongs to the day that had already begun,
+  and the same goes for weeks and months.
 - An offset is printed in whole minutes. Where an old one had seconds too, a span's start is the
   right moment but isn't printed as a round time.
 - A span that starts in the year 9999 is covered whole, even if it ends after that year.
@@ -53,21 +47,18 @@ None.
   In interpolation, averages and a span's mean, a tie goes up.
 - A name is a letter, in any alphabet, and then letters, digits, `_`, `.` or `-`. Case matters. A
   combining mark, such as an accent that's stored apart from its letter, is refused.
-- A file has commas or semicolons, whichever makes its header name the three columns. With
-  semicolons, a point is a decimal mark too, unless it could be a thousands mark.
+- A file has commas or semicolons, whichever makes its header name the three columns.
 - A row with a blank value is skipped, which leaves a gap, and other columns are ignored. Any other
   row that can't be read, such as one with NaN, refuses the whole file.
 - A line break is LF or CR LF. A last row that needs one is refused for that, whatever else is wrong
   with it, and even if its value is blank.
-- If one file has the same series and time twice, the later row wins. Both count in "added".
+- If one file has the same series and time twice, both rows count in "added".
 - A local time that comes twice or never, as the clocks change, is refused unless it has an offset.
 - A query for a series that the store doesn't have is an error.
 - `keep` after `hold`, `linear` or `avg` is refused, and so is filling after `avg`.
 - Only `init` makes a store, and running it again changes nothing.
 - A query sees the store as it was when it began. If it meets a damaged table, it stops with exit
   code 3, and the rows that it has already printed are right but incomplete.
-- A catalog is damaged, even if its checksum is good, if a series has no tables, if they overlap or
-  are out of order, or if one has an id that wasn't given out. Every command then exits with 3.
 - An `add` that finds the disk full fails, and removes the tables that aren't in use, unless another
   command is reading the store. So the next one may fit.
 - An `add` that exits with 2 may still have added its whole file, as when it can't print its count.

@@ -56,6 +56,17 @@ test "a filter has to compare one of the columns with a number" {
   }
 }
 
+test "a filter's own mistake is reported before an option that doesn't belong" {
+  both = Request { ..request(["a"]), filters: ["b > 1"], whiles: ["c > 1"] }
+  expect parse_query(both) fails Mistake {
+    message: "in 'b > 1': the query has no column named 'b'",
+  }
+
+  expect parse_query(Request { ..both, unit: each("day", "year") }) fails Mistake {
+    message: "in 'c > 1': the query has no column named 'c'",
+  }
+}
+
 test "a keep that's written after filling or averaging isn't moved ahead of it" {
   expect complaint("a | {each("hold 1h", "linear 1h", "avg 1h")} | keep > 0")
     == "keep drops readings, so it has to come first. To filter the results, use --where"

@@ -138,9 +138,14 @@ fn store_of(logged: Logged) -> Snapshot {
   store.open("farm")
 }
 
+fn plain_query(request: Request) -> PlainQuery {
+  :plain(asked) = parse_query(request) else panic("it has no --by")
+  asked
+}
+
 fn result_of(snapshot: Snapshot, request: Request, batch: Size) -> List<Text> {
   var output = List<u8>()
-  run(snapshot, planner.optimize(parse_query(request)), none, batch, piece => output.extend(piece))
+  run(snapshot, planner.optimize(plain_query(request)), none, batch, piece => output.extend(piece))
   output.utf8_lossy().lines().map(line => "{line}")
 }
 
@@ -177,7 +182,7 @@ test "every period matches the model" (
       from: time_text(from),
       to: time_text(to),
       every: "{step}s",
-      filters: filters.map(
+      wheres: filters.map(
         filter => "{if filter.is_on_a { "a" } else { "b" }} {filter.condition.text()}"
       ),
       columns: [a.text("a"), b.text("b")],
@@ -218,7 +223,7 @@ test "a column is refused just if one of its averages has one point" (
 ) {
   request = request_for(column, step, -25, 25)
   if column.allowed_at(step) == column {
-    expect parse_query(request).columns[0].windows.size == column.averages.size
+    expect plain_query(request).sheet.columns[0].windows.size == column.averages.size
   } else {
     expect parse_query(request) fails Mistake { .. }
   }
@@ -242,7 +247,7 @@ test "a damaged table never alters a row, and only an error cuts the rows short"
   var output = List<u8>()
   run(
     snapshot,
-    parse_query(request),
+    plain_query(request),
     none,
     batch,
     piece => output.extend(piece),

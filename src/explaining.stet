@@ -6,57 +6,67 @@ import ./filling { Fill }
 import ./grid { Points }
 import ./notation { format_span, format_time, format_value }
 import ./planner
-import ./query { Column, Filter, Grouping, Query }
+import ./query { Column, Filter, PlainQuery, Sheet, SummaryQuery }
 import ./readings { Time }
 import ./scan
 import ./store { Snapshot }
 
-pub fn explain(snapshot: Snapshot, planned: Query, local: Zone?) -> Text {
-  execution.check_series(snapshot, planned)
-  points = planned.points
-  var text = ""
-  if planned.grouping is some(grouping) {
-    if grouping.spans.start == grouping.spans.end {
-      return "no {grouping.spans.unit.name} starts in the period, so nothing is read\n"
-    }
+const moved = "also applied in the scan, as nothing is filled or averaged"
+const not_moved = "stays after the filling and averaging"
 
-    text.add(explain_grouping(grouping, planned, local))
-    if points.count == 0 {
-      return "{text}the spans have no points, so nothing is read\n"
-    }
+pub fn explain_plain(snapshot: Snapshot, planned: PlainQuery, local: Zone?) -> Text {
+  execution.check_series(snapshot, planned.sheet)
+  if planned.sheet.points.count == 0 { return "the period has no points, so nothing is read\n" }
+  explain_sheet(snapshot, planned.sheet, planned.wheres, local, (column, condition) => {
+    "where {describe_condition(condition)}: {if column.is_raw() { moved } else { not_moved }}"
+  })
+}
+
+pub fn explain_summary(snapshot: Snapshot, asked: SummaryQuery, local: Zone?) -> Text {
+  execution.check_series(snapshot, asked.sheet)
+  if asked.spans.start == asked.spans.end {
+    return "no {asked.spans.unit.name} starts in the period, so nothing is read\n"
   }
 
-  if points.count == 0 { return "the period has no points, so nothing is read\n" }
+  heading = explain_spans(asked, local)
+  if asked.sheet.points.count == 0 {
+    return "{heading}the spans have no points, so nothing is read\n"
+  }
 
-  text.add("every {format_span(points.step)}: {describe_points(points, local)}\n")
-  option = if planned.grouping is none { "where" } else { "while" }
-  for at, column in planned.columns {
-    text.add("{column.name}\n")
-    for filter in planned.filters {
-      if filter.column != at { continue }
-      place = if planned.grouping is none and column.is_raw() {
-        "also applied in the scan, as nothing is filled or averaged"
-      } else {
-        "stays after the filling and averaging"
-      }
+  heading + explain_sheet(snapshot, asked.sheet, asked.whiles, local, (_, condition) => {
+    "while {describe_condition(condition)}: {not_moved}"
+  })
+}
 
-      text.add("  {option} {describe_condition(filter.condition)}: {place}\n")
-    }
-
-    text.add(explain_column(snapshot, column, points, local))
+fn explain_spans(asked: SummaryQuery, local: Zone?) -> Text {
+  spans = asked.spans
+  times = describe_times(spans.start, spans.end, local)
+  var text = "by {spans.unit.name}: {spans.count(local).with_noun("span", "spans")} {times}\n"
+  for filter in asked.whiles { text.add("  while {describe_filter(filter, asked.sheet)}\n") }
+  text.add("  need {asked.need}% of a span's points\n")
+  for count in asked.counts {
+    text.add("  count {count.name} = {describe_filter(count.filter, asked.sheet)}\n")
   }
 
   text
 }
 
-fn explain_grouping(grouping: Grouping, planned: Query, local: Zone?) -> Text {
-  spans = grouping.spans
-  times = describe_times(spans.start, spans.end, local)
-  var text = "by {spans.unit.name}: {spans.count(local).with_noun("span", "spans")} {times}\n"
-  for filter in planned.filters { text.add("  while {describe_filter(filter, planned)}\n") }
-  text.add("  need {grouping.need}% of a span's points\n")
-  for count in grouping.counts {
-    text.add("  count {count.name} = {describe_filter(count.filter, planned)}\n")
+// Each column starts with a line from `explain_filter` for each of the filters that test it.
+fn explain_sheet(
+  snapshot: Snapshot,
+  sheet: Sheet,
+  filters: [Filter],
+  local: Zone?,
+  explain_filter: fn(Column, Condition) -> Text,
+) -> Text {
+  var text = "every {format_span(sheet.points.step)}: {describe_points(sheet.points, local)}\n"
+  for at, column in sheet.columns {
+    text.add("{column.name}\n")
+    for filter in filters {
+      if filter.column == at { text.add("  {explain_filter(column, filter.condition)}\n") }
+    }
+
+    text.add(explain_column(snapshot, column, sheet.points, local))
   }
 
   text
@@ -88,8 +98,8 @@ fn describe_fill(fill: Fill) -> Text {
   }
 }
 
-fn describe_filter(filter: Filter, planned: Query) -> Text {
-  "{planned.columns[filter.column].name} {describe_condition(filter.condition)}"
+fn describe_filter(filter: Filter, sheet: Sheet) -> Text {
+  "{sheet.columns[filter.column].name} {describe_condition(filter.condition)}"
 }
 
 fn describe_condition(condition: Condition) -> Text {

@@ -10,7 +10,7 @@ import ./meaning {
   series_of,
 }
 import ./planner { evaluated, filled, needs, push_down, smoothed, spread }
-import ./query { Column, Filter, Query }
+import ./query { Column, Filter, PlainQuery }
 import ./readings { Reading, is_in_order }
 import ./scan { is_scan }
 
@@ -155,24 +155,22 @@ pub proof fn moving_a_filter_alters_nothing(
 }
 
 // Whether the only change is that raw columns have gained conditions from their own --where.
-spec fn only_adds_conditions(asked: Query, planned: Query) -> Bool {
-  planned.points == asked.points
-    and planned.filters == asked.filters
-    and planned.grouping is none
-    and asked.grouping is none
-    and planned.columns.size == asked.columns.size
-    and every at, column in asked.columns {
-      keep = planned.columns[at].keep
-      planned.columns[at] == Column { ..column, keep }
+spec fn only_adds_conditions(asked: PlainQuery, planned: PlainQuery) -> Bool {
+  planned.sheet.points == asked.sheet.points
+    and planned.wheres == asked.wheres
+    and planned.sheet.columns.size == asked.sheet.columns.size
+    and every at, column in asked.sheet.columns {
+      keep = planned.sheet.columns[at].keep
+      planned.sheet.columns[at] == Column { ..column, keep }
         and (column.is_raw() or keep == column.keep)
         and column.keep.is_prefix_of(keep)
         and every condition in keep {
-          column.keep.has(condition) or asked.filters.has(Filter { column: at, condition })
+          column.keep.has(condition) or asked.wheres.has(Filter { column: at, condition })
         }
     }
 }
 
-pub proof fn added_conditions_alter_no_row(asked: Query, planned: Query) {
+pub proof fn added_conditions_alter_no_row(asked: PlainQuery, planned: PlainQuery) {
   require only_adds_conditions(asked, planned)
   claim mean_the_same(asked, planned)
 
@@ -188,24 +186,25 @@ pub proof fn added_conditions_alter_no_row(asked: Query, planned: Query) {
 }
 
 // A cell can only change by becoming unknown, and then one of the filters would have refused it.
-proof fn one_row_is_unaltered(asked: Query, planned: Query, stored: Stored, number: Int) {
+proof fn one_row_is_unaltered(asked: PlainQuery, planned: PlainQuery, stored: Stored, number: Int) {
   require only_adds_conditions(asked, planned)
   require every _, readings in stored { is_in_order(readings) }
   claim agree_at(asked, planned, stored, number)
 
-  spec before = row_of(asked, stored, number)
-  spec after = row_of(planned, stored, number)
-  prove every at in 0..asked.columns.size {
+  spec before = row_of(asked.sheet, stored, number)
+  spec after = row_of(planned.sheet, stored, number)
+  prove every at in 0..asked.sheet.columns.size {
     after[at] == before[at]
-      or (after[at] is :unknown and any filter in asked.filters {
+      or (after[at] is :unknown and any filter in asked.wheres {
         filter.column == at and not filter.condition.accepts_cell(before[at])
       })
   } by {
-    if asked.columns[at].is_raw() {
-      spec readings = series_of(stored, asked.columns[at])
-      an_exact_cell(asked.columns[at], readings, number * asked.points.step)
-      an_exact_cell(planned.columns[at], readings, number * asked.points.step)
-      prove after[at] == filled_at(planned.columns[at], readings, number * asked.points.step)
+    if asked.sheet.columns[at].is_raw() {
+      spec readings = series_of(stored, asked.sheet.columns[at])
+      an_exact_cell(asked.sheet.columns[at], readings, number * asked.sheet.points.step)
+      an_exact_cell(planned.sheet.columns[at], readings, number * asked.sheet.points.step)
+      prove after[at]
+        == filled_at(planned.sheet.columns[at], readings, number * asked.sheet.points.step)
     }
   }
 }

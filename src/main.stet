@@ -79,25 +79,30 @@ fn add(dir: Path, file: Path?, local: Zone?) {
 
 fn query(dir: Path, request: Request, local: Zone?) {
   claim before execution.run(_, planned, _, _, _) {
-    last parse_query(_, _) returned asked and mean_the_same(asked, planned)
+    last parse_query(_, _) returned :plain(asked) and mean_the_same(asked, planned)
   }
 
-  claim before summarizing.run(_, planned, _, _, _, _) {
-    last parse_query(_, _) returned asked and mean_the_same(asked, planned)
+  // A summary is run just as it was asked for, so no --while is ever moved.
+  claim before summarizing.run(_, planned, _, _, _) {
+    last parse_query(_, _) returned :summary(asked) and planned == asked
   }
 
-  planned = planner.optimize(parse_query(request, local))
+  parsed = parse_query(request, local)
   snapshot = store.open(dir)
-  io.with_stdout(write => if planned.grouping is some(grouping) {
-    summarizing.run(snapshot, planned, grouping, local, write: piece => write(piece))
-  } else {
-    execution.run(snapshot, planned, local, write: piece => write(piece))
+  io.with_stdout(write => match parsed {
+    :plain(asked) =>
+      execution.run(snapshot, planner.optimize(asked), local, write: piece => write(piece))
+    :summary(asked) => summarizing.run(snapshot, asked, local, write: piece => write(piece))
   })
 }
 
 fn explain(dir: Path, request: Request, local: Zone?) {
-  asked = planner.optimize(parse_query(request, local))
-  io.write_stdout(explaining.explain(store.open(dir), asked, local))
+  parsed = parse_query(request, local)
+  snapshot = store.open(dir)
+  io.write_stdout(match parsed {
+    :plain(asked) => explaining.explain_plain(snapshot, planner.optimize(asked), local)
+    :summary(asked) => explaining.explain_summary(snapshot, asked, local)
+  })
 }
 
 fn list(snapshot: store.Snapshot, local: Zone?) {

@@ -3,7 +3,7 @@
 import ./averages { Window, average_of }
 import ./cells { Cell }
 import ./filling { Neighbors, cell_for }
-import ./query { Column, Query }
+import ./query { Column, Filter, PlainQuery, Sheet, SummaryQuery }
 import ./readings { Reading, is_in_order }
 
 // All of a store's readings, by series.
@@ -53,30 +53,58 @@ pub spec fn cell_of(column: Column, readings: [Reading], step: Int, number: Int)
   averaged_at(column.windows, column, readings, step, number)
 }
 
-// The finished cell of each of a query's columns.
-pub spec fn row_of(asked: Query, stored: Stored, number: Int) -> [Cell] {
-  asked.columns.map(column => cell_of(column, series_of(stored, column), asked.points.step, number))
+// The finished cell of each of a sheet's columns.
+pub spec fn row_of(sheet: Sheet, stored: Stored, number: Int) -> [Cell] {
+  sheet.columns.map(column => cell_of(column, series_of(stored, column), sheet.points.step, number))
 }
 
-// A row is shown if its finished cells pass every filter.
-pub spec fn is_shown(asked: Query, stored: Stored, number: Int) -> Bool {
-  every filter in asked.filters {
-    row_of(asked, stored, number).get(filter.column) is some(cell)
+// Whether a point's finished cells pass every one of these filters, which an unknown one never
+// does.
+spec fn passes_all(filters: [Filter], sheet: Sheet, stored: Stored, number: Int) -> Bool {
+  every filter in filters {
+    row_of(sheet, stored, number).get(filter.column) is some(cell)
       and filter.condition.accepts_cell(cell)
   }
 }
 
-// Whether a filter refuses a value here. A gap isn't a value, so it can't be known to fail.
-pub spec fn is_known_to_fail(asked: Query, stored: Stored, number: Int) -> Bool {
-  any filter in asked.filters {
-    row_of(asked, stored, number).get(filter.column) is some(cell)
+// A plain query shows a row if it passes every --where.
+pub spec fn is_shown(asked: PlainQuery, stored: Stored, number: Int) -> Bool {
+  passes_all(asked.wheres, asked.sheet, stored, number)
+}
+
+// Whether both queries show this row or neither does, and it has the same cells if they do.
+pub spec fn agree_at(a: PlainQuery, b: PlainQuery, stored: Stored, number: Int) -> Bool {
+  is_shown(a, stored, number) == is_shown(b, stored, number)
+    and if is_shown(a, stored, number) {
+      row_of(a.sheet, stored, number) == row_of(b.sheet, stored, number)
+    }
+}
+
+// Whether two queries show the same rows, whatever is in the store.
+pub spec fn mean_the_same(a: PlainQuery, b: PlainQuery) -> Bool {
+  a.sheet.points == b.sheet.points and every stored: Stored {
+    if every _, readings in stored { is_in_order(readings) } {
+      every number: Int { agree_at(a, b, stored, number) }
+    }
+  }
+}
+
+// Whether every --while accepts a value here.
+pub spec fn is_known_to_pass(asked: SummaryQuery, stored: Stored, number: Int) -> Bool {
+  passes_all(asked.whiles, asked.sheet, stored, number)
+}
+
+// Whether a --while refuses a value here. A gap isn't a value, so it can't be known to fail.
+pub spec fn is_known_to_fail(asked: SummaryQuery, stored: Stored, number: Int) -> Bool {
+  any filter in asked.whiles {
+    row_of(asked.sheet, stored, number).get(filter.column) is some(cell)
       and cell.value() is some(value)
       and not filter.condition.accepts(value)
   }
 }
 
 // The points from `first` up to `end` that a summary goes by.
-pub spec fn remaining(asked: Query, stored: Stored, first: Int, end: Int) -> [Int] {
+pub spec fn remaining(asked: SummaryQuery, stored: Stored, first: Int, end: Int) -> [Int] {
   decreases end - first
   claim every number: Int {
     result.has(number) == (first <= number < end and not is_known_to_fail(asked, stored, number))
@@ -89,26 +117,7 @@ pub spec fn remaining(asked: Query, stored: Stored, first: Int, end: Int) -> [In
 
 // A column's cell at one of those points, as a summary takes it. If the filters can't tell whether
 // the point belongs, it's a gap in every column.
-pub spec fn summarized_cell(asked: Query, stored: Stored, number: Int, column: Int) -> Cell {
-  if not is_shown(asked, stored, number) { return :unknown }
-  row_of(asked, stored, number).get(column) else :unknown
-}
-
-// Whether both queries show this row or neither does, and it has the same cells if they do.
-// Summaries also have to agree on whether it's left out or is a gap.
-pub spec fn agree_at(a: Query, b: Query, stored: Stored, number: Int) -> Bool {
-  is_shown(a, stored, number) == is_shown(b, stored, number)
-    and (if is_shown(a, stored, number) { row_of(a, stored, number) == row_of(b, stored, number) })
-    and if a.grouping is not none {
-      is_known_to_fail(a, stored, number) == is_known_to_fail(b, stored, number)
-    }
-}
-
-// Whether two queries show the same rows, whatever is in the store.
-pub spec fn mean_the_same(a: Query, b: Query) -> Bool {
-  a.points == b.points and a.grouping == b.grouping and every stored: Stored {
-    if every _, readings in stored { is_in_order(readings) } {
-      every number: Int { agree_at(a, b, stored, number) }
-    }
-  }
+pub spec fn summarized_cell(asked: SummaryQuery, stored: Stored, number: Int, column: Int) -> Cell {
+  if not is_known_to_pass(asked, stored, number) { return :unknown }
+  row_of(asked.sheet, stored, number).get(column) else :unknown
 }

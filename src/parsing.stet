@@ -7,22 +7,22 @@ import ./filling { Fill }
 import ./grid { points_between }
 import ./notation { Mistake, parse_name, parse_span, parse_time, parse_value }
 import ./planner { spread }
-import ./query { Column, Count, Filter, Grouping, Query }
+import ./query { Column, Count, Filter, PlainQuery, Query, Sheet, SummaryQuery }
 import ./readings { Span, Time }
 import ./spans { Unit, spans_between }
 import ./tallies { Percent }
 
 // A query as the user wrote it.
 pub data Request {
-  from: Text,                // the start of the period, such as 2027-01-07T06:00:00+01:00
-  to: Text,                  // its end, which isn't included
-  every: Text,               // the grid's step, such as 5m
-  filters: List<Text> = [],  // print only the rows that meet this, such as 'rh > 90'
-  unit: Text? = none,        // print a summary of each hour, day, week or month
-  whiles: List<Text> = [],   // summarize only the points that meet this, such as 'vent >= 50'
-  need: Text? = none,        // the share of a summary's points that must be known, if not 100%
-  counts: List<Text> = [],   // count a summary's points that meet this, such as 'wet = rh > 90'
-  columns: Columns,          // such as 'rh = humidity | linear 15m | avg 30m' or 'vent | hold 6h'
+  from: Text,               // the start of the period, such as 2027-01-07T06:00:00+01:00
+  to: Text,                 // its end, which isn't included
+  every: Text,              // the grid's step, such as 5m
+  wheres: List<Text> = [],  // print only the rows that meet this, such as 'rh > 90'
+  unit: Text? = none,       // print a summary of each hour, day, week or month
+  whiles: List<Text> = [],  // summarize only the points that meet this, such as 'vent >= 50'
+  need: Text? = none,       // the share of a summary's points that must be known, if not 100%
+  counts: List<Text> = [],  // count a summary's points that meet this, such as 'wet = rh > 90'
+  columns: Columns,         // such as 'rh = humidity | linear 15m | avg 30m' or 'vent | hold 6h'
 }
 
 pub type Columns = List<Text> where it.size > 0
@@ -31,7 +31,7 @@ pub Request is cli.Cli {
   from as "--from TIME"
   to as "--to TIME"
   every as "--every LENGTH"
-  filters as "--where FILTER"
+  wheres as "--where FILTER"
   unit as "--by SPAN"
   whiles as "--while FILTER"
   need as "--need PERCENT"
@@ -39,99 +39,116 @@ pub Request is cli.Cli {
   columns as "COLUMN"
 }
 
+// Whether the points that each column needs fit in a Size.
+spec fn is_countable(sheet: Sheet) -> Bool {
+  every column in sheet.columns { sheet.points.count + spread(column.windows) <= 1 << 56 }
+}
+
 pub fn parse_query(request: Request, local: Zone? = none) -> Query {
-  // The points that a column needs fit in a Size.
-  claim if succeeds {
-    every column in result.columns { result.points.count + spread(column.windows) <= 1 << 56 }
-  }
+  claim if succeeds { is_countable(result.sheet()) }
 
   // No single point can pass for an average.
   claim if succeeds {
-    every column in result.columns {
+    every column in result.sheet().columns {
       every window in column.windows { window.before + window.after > 0 }
     }
   }
 
-  claim if succeeds and result.grouping is some(grouping) { result.is_grouped_by(grouping, local) }
+  claim if succeeds and result is :summary(asked) { asked.is_sound(local) }
 
   from = parse_time(request.from, local)
   to = parse_time(request.to, local)
   if to < from { fail Mistake { message: "--to is earlier than --from" } }
   step = parse_span(request.every)
-  columns = request.columns.map(text => parse_column(text, step) catch e {
-    fail Mistake { message: "in '{text}': {e.message}" }
-  })
-
-  // `parse_grouping` refuses whichever of --where and --while doesn't apply.
-  written = if request.unit is none { request.filters } else { request.whiles }
-  filters = written.map(text => parse_filter(text, columns) catch e {
-    fail Mistake { message: "in '{text}': {e.message}" }
-  })
-
-  grouping = parse_grouping(request, columns, from, to, local)
-  (start, end) = if grouping is some(by) { (by.spans.start, by.spans.end) } else { (from, to) }
-  count = end.ceil_div(step) - start.ceil_div(step)
-  for column in columns {
-    check_point_count(count + column.windows.sum(window => window.before + window.after))
+  columns = request.columns.map(text => parse_column(text, step) catch e { fail quoting(text, e) })
+  if request.unit is some(unit_name) {
+    :summary(parse_summary(request, unit_name, columns, from, to, step, local))
+  } else {
+    :plain(parse_plain(request, columns, from, to, step))
   }
-
-  parsed = Query { points: points_between(start, end, step), columns, filters, grouping }
-  var seen = Set<Text>()
-  for name in parsed.header() {
-    if seen.has(name) {
-      fail Mistake { message: "two columns are named {name}. To rename one, begin it with NAME =" }
-    }
-
-    seen.add(name)
-  }
-
-  parsed
 }
 
-fn parse_grouping(
+fn parse_plain(
   request: Request,
-  columns: [Column],
+  take columns: List<Column>,
   from: Time,
   to: Time,
+  step: Span,
+) -> PlainQuery {
+  claim if succeeds {
+    result.sheet.columns == columns and is_countable(result.sheet)
+  }
+
+  wheres = parse_filters(request.wheres, columns)
+  if not request.whiles.is_empty() { fail only_with_by("--while") }
+  if request.need is not none { fail only_with_by("--need") }
+  if not request.counts.is_empty() { fail only_with_by("--count") }
+
+  asked = PlainQuery { sheet: sheet_between(from, to, step, columns), wheres }
+  check_header(asked.header())
+  asked
+}
+
+fn parse_summary(
+  request: Request,
+  unit_name: Str,
+  take columns: List<Column>,
+  from: Time,
+  to: Time,
+  step: Span,
   local: Zone?,
-) -> Grouping? {
-  claim if succeeds and result is some(grouping) {
-    grouping.spans.are_whole(local)
-      and every count in grouping.counts { count.filter.column < columns.size }
+) -> SummaryQuery {
+  claim if succeeds { result.is_sound(local) }
+  claim if succeeds {
+    result.sheet.columns == columns and is_countable(result.sheet)
   }
 
-  word = request.unit else {
-    if not request.whiles.is_empty() {
-      fail Mistake { message: "--while can only be used with --by" }
-    }
-
-    if request.need is not none {
-      fail Mistake { message: "--need can only be used with --by" }
-    }
-
-    if not request.counts.is_empty() {
-      fail Mistake { message: "--count can only be used with --by" }
-    }
-
-    return none
-  }
-
-  unit = Unit.from_name(word)
-    else fail Mistake { message: "--by takes hour, day, week or month, and not '{word}'" }
-  if not request.filters.is_empty() {
+  whiles = parse_filters(request.whiles, columns)
+  unit = Unit.from_name(unit_name)
+    else fail Mistake { message: "--by takes hour, day, week or month, and not '{unit_name}'" }
+  if not request.wheres.is_empty() {
     fail Mistake {
       message: "--where can't be used with --by. To summarize only some points, use --while",
     }
   }
 
-  counts = request.counts.map(text => parse_count(text, columns) catch e {
-    fail Mistake { message: "in '{text}': {e.message}" }
-  })
+  counts = request.counts.map(text => parse_count(text, columns) catch e { fail quoting(text, e) })
+  need = parse_need(request.need else "100%")
+  spans = spans_between(from, to, unit, local)
+  sheet = sheet_between(spans.start, spans.end, step, columns)
 
-  Grouping {
-    spans: spans_between(from, to, unit, local),
-    need: parse_need(request.need else "100%"),
-    counts,
+  asked = SummaryQuery { sheet, spans, whiles, need, counts }
+  check_header(asked.header())
+  asked
+}
+
+fn quoting(text: Str, mistake: Mistake) -> Mistake {
+  Mistake { message: "in '{text}': {mistake.message}" }
+}
+
+fn only_with_by(option: Str) -> Mistake {
+  Mistake { message: "{option} can only be used with --by" }
+}
+
+fn sheet_between(start: Int, end: Int, step: Span, take columns: List<Column>) -> Sheet {
+  claim if succeeds { is_countable(result) }
+
+  count = end.ceil_div(step) - start.ceil_div(step)
+  for column in columns {
+    check_point_count(count + column.windows.sum(window => window.before + window.after))
+  }
+
+  Sheet { points: points_between(start, end, step), columns }
+}
+
+fn check_header(names: [Text]) {
+  var seen = Set<Text>()
+  for name in names {
+    if seen.has(name) {
+      fail Mistake { message: "two columns are named {name}. To rename one, begin it with NAME =" }
+    }
+
+    seen.add(name)
   }
 }
 
@@ -211,6 +228,10 @@ fn check_point_count(count: Int) {
   if Size.of(count) is none {
     fail Mistake { message: "that's too many points. Use a longer step for --every" }
   }
+}
+
+fn parse_filters(texts: [Text], columns: [Column]) -> List<Filter> {
+  texts.map(text => parse_filter(text, columns) catch e { fail quoting(text, e) })
 }
 
 // Reads `NAME COMPARISON NUMBER`.

@@ -6,13 +6,20 @@ fn request(take columns: List<Text>) -> Request {
   Request { from: "1970-01-01T00:01:00Z", to: "1970-01-01T01:00:00Z", every: "5m", columns }
 }
 
+fn sheet_of(written: Request) -> Sheet {
+  match parse_query(written) {
+    :plain(asked) => asked.sheet
+    :summary(asked) => asked.sheet
+  }
+}
+
 fn complaint(column: Str) -> Text {
   _ = parse_query(request([column])) catch e { return e.message.trim_prefix("in '{column}': ") }
   "accepted"
 }
 
 test "a query is read" {
-  parsed = parse_query(request(["rh=humidity|linear 15m | avg 30m | avg 20m centered", " vent "]))
+  parsed = sheet_of(request(["rh=humidity|linear 15m | avg 30m | avg 20m centered", " vent "]))
   expect (parsed.points.first, parsed.points.count) == (1, 11)
   expect parsed.columns == [
     Column {
@@ -39,7 +46,7 @@ test "a fill always needs its limit" {
 
 test "a period can be empty, but can't run backward" {
   forward = request(["a"])
-  expect parse_query(Request { ..forward, to: forward.from }).points.count == 0
+  expect sheet_of(Request { ..forward, to: forward.from }).points.count == 0
   expect parse_query(Request { ..forward, from: forward.to, to: forward.from }) fails Mistake {
     message: "--to is earlier than --from",
   }
@@ -51,13 +58,13 @@ test "a filter has to compare one of the columns with a number" {
     ("a", "expected <, <=, =, !=, >= or >, and then a number"),
     ("a > 1,5", "'1,5' isn't a number"),
   )
-  expect parse_query(Request { ..request(["a"]), filters: [filter] }) fails Mistake {
+  expect parse_query(Request { ..request(["a"]), wheres: [filter] }) fails Mistake {
     message: "in '{filter}': {message}",
   }
 }
 
 test "a filter's own mistake is reported before an option that doesn't belong" {
-  both = Request { ..request(["a"]), filters: ["b > 1"], whiles: ["c > 1"] }
+  both = Request { ..request(["a"]), wheres: ["b > 1"], whiles: ["c > 1"] }
   expect parse_query(both) fails Mistake {
     message: "in 'b > 1': the query has no column named 'b'",
   }
@@ -82,7 +89,7 @@ test "the most extreme queries are either refused or planned" {
   if parse_span(trailing) > parse_span(step) { column.add(" | avg {trailing}") }
   if parse_span(centered) >= 2 * parse_span(step) { column.add(" | avg {centered} centered") }
   (from, to) = each(("0000", "0000"), ("0000", "9999"), ("9998", "9999"))
-  parsed = parse_query(Request {
+  parsed = sheet_of(Request {
     from: "{from}-01-01T00:00Z",
     to: "{to}-12-31T00:00Z",
     every: step,
@@ -100,7 +107,8 @@ fn need_of(text: Str) -> Int? {
     return none
   }
 
-  parsed.grouping?.need
+  :summary(asked) = parsed else panic("it has --by")
+  asked.need
 }
 
 test need_of {
@@ -116,7 +124,7 @@ test need_of {
 }
 
 test "only the fields that are printed need different names" {
-  expect parse_query(Request { ..request(["time", "a", "a_label"]), unit: "day" }).columns.size == 3
+  expect sheet_of(Request { ..request(["time", "a", "a_label"]), unit: "day" }).columns.size == 3
 }
 
 test "the limit on points counts the whole of the last span" {
@@ -127,7 +135,7 @@ test "the limit on points counts the whole of the last span" {
     columns: ["a | avg 10d"],
   }
 
-  expect parse_query(longest).points.count < 1 << 56
+  expect sheet_of(longest).points.count < 1 << 56
   expect parse_query(Request { ..longest, unit: "month" }) fails Mistake {
     message: "that's too many points. Use a longer step for --every",
   }

@@ -7,39 +7,37 @@ import ./filling { Fill, Neighbors, cell_for }
 import ./grid { Points, Times }
 import ./guarantees { added_conditions_alter_no_row }
 import ./meaning { mean_the_same }
-import ./query { Column, Filter, Query }
+import ./query { Column, Filter, PlainQuery }
 
 // The points that have to be filled, and the times at which readings can affect them.
 pub data Needs { points: Points, times: Times }
 
 // Copies each --where into its column's scan where that can't change the result, so that the scan
 // can skip tables. The filter stays on the rows too, where it drops those that became unknown.
-pub fn optimize(asked: Query) -> Query {
+// A --while can't be copied like this, since a summary would count each dropped reading as a gap.
+pub fn optimize(asked: PlainQuery) -> PlainQuery {
   claim mean_the_same(asked, result)
 
-  claim result.points == asked.points and result.filters == asked.filters
-  claim result.columns.size == asked.columns.size
-  claim if asked.grouping is not none { result == asked }
-  claim every at, column in asked.columns {
-    if column.fill is not :exact or column.windows.size > 0 { result.columns[at] == column }
+  claim result.sheet.points == asked.sheet.points and result.wheres == asked.wheres
+  claim result.sheet.columns.size == asked.sheet.columns.size
+  claim every at, column in asked.sheet.columns {
+    if column.fill is not :exact or column.windows.size > 0 { result.sheet.columns[at] == column }
   }
 
   // A column only gains conditions, and only those of its own filters.
-  claim every at, column in asked.columns {
-    keep = result.columns[at].keep
-    result.columns[at] == Column { ..column, keep }
+  claim every at, column in asked.sheet.columns {
+    keep = result.sheet.columns[at].keep
+    result.sheet.columns[at] == Column { ..column, keep }
       and column.keep.is_prefix_of(keep)
       and every condition in keep {
-        column.keep.has(condition) or asked.filters.has(Filter { column: at, condition })
+        column.keep.has(condition) or asked.wheres.has(Filter { column: at, condition })
       }
   }
 
-  // A summary leaves out a value that fails, but counts the gap that the scan would make of it.
-  if asked.grouping is not none { return asked }
-
   var optimized = asked
-  for filter in asked.filters {
-    optimized.columns[filter.column] = push_down(optimized.columns[filter.column], filter.condition)
+  for filter in asked.wheres {
+    optimized.sheet.columns[filter.column] =
+      push_down(optimized.sheet.columns[filter.column], filter.condition)
   }
 
   proof added_conditions_alter_no_row(asked, optimized)

@@ -1,3 +1,4 @@
+import ./query { Sheet }
 import ./readings { Reading }
 
 fn column(fill: Fill, take windows: List<Window> = []) -> Column {
@@ -48,7 +49,7 @@ test "a filter is moved into the scan only if nothing is filled or averaged" {
     column(:linear(5)),
     column(:exact, [Window { before: 1, after: 0 }]),
   ]
-  filters = [1, 2, 3, 4].map(at => Filter { column: at, condition: high })
-  optimized = optimize(Query { points: from_100_to_120, columns, filters })
-  expect optimized.columns.map(each => each.keep.size) == [0, 1, 0, 0, 0]
+  wheres = [1, 2, 3, 4].map(at => Filter { column: at, condition: high })
+  optimized = optimize(PlainQuery { sheet: Sheet { points: from_100_to_120, columns }, wheres })
+  expect optimized.sheet.columns.map(each => each.keep.size) == [0, 1, 0, 0, 0]
 }

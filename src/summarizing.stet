@@ -8,24 +8,22 @@ import ./execution {
   Batch, batch_at, batch_size_for, check_series, holds_all, is_within_reach, points_per_batch,
 }
 import ./grid { points_between }
-import ./meaning {
-  Stored, is_known_to_fail, is_shown, mean_the_same, remaining, row_of, summarized_cell,
-}
+import ./meaning { Stored, is_known_to_fail, is_known_to_pass, remaining, row_of, summarized_cell }
 import ./notation { format_time, format_value }
 import ./planner { earliest_needed, latest_needed }
-import ./query { Count, Filter, Grouping, Query }
+import ./query { Count, Filter, Sheet, SummaryQuery }
 import ./readings { Time, is_in_order }
 import ./store { Snapshot }
 import ./tallies { Figures, Percent, Tally }
 
 // The span from `start` up to `end`, with a tally of each column and a number for each count.
-// It leaves out the points at which a known value fails one of the query's filters.
+// It leaves out the points at which a known value fails a --while.
 data Row { start: Int, end: Int, points: Size, tallies: List<Tally>, passed: List<Size> }
 
 // Whether it has tallied just these points, once each.
-spec fn Row.has_tallied(self, asked: Query, stored: Stored, numbers: [Int]) -> Bool {
+spec fn Row.has_tallied(self, asked: SummaryQuery, stored: Stored, numbers: [Int]) -> Bool {
   @points == numbers.size
-    and @tallies.size == asked.columns.size
+    and @tallies.size == asked.sheet.columns.size
     and every index, tally in @tallies {
       tally.cells.size == @points and every at, cell in tally.cells {
         cell == summarized_cell(asked, stored, numbers[at], index)
@@ -34,8 +32,8 @@ spec fn Row.has_tallied(self, asked: Query, stored: Stored, numbers: [Int]) -> B
 }
 
 // Whether it has tallied all of its span's points but those that are known to fail, and no others.
-spec fn Row.answers(self, asked: Query, stored: Stored) -> Bool {
-  step = asked.points.step
+spec fn Row.answers(self, asked: SummaryQuery, stored: Stored) -> Bool {
+  step = asked.sheet.points.step
   @has_tallied(asked, stored, remaining(asked, stored, @start.ceil_div(step), @end.ceil_div(step)))
 }
 
@@ -48,77 +46,74 @@ spec fn Row.has_counted(self, counts: [Count]) -> Bool {
 }
 
 // Whether the rows that have been written so far end just before this time.
-spec fn is_written_up_to(grouping: Grouping, time: Int) -> Bool {
-  (write_row never called and time == grouping.spans.start)
+spec fn is_written_up_to(asked: SummaryQuery, time: Int) -> Bool {
+  (write_row never called and time == asked.spans.start)
     or (last write_row(row, _, _, _) returned _ and time == row.end)
 }
 
 // Passes the result to `write` as pieces of CSV.
 pub fn run<E>(
   snapshot: Snapshot,
-  asked: Query,
-  grouping: Grouping,
+  asked: SummaryQuery,
   local: Zone? = none,
   least_batch: Size = points_per_batch,
   write: fn([u8]) fails E,
 ) {
   require least_batch > 0
-  proved require asked.is_grouped_by(grouping, local)
+  proved require asked.is_sound(local)
 
   // The rows join up, with no time left out or repeated. Only a filter can leave out a point.
   claim before write_row(row, _, _, _) {
-    is_written_up_to(grouping, row.start)
-      and grouping.spans.start <= row.start < row.end <= grouping.spans.end
-      and grouping.spans.unit.is_span(row.start, row.end, local)
-      and if asked.filters.size == 0 {
-        row.points == row.end.ceil_div(asked.points.step) - row.start.ceil_div(asked.points.step)
+    is_written_up_to(asked, row.start)
+      and asked.spans.start <= row.start < row.end <= asked.spans.end
+      and asked.spans.unit.is_span(row.start, row.end, local)
+      and if asked.whiles.size == 0 {
+        row.points
+          == row.end.ceil_div(asked.sheet.points.step) - row.start.ceil_div(asked.sheet.points.step)
       }
   }
 
-  claim if succeeds { is_written_up_to(grouping, grouping.spans.end) }
+  claim if succeeds { is_written_up_to(asked, asked.spans.end) }
 
   // It only opens a table that has times which one of the columns needs.
   claim before Snapshot.read(_, summary) {
-    asked.points.count > 0
-      and any column in asked.columns { is_within_reach(summary, column, asked.points) }
+    asked.sheet.points.count > 0
+      and any column in asked.sheet.columns { is_within_reach(summary, column, asked.sheet.points) }
   }
 
   // Whatever is written is whole and right, even if the query goes on to fail.
-  claim before write_row(row, _, _, _) { row.has_counted(grouping.counts) }
+  claim before write_row(row, _, _, _) { row.has_counted(asked.counts) }
   claim before write_row(row, _, _, _) {
     every stored: Stored {
-      if holds_all(snapshot, asked, stored) { row.answers(asked, stored) }
+      if holds_all(snapshot, asked.sheet, stored) { row.answers(asked, stored) }
     }
   }
 
-  check_series(snapshot, asked)
+  check_series(snapshot, asked.sheet)
   write("{asked.header().join(",")}\n")
 
-  batch_size = batch_size_for(asked, least_batch)
-  var batch = empty_batch(asked), start = grouping.spans.start
-  while start < grouping.spans.end {
-    invariant is_written_up_to(grouping, start)
-    invariant grouping.spans.start <= start <= grouping.spans.end
-    invariant grouping.spans.unit.starts_at(start, local)
-    invariant if asked.filters.size == 0 { not batch.verdicts.has(:failed) }
+  batch_size = batch_size_for(asked.sheet, least_batch)
+  var batch = empty_batch(asked), start = asked.spans.start
+  while start < asked.spans.end {
+    invariant is_written_up_to(asked, start)
+    invariant asked.spans.start <= start <= asked.spans.end
+    invariant asked.spans.unit.starts_at(start, local)
     invariant every stored: Stored {
-      if holds_all(snapshot, asked, stored) { batch.answers(asked, stored) }
+      if holds_all(snapshot, asked.sheet, stored) { batch.answers(asked.sheet, stored) }
     }
 
-    end = grouping.spans.unit.next_start(start, local)
-    points = points_between(start, end, asked.points.step)
-    var row = Row.new(start, end, asked.columns.size, grouping.counts)
+    end = asked.spans.unit.next_start(start, local)
+    points = points_between(start, end, asked.sheet.points.step)
+    var row = Row.new(start, end, asked.sheet.columns.size, asked.counts)
     for number in points.first..points.first + points.count {
       // The row has the remaining points before this one, in its tallies and in its counts.
       invariant row.start == start and row.end == end
-      invariant if asked.filters.size == 0 {
-        not batch.verdicts.has(:failed) and row.points == number - points.first
-      }
+      invariant if asked.whiles.size == 0 { row.points == number - points.first }
 
-      invariant row.tallies.size == asked.columns.size and row.has_counted(grouping.counts)
+      invariant row.tallies.size == asked.sheet.columns.size and row.has_counted(asked.counts)
       invariant every stored: Stored {
-        if holds_all(snapshot, asked, stored) {
-          batch.answers(asked, stored)
+        if holds_all(snapshot, asked.sheet, stored) {
+          batch.answers(asked.sheet, stored)
             and row.has_tallied(asked, stored, remaining(asked, stored, points.first, number))
         }
       }
@@ -126,28 +121,27 @@ pub fn run<E>(
       if not (0 <= number - batch.points.first < batch.points.count) {
         // A batch can be as large as an average's window, so the old one is dropped first.
         batch = empty_batch(asked)
-        done = number - asked.points.first
-        next = asked.points.part(done, min(batch_size, asked.points.count - done))
-        prove next.count > 0 and next.step == asked.points.step
-        prove every column in asked.columns {
-          earliest_needed(column, asked.points) <= earliest_needed(column, next)
-            and latest_needed(column, next) <= latest_needed(column, asked.points)
+        done = number - asked.sheet.points.first
+        next = asked.sheet.points.part(done, min(batch_size, asked.sheet.points.count - done))
+        prove next.count > 0 and next.step == asked.sheet.points.step
+        prove every column in asked.sheet.columns {
+          earliest_needed(column, asked.sheet.points) <= earliest_needed(column, next)
+            and latest_needed(column, next) <= latest_needed(column, asked.sheet.points)
         }
 
-        batch = batch_at(snapshot, asked, next)
+        batch = batch_at(snapshot, asked.sheet, next)
       }
 
-      at = number - batch.points.first
-      if batch.verdicts[at] is not :failed { row.add(batch, at, grouping.counts) }
+      row.add_point(asked, batch, number - batch.points.first)
     }
 
-    write_row(row, grouping, local, piece => write(piece))
+    write_row(row, asked, local, piece => write(piece))
     start = end
   }
 }
 
-fn empty_batch(asked: Query) -> Batch {
-  Batch { points: asked.points.part(0, 0), columns: asked.columns.map(_ => []), verdicts: [] }
+fn empty_batch(asked: SummaryQuery) -> Batch {
+  Batch { points: asked.sheet.points.part(0, 0), columns: asked.sheet.columns.map(_ => []) }
 }
 
 fn Row.new(start: Int, end: Int, columns: Size, counts: [Count]) -> Row {
@@ -160,46 +154,68 @@ fn Row.new(start: Int, end: Int, columns: Size, counts: [Count]) -> Row {
   }
 }
 
-// Adds the batch's point at this index.
-fn Row.add(edit self, batch: Batch, at: Int, counts: [Count]) {
-  proved require @has_counted(counts)
-  claim @start == old @start and @end == old @end and @points == old @points + 1
-  claim @tallies.size == (old @tallies).size and @has_counted(counts)
-  claim every index, tally in @tallies {
-    tally.cells == (old @tallies)[index].cells + [cell_to_tally(batch, index, at)]
-  }
+// Adds the batch's point at this index, unless it fails a --while.
+fn Row.add_point(edit self, asked: SummaryQuery, batch: Batch, at: Int) {
+  proved require @has_counted(asked.counts) and 0 <= at < batch.points.count
+  claim @start == old @start and @end == old @end
+  claim if asked.whiles.size == 0 { @points == old @points + 1 }
+  claim @tallies.size == (old @tallies).size and @has_counted(asked.counts)
 
-  claim every asked: Query {
-    every stored: Stored {
-      first = @start.ceil_div(asked.points.step)
-      number = batch.points.first + at
-      if (old self).has_tallied(asked, stored, remaining(asked, stored, first, number))
-          and batch.answers(asked, stored)
-          and first <= number
-          and batch.verdicts.get(at) is some(:passed | :undecided) {
-        @has_tallied(asked, stored, remaining(asked, stored, first, number + 1))
-      }
+  spec first = (old @start).ceil_div(asked.sheet.points.step)
+  spec number = batch.points.first + at
+  claim every stored: Stored {
+    if (old self).has_tallied(asked, stored, remaining(asked, stored, first, number))
+        and batch.answers(asked.sheet, stored)
+        and first <= number {
+      @has_tallied(asked, stored, remaining(asked, stored, first, number + 1))
     }
   }
 
+  verdict = verdict_at(asked.whiles, batch, at)
+  if verdict is :failed { return }
   @points += 1
-  for index, edit tally in @tallies { tally.add(cell_to_tally(batch, index, at)) }
-  for index, count in counts {
-    cell = cell_to_tally(batch, count.filter.column, at)
+  for index, edit tally in @tallies { tally.add(cell_to_tally(batch.columns[index][at], verdict)) }
+  for index, count in asked.counts {
+    cell = cell_to_tally(batch.columns[count.filter.column][at], verdict)
     @passed[index] += Int(count.filter.condition.accepts_cell(cell))
   }
 }
 
-// A point that may or may not belong in the summary is a gap in every column.
-fn cell_to_tally(batch: Batch, column: Int, at: Int) -> Cell {
-  if batch.verdicts[at] is :undecided { :unknown } else { batch.columns[column][at] }
+// What --while makes of a point. It's undecided if no value fails, but one is unknown.
+type Verdict = passed | failed | undecided
+
+fn verdict_at(whiles: [Filter], batch: Batch, at: Int) -> Verdict {
+  claim (result is :passed) == every filter in whiles {
+    batch.columns.get(filter.column)?.get(at) is some(cell) and filter.condition.accepts_cell(cell)
+  }
+
+  claim (result is :failed) == any filter in whiles {
+    batch.columns.get(filter.column)?.get(at)?.value() is some(value)
+      and not filter.condition.accepts(value)
+  }
+
+  var verdict = Verdict.passed
+  for filter in whiles {
+    if batch.columns[filter.column][at].value() is some(value) {
+      if not filter.condition.accepts(value) { return :failed }
+    } else {
+      verdict = :undecided
+    }
+  }
+
+  verdict
 }
 
-fn write_row<E>(row: Row, grouping: Grouping, local: Zone?, write: fn([u8]) fails E) {
+// A point that may or may not belong in the summary is a gap in every column.
+fn cell_to_tally(cell: Cell, verdict: Verdict) -> Cell {
+  if verdict is :undecided { :unknown } else { cell }
+}
+
+fn write_row<E>(row: Row, asked: SummaryQuery, local: Zone?, write: fn([u8]) fails E) {
   var line = format_time(Time.of(row.start) else panic("a span starts in the period"), local)
   line.add(",{row.points}")
   for tally in row.tallies {
-    figures = tally.figures(grouping.need)
+    figures = tally.figures(asked.need)
     if figures is some(known) {
       for value in [known.lowest, known.mean, known.highest] { line.add(",{format_value(value)}") }
     } else {
@@ -209,8 +225,8 @@ fn write_row<E>(row: Row, grouping: Grouping, local: Zone?, write: fn([u8]) fail
     line.add(",{label_of(figures)},{tally.unknown}")
   }
 
-  for index, count in grouping.counts {
-    figures = row.tallies[count.filter.column].figures(grouping.need)
+  for index, count in asked.counts {
+    figures = row.tallies[count.filter.column].figures(asked.need)
     line.push(',')
     if figures is not none { line.add_int(row.passed[index]) }
     line.add(",{label_of(figures)}")

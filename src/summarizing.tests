@@ -5,7 +5,6 @@ import system { FakeDisk }
 import ./conditions { Comparison }
 import ./notation { parse_time, parse_value, parse_zone }
 import ./parsing { Request, parse_query }
-import ./planner
 import ./readings { Reading }
 import ./spans { Unit }
 import ./store { StoreError }
@@ -88,9 +87,8 @@ fn Asked.summarize(
     counts: ["high = b > {@level}", "other = a != {@level}"],
   }
 
-  parsed = planner.optimize(parse_query(request, local))
-  grouping = parsed.grouping else panic("it has --by")
-  run(snapshot, parsed, grouping, local, batch, piece => output.add(piece.utf8_lossy()))
+  :summary(parsed) = parse_query(request, local) else panic("it has --by")
+  run(snapshot, parsed, local, batch, piece => output.add(piece.utf8_lossy()))
 }
 
 fn is_start(unit: Unit, place: Zone, ticks: Int) -> Bool {
@@ -154,12 +152,9 @@ fn Asked.model_row(
   end: Int,
   whiles: [While],
 ) -> Text {
+  :plain(parsed) = parse_query(@plain(start, end)) else panic("it has no --by")
   var output = ""
-  execution.run(
-    snapshot,
-    parse_query(@plain(start, end)),
-    write: piece => output.add(piece.utf8_lossy()),
-  )
+  execution.run(snapshot, parsed, write: piece => output.add(piece.utf8_lossy()))
   var rows = output.lines()[1..].map(line => line.split(',').map(field => "{field}"))
   for filter in whiles { rows = rows.filter(row => filter.passes(row) != false) }
   for edit row in rows {

@@ -1,55 +1,17 @@
-// Runs a query a batch of points at a time, so that its memory doesn't grow with its period. Each
-// batch is planned as a period of its own, which gives the same cells as one long period would.
+// Runs a query that has a row for each point.
 import zone { Zone }
-import ./cells { Cell }
-import ./grid { Points }
-import ./guarantees { a_plan_gives_each_point_its_cell }
-import ./meaning { Stored, cell_of, is_shown, row_of, series_of }
-import ./notation { Mistake, format_time, format_value }
-import ./planner { earliest_needed, latest_needed }
-import ./query { Column, Filter, PlainQuery, Sheet }
-import ./readings { Reading, Time }
-import ./scan
+import ./batches { Batch, batch_from, check_series, holds_all, is_within_reach, points_per_batch }
+import ./meaning { Stored, is_shown }
+import ./notation { format_time, format_value }
+import ./query { Filter, PlainQuery, Sheet }
+import ./readings { Time }
 import ./store { Snapshot }
-import ./tables { Summary }
-
-pub const points_per_batch = 32_768
-
-// The cells of each column at some of a sheet's points.
-pub data Batch { points: Points, columns: List<List<Cell>> }
-
-// Whether each point has the cells that the sheet means.
-pub spec fn Batch.answers(self, sheet: Sheet, stored: Stored) -> Bool {
-  @points.step == sheet.points.step
-    and @columns.size == sheet.columns.size
-    and every index, cells in @columns {
-      cells.size == @points.count
-        and every at, cell in cells { cell == row_of(sheet, stored, @points.first + at)[index] }
-    }
-}
-
-pub spec fn holds_all(snapshot: Snapshot, sheet: Sheet, stored: Stored) -> Bool {
-  every column in sheet.columns { snapshot.holds(column.series, series_of(stored, column)) }
-}
-
-pub spec fn is_within_reach(summary: Summary, column: Column, points: Points) -> Bool {
-  earliest_needed(column, points) <= summary.last and summary.first <= latest_needed(column, points)
-}
 
 // Whether the batches that have been written so far end just before this point.
 spec fn is_written_up_to(sheet: Sheet, number: Int) -> Bool {
   (write_batch never called and number == sheet.points.first)
     or (last write_batch(batch, _, _, _) returned _
       and number == batch.points.first + batch.points.count)
-}
-
-// A mistyped name would otherwise look like a sensor that was never read.
-pub fn check_series(snapshot: Snapshot, sheet: Sheet) {
-  for column in sheet.columns {
-    if not snapshot.catalog.series.has(column.series) {
-      fail Mistake { message: "the store has no series named {column.series}" }
-    }
-  }
 }
 
 // Passes the result to `write` as pieces of CSV.
@@ -94,96 +56,23 @@ pub fn run<E>(
   check_series(snapshot, asked.sheet)
   write("{asked.header().join(",")}\n")
 
-  batch_size = batch_size_for(asked.sheet, least_batch)
-  var done = 0
-  while done < asked.sheet.points.count {
-    invariant is_written_up_to(asked.sheet, asked.sheet.points.first + done)
+  var number = asked.sheet.points.first
+  while number < asked.sheet.points.end() {
+    invariant is_written_up_to(asked.sheet, number)
 
-    points = asked.sheet.points.part(done, min(batch_size, asked.sheet.points.count - done))
-    batch = batch_at(snapshot, asked.sheet, points)
-    shown = List.filled_by(points.count, at => batch.passes(at, asked.wheres))
+    batch = batch_from(snapshot, asked.sheet, number, least_batch)
+    shown = List.filled_by(batch.points.count, at => passes_at(asked.wheres, batch, at))
     write_batch(batch, shown, local, piece => write(piece))
-    done += points.count
+    number = batch.points.end()
   }
 }
 
-// Batches overlap by their averages' windows, and this keeps that to half of the work.
-pub fn batch_size_for(sheet: Sheet, least: Size) -> Int {
-  claim result >= least
-
-  var size = least
-  for column in sheet.columns {
-    size = max(size, column.windows.sum(window => window.before + window.after))
-  }
-
-  size
-}
-
-pub fn batch_at(snapshot: Snapshot, sheet: Sheet, points: Points) -> Batch {
-  proved require points.step == sheet.points.step
-  claim if succeeds { result.points == points }
-  claim every stored: Stored {
-    if succeeds and holds_all(snapshot, sheet, stored) { result.answers(sheet, stored) }
-  }
-
-  var columns = List<List<Cell>>()
-  for done, column in sheet.columns {
-    invariant columns.size == done and every cells in columns { cells.size == points.count }
-    invariant every stored: Stored {
-      if holds_all(snapshot, sheet, stored) {
-        every index, cells in columns {
-          every at, cell in cells {
-            cell == cell_of(
-              sheet.columns[index],
-              series_of(stored, sheet.columns[index]),
-              points.step,
-              points.first + at,
-            )
-          }
-        }
-      }
-    }
-
-    columns.push(cells_of(snapshot, column, points))
-  }
-
-  Batch { points, columns }
-}
-
-// Whether the batch's point at this index passes all of these filters.
-fn Batch.passes(self, at: Int, wheres: [Filter]) -> Bool {
+fn passes_at(wheres: [Filter], batch: Batch, at: Int) -> Bool {
   claim result == every filter in wheres {
-    @columns.get(filter.column)?.get(at) is some(cell) and filter.condition.accepts_cell(cell)
+    batch.columns.get(filter.column)?.get(at) is some(cell) and filter.condition.accepts_cell(cell)
   }
 
-  wheres.all(filter => filter.condition.accepts_cell(@columns[filter.column][at]))
-}
-
-fn cells_of(snapshot: Snapshot, column: Column, points: Points) -> List<Cell> {
-  claim before Snapshot.read(_, summary) { is_within_reach(summary, column, points) }
-  claim if succeeds { result.size == points.count }
-  claim every readings: List<Reading> {
-    if succeeds and snapshot.holds(column.series, readings) {
-      every at, cell in result {
-        cell == cell_of(column, readings, points.step, points.first + at)
-      }
-    }
-  }
-
-  needs = planner.needs(column, points)
-  found = scan.find_neighbors(snapshot, column, needs)
-  cells = planner.evaluate(column, needs.points, found)
-  prove every readings: List<Reading> {
-    if snapshot.holds(column.series, readings) {
-      every at, cell in cells {
-        cell == cell_of(column, readings, points.step, points.first + at)
-      }
-    }
-  } by {
-    a_plan_gives_each_point_its_cell(column, readings, points, found)
-  }
-
-  cells
+  wheres.all(filter => filter.condition.accepts_cell(batch.columns[filter.column][at]))
 }
 
 fn write_batch<E>(batch: Batch, shown: [Bool], local: Zone?, write: fn([u8]) fails E) {

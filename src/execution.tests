@@ -2,9 +2,12 @@
 // README's words, in seconds, and mustn't call the code's filling or averaging.
 import io
 import system { FakeDisk }
+import ./notation { Mistake }
 import ./parsing { Request, parse_query }
+import ./planner
 import ./readings { Reading }
 import ./store { StoreError }
+import ./tables { Summary }
 
 with Fs, Disk, FileInfo, FileControl = FakeDisk.new()
 

@@ -1,7 +1,7 @@
 // Describes a query's plan in the order that the planner works: from the output back to the tables.
 import zone { Zone }
+import ./batches { check_series }
 import ./conditions { Condition }
-import ./execution
 import ./filling { Fill }
 import ./grid { Points }
 import ./notation { format_span, format_time, format_value }
@@ -15,7 +15,7 @@ const moved = "also applied in the scan, as nothing is filled or averaged"
 const not_moved = "stays after the filling and averaging"
 
 pub fn explain_plain(snapshot: Snapshot, planned: PlainQuery, local: Zone?) -> Text {
-  execution.check_series(snapshot, planned.sheet)
+  check_series(snapshot, planned.sheet)
   if planned.sheet.points.count == 0 { return "the period has no points, so nothing is read\n" }
   explain_sheet(snapshot, planned.sheet, planned.wheres, local, (column, condition) => {
     "where {describe_condition(condition)}: {if column.is_raw() { moved } else { not_moved }}"
@@ -23,7 +23,7 @@ pub fn explain_plain(snapshot: Snapshot, planned: PlainQuery, local: Zone?) -> T
 }
 
 pub fn explain_summary(snapshot: Snapshot, asked: SummaryQuery, local: Zone?) -> Text {
-  execution.check_series(snapshot, asked.sheet)
+  check_series(snapshot, asked.sheet)
   if asked.spans.start == asked.spans.end {
     return "no {asked.spans.unit.name} starts in the period, so nothing is read\n"
   }

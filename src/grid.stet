@@ -20,6 +20,9 @@ pub fn points_between(from: Int, to: Int, step: Span) -> Points {
   Points { step, first, count: to.ceil_div(step) - first }
 }
 
+// The number of the point just after the last one.
+pub fn Points.end(self) -> Int { @first + @count }
+
 pub fn Points.time_at(self, index: Int) -> Int { (@first + index) * @step }
 
 pub fn Points.part(self, skipped: Size, count: Size) -> Points {

@@ -3,16 +3,13 @@
 part proofs/summarizing
 
 import zone { Zone }
+import ./batches { Batch, batch_from, check_series, holds_all, is_within_reach, points_per_batch }
 import ./cells { Cell }
-import ./execution {
-  Batch, batch_at, batch_size_for, check_series, holds_all, is_within_reach, points_per_batch,
-}
 import ./grid { points_between }
 import ./meaning { Stored, is_known_to_fail, is_known_to_pass, remaining, row_of, summarized_cell }
 import ./notation { format_time, format_value }
-import ./planner { earliest_needed, latest_needed }
-import ./query { Count, Filter, Sheet, SummaryQuery }
-import ./readings { Time, is_in_order }
+import ./query { Count, Filter, SummaryQuery }
+import ./readings { Time }
 import ./store { Snapshot }
 import ./tallies { Figures, Percent, Tally }
 
@@ -92,7 +89,6 @@ pub fn run<E>(
   check_series(snapshot, asked.sheet)
   write("{asked.header().join(",")}\n")
 
-  batch_size = batch_size_for(asked.sheet, least_batch)
   var batch = empty_batch(asked), start = asked.spans.start
   while start < asked.spans.end {
     invariant is_written_up_to(asked, start)
@@ -121,15 +117,7 @@ pub fn run<E>(
       if not (0 <= number - batch.points.first < batch.points.count) {
         // A batch can be as large as an average's window, so the old one is dropped first.
         batch = empty_batch(asked)
-        done = number - asked.sheet.points.first
-        next = asked.sheet.points.part(done, min(batch_size, asked.sheet.points.count - done))
-        prove next.count > 0 and next.step == asked.sheet.points.step
-        prove every column in asked.sheet.columns {
-          earliest_needed(column, asked.sheet.points) <= earliest_needed(column, next)
-            and latest_needed(column, next) <= latest_needed(column, asked.sheet.points)
-        }
-
-        batch = batch_at(snapshot, asked.sheet, next)
+        batch = batch_from(snapshot, asked.sheet, number, least_batch)
       }
 
       row.add_point(asked, batch, number - batch.points.first)

@@ -10,6 +10,7 @@ import ./spans { Unit }
 import ./store { StoreError }
 import ./tables { Summary }
 import ./tallies { Percent }
+import ./execution
 
 with Fs, Disk, FileInfo, FileControl = FakeDisk.new()
 

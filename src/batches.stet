@@ -142,3 +142,42 @@ fn cells_of(snapshot: Snapshot, column: Column, points: Points) -> List<Cell> {
 
   cells
 }
+
+// Holds on to the latest batch, for a caller that takes a sheet's points in runs of its own.
+pub type BatchCache { least: Size, pub readonly latest: Batch? = none }
+  claim @least > 0
+
+pub fn BatchCache.new(least: Size) -> BatchCache {
+  proved require least > 0
+  claim every sheet: Sheet {
+    every stored: Stored { result.answers(sheet, stored) }
+  }
+
+  BatchCache { least }
+}
+
+pub spec fn BatchCache.answers(self, sheet: Sheet, stored: Stored) -> Bool {
+  batch = @latest else return true
+  batch.answers(sheet, stored)
+}
+
+// Makes sure that the latest batch has the sheet's point with this number.
+pub fn BatchCache.move_to(edit self, snapshot: Snapshot, sheet: Sheet, number: Int) {
+  proved require sheet.points.first <= number < sheet.points.first + sheet.points.count
+  claim if succeeds {
+    @latest is some(batch)
+      and batch.points.first <= number < batch.points.first + batch.points.count
+  }
+
+  claim every stored: Stored {
+    if succeeds and holds_all(snapshot, sheet, stored) and (old self).answers(sheet, stored) {
+      @answers(sheet, stored)
+    }
+  }
+
+  if @latest is some(batch) and batch.points.first <= number < batch.points.end() { return }
+
+  // A batch can be as large as an average's window, so the old one is dropped first.
+  @latest = none
+  @latest = batch_from(snapshot, sheet, number, @least)
+}

@@ -3,7 +3,7 @@
 part proofs/summarizing
 
 import zone { Zone }
-import ./batches { Batch, batch_from, check_series, holds_all, is_within_reach, points_per_batch }
+import ./batches { Batch, BatchCache, check_series, holds_all, is_within_reach, points_per_batch }
 import ./cells { Cell }
 import ./grid { points_between }
 import ./meaning { Stored, is_known_to_fail, is_known_to_pass, remaining, row_of, summarized_cell }
@@ -32,6 +32,12 @@ spec fn Row.has_tallied(self, asked: SummaryQuery, stored: Stored, numbers: [Int
 spec fn Row.answers(self, asked: SummaryQuery, stored: Stored) -> Bool {
   step = asked.sheet.points.step
   @has_tallied(asked, stored, remaining(asked, stored, @start.ceil_div(step), @end.ceil_div(step)))
+}
+
+// The same, as far as the point before this one.
+spec fn Row.answers_up_to(self, asked: SummaryQuery, stored: Stored, number: Int) -> Bool {
+  first = @start.ceil_div(asked.sheet.points.step)
+  first <= number and @has_tallied(asked, stored, remaining(asked, stored, first, number))
 }
 
 // Whether each count is the number of its column's cells that pass.
@@ -89,76 +95,120 @@ pub fn run<E>(
   check_series(snapshot, asked.sheet)
   write("{asked.header().join(",")}\n")
 
-  var batch = empty_batch(asked), start = asked.spans.start
+  var cache = BatchCache.new(least_batch), start = asked.spans.start
   while start < asked.spans.end {
     invariant is_written_up_to(asked, start)
     invariant asked.spans.start <= start <= asked.spans.end
     invariant asked.spans.unit.starts_at(start, local)
     invariant every stored: Stored {
-      if holds_all(snapshot, asked.sheet, stored) { batch.answers(asked.sheet, stored) }
+      if holds_all(snapshot, asked.sheet, stored) { cache.answers(asked.sheet, stored) }
     }
 
     end = asked.spans.unit.next_start(start, local)
-    points = points_between(start, end, asked.sheet.points.step)
-    var row = Row.new(start, end, asked.sheet.columns.size, asked.counts)
-    for number in points.first..points.first + points.count {
-      // The row has the remaining points before this one, in its tallies and in its counts.
-      invariant row.start == start and row.end == end
-      invariant if asked.whiles.size == 0 { row.points == number - points.first }
-
-      invariant row.tallies.size == asked.sheet.columns.size and row.has_counted(asked.counts)
-      invariant every stored: Stored {
-        if holds_all(snapshot, asked.sheet, stored) {
-          batch.answers(asked.sheet, stored)
-            and row.has_tallied(asked, stored, remaining(asked, stored, points.first, number))
-        }
-      }
-
-      if not (0 <= number - batch.points.first < batch.points.count) {
-        // A batch can be as large as an average's window, so the old one is dropped first.
-        batch = empty_batch(asked)
-        batch = batch_from(snapshot, asked.sheet, number, least_batch)
-      }
-
-      row.add_point(asked, batch, number - batch.points.first)
-    }
-
+    row = tally_span(snapshot, asked, start, end, edit cache)
     write_row(row, asked, local, piece => write(piece))
     start = end
   }
 }
 
-fn empty_batch(asked: SummaryQuery) -> Batch {
-  Batch { points: asked.sheet.points.part(0, 0), columns: asked.sheet.columns.map(_ => []) }
+// A span can reach across many batches, and a batch across many spans.
+fn tally_span(
+  snapshot: Snapshot,
+  asked: SummaryQuery,
+  start: Int,
+  end: Int,
+  edit cache: BatchCache,
+) -> Row {
+  spec all = asked.sheet.points
+  proved require every count in asked.counts { count.filter.column < asked.sheet.columns.size }
+  proved require all.first <= start.ceil_div(all.step)
+    and end.ceil_div(all.step) <= all.first + all.count
+  claim if succeeds {
+    result.start == start and result.end == end and result.has_counted(asked.counts)
+  }
+
+  claim if succeeds and asked.whiles.size == 0 {
+    result.points == end.ceil_div(all.step) - start.ceil_div(all.step)
+  }
+
+  claim every stored: Stored {
+    if succeeds
+        and holds_all(snapshot, asked.sheet, stored)
+        and (old cache).answers(asked.sheet, stored) {
+      cache.answers(asked.sheet, stored) and result.answers(asked, stored)
+    }
+  }
+
+  points = points_between(start, end, asked.sheet.points.step)
+  var row = Row.new(start, end, asked), number = points.first
+  while number < points.end() {
+    invariant points.first <= number <= points.first + points.count
+    invariant row.start == start and row.end == end and row.has_counted(asked.counts)
+    invariant if asked.whiles.size == 0 { row.points == number - points.first }
+    invariant every stored: Stored {
+      if holds_all(snapshot, asked.sheet, stored) and (old cache).answers(asked.sheet, stored) {
+        cache.answers(asked.sheet, stored) and row.answers_up_to(asked, stored, number)
+      }
+    }
+
+    cache.move_to(snapshot, asked.sheet, number)
+    batch = cache.latest else panic("the cache has moved to a batch")
+    stop = min(points.end(), batch.points.end())
+    row.add_points(asked, batch, number, stop)
+    number = stop
+  }
+
+  row
 }
 
-fn Row.new(start: Int, end: Int, columns: Size, counts: [Count]) -> Row {
+fn Row.new(start: Int, end: Int, asked: SummaryQuery) -> Row {
   Row {
     start,
     end,
     points: 0,
-    tallies: List.filled(columns, Tally.new()),
-    passed: List.filled(counts.size, 0),
+    tallies: List.filled(asked.sheet.columns.size, Tally.new()),
+    passed: List.filled(asked.counts.size, 0),
   }
 }
 
-// Adds the batch's point at this index, unless it fails a --while.
-fn Row.add_point(edit self, asked: SummaryQuery, batch: Batch, at: Int) {
-  proved require @has_counted(asked.counts) and 0 <= at < batch.points.count
-  claim @start == old @start and @end == old @end
-  claim if asked.whiles.size == 0 { @points == old @points + 1 }
-  claim @tallies.size == (old @tallies).size and @has_counted(asked.counts)
-
-  spec first = (old @start).ceil_div(asked.sheet.points.step)
-  spec number = batch.points.first + at
+// Adds the batch's points from number `first` up to `stop`.
+fn Row.add_points(edit self, asked: SummaryQuery, batch: Batch, first: Int, stop: Int) {
+  proved require @has_counted(asked.counts)
+  proved require batch.points.first <= first <= stop <= batch.points.first + batch.points.count
+  claim @start == old @start and @end == old @end and @has_counted(asked.counts)
+  claim if asked.whiles.size == 0 { @points == old @points + stop - first }
   claim every stored: Stored {
-    if (old self).has_tallied(asked, stored, remaining(asked, stored, first, number))
-        and batch.answers(asked.sheet, stored)
-        and first <= number {
-      @has_tallied(asked, stored, remaining(asked, stored, first, number + 1))
+    if batch.answers(asked.sheet, stored) and (old self).answers_up_to(asked, stored, first) {
+      @answers_up_to(asked, stored, stop)
     }
   }
 
+  for number in first..stop {
+    invariant @start == old @start and @end == old @end and @has_counted(asked.counts)
+    invariant if asked.whiles.size == 0 { @points == old @points + number - first }
+    invariant every stored: Stored {
+      if batch.answers(asked.sheet, stored) and (old self).answers_up_to(asked, stored, first) {
+        @answers_up_to(asked, stored, number)
+      }
+    }
+
+    @add_point(asked, batch, number)
+  }
+}
+
+// Adds the batch's point with this number, unless it fails a --while.
+fn Row.add_point(edit self, asked: SummaryQuery, batch: Batch, number: Int) {
+  proved require @has_counted(asked.counts)
+  proved require batch.points.first <= number < batch.points.first + batch.points.count
+  claim @start == old @start and @end == old @end and @has_counted(asked.counts)
+  claim if asked.whiles.size == 0 { @points == old @points + 1 }
+  claim every stored: Stored {
+    if batch.answers(asked.sheet, stored) and (old self).answers_up_to(asked, stored, number) {
+      @answers_up_to(asked, stored, number + 1)
+    }
+  }
+
+  at = number - batch.points.first
   verdict = verdict_at(asked.whiles, batch, at)
   if verdict is :failed { return }
   @points += 1

@@ -8,6 +8,8 @@
 //
 // A damaged table stays in the catalog as it was, so that it's still reported and a good copy of it
 // still fits. Readings on either side of its times go into other tables.
+part table_writer, proofs/store
+
 import file_trees
 import io
 import ./catalog { Catalog, are_in_order, is_sound_series }
@@ -65,81 +67,6 @@ pub fn Snapshot.read(self, summary: Summary) -> List<Reading> {
   claim if succeeds { is_in_order(result) and summary.describes(result) }
 
   read_table(@table_folder, summary)
-}
-
-// Whether these are all of a series' readings, as far as the catalog and the tables that have been
-// read can show. A proof can't know what a file holds, so claims about queries suppose this.
-pub spec fn Snapshot.holds(self, series: Str, readings: [Reading]) -> Bool {
-  @catalog.series.get(series) is some(summaries)
-    and is_in_order(readings)
-    and are_summarized(readings, summaries)
-    and were_read(readings, summaries)
-}
-
-// Each reading is within the times and the values of one of these tables.
-spec fn are_summarized(readings: [Reading], summaries: [Summary]) -> Bool {
-  every reading in readings {
-    any summary in summaries {
-      summary.spans(reading.time) and summary.lowest <= reading.value <= summary.highest
-    }
-  }
-}
-
-// Whenever one of these tables was read, it had just those of the readings that fall in its times.
-pub spec fn were_read(readings: [Reading], summaries: [Summary]) -> Bool {
-  every Snapshot.read(_, summary) returned table {
-    not summaries.has(summary) or table == readings.filter(reading => summary.spans(reading.time))
-  }
-}
-
-// Whether the reading has been put into a new table, which is one of these.
-spec fn was_written(reading: Reading, summaries: [Summary]) -> Bool {
-  any tables.encode(_, readings) returned table { summaries.has(table.0) and readings.has(reading) }
-}
-
-// Whether the table is still listed, or else each of its readings was replaced or written again.
-spec fn was_carried_over(summary: Summary, fresh: [Reading], summaries: [Summary]) -> Bool {
-  summaries.has(summary) or any read_table(_, opened) returned table {
-    opened == summary and every reading in table {
-      was_written(reading, summaries) or fresh.any(other => other.time == reading.time)
-    }
-  }
-}
-
-// Whether a series' new tables have the last of the given readings at each time, and all the old
-// ones at other times.
-spec fn loses_nothing(stored: [Summary], given: [Reading], summaries: [Summary]) -> Bool {
-  (every reading in given {
-    latest_at(given, reading.time) != reading or was_written(reading, summaries)
-  }) and every summary in stored { was_carried_over(summary, given, summaries) }
-}
-
-// Whether one of these readings is within the times of one of these tables that couldn't be read.
-spec fn meets_damage(fresh: [Reading], stored: [Summary]) -> Bool {
-  any read_table(_, summary) failed _ {
-    stored.has(summary) and any reading in fresh { summary.spans(reading.time) }
-  }
-}
-
-// Whether `fresh` has the last of the given readings at each time, in order, and no others.
-spec fn is_ordering_of(fresh: [Reading], given: [Reading]) -> Bool {
-  is_in_order(fresh)
-    and (every reading in given { fresh.any(other => other.time == reading.time) })
-    and every reading in fresh { latest_at(given, reading.time) == reading }
-}
-
-spec fn tables_of(contents: Catalog, name: Str) -> [Summary] { contents.series.get(name) else [] }
-
-spec fn are_all_made_among(names: [Text]) -> Bool {
-  every tables.encode(_, _) returned table { names.has(table.0.file_name()) }
-}
-
-// Whether a catalog that was read after any failed save, and then synced, doesn't list this file.
-spec fn is_durably_unlisted(name: Str) -> Bool {
-  last read_catalog(_) returned current
-    and not current.lists(name)
-    and (after save_catalog(_, _) failed _ { read_catalog returned _ })
-    and after read_catalog(_) returned _ { io.Folder.sync returned _ }
 }
 
 // Adds the whole batch or none of it. It's durable once this returns.
@@ -248,149 +175,6 @@ fn free_space(folder: io.Folder, table_folder: io.Folder) {
 
 fn warn_of_unused(e: io.Error) {
   if e.reason is not :busy { Log.line("gapfill: old tables weren't removed: {e}") }
-}
-
-type TableWriter { folder: read io.Folder, capacity: Size, next_id: Size, written: List<Text> = [] }
-
-// Rewrites the tables that these ordered readings fall in, and returns the series' new list.
-fn TableWriter.add_to_series(edit self, stored: [Summary], fresh: [Reading]) -> List<Summary> {
-  proved require fresh.size > 0 and is_in_order(fresh)
-  proved require stored.is_empty() or is_sound_series(stored, @next_id)
-  claim @next_id >= old @next_id
-  claim if succeeds {
-    (old @written).is_prefix_of(@written) and are_all_made_among(@written)
-  }
-
-  claim if succeeds { is_sound_series(result, @next_id) }
-  claim if succeeds {
-    every reading in fresh { was_written(reading, result) }
-  }
-
-  claim if succeeds {
-    every summary in stored { was_carried_over(summary, fresh, result) }
-  }
-
-  // Damage only keeps out readings that fall in the damaged table's times.
-  claim if fails StoreError(_) { meets_damage(fresh, stored) }
-
-  if stored.is_empty() { return @write(fresh) }
-  var summaries = List<Summary>(), rest = fresh
-  for at, summary in stored {
-    invariant rest.size <= fresh.size and rest == fresh[fresh.size - rest.size..]
-    invariant at < stored.size or rest.size == 0
-    invariant (old @written).is_prefix_of(@written) and are_all_made_among(@written)
-    invariant every i in 0..fresh.size - rest.size { was_written(fresh[i], summaries) }
-    invariant every i in 0..at { was_carried_over(stored[i], fresh, summaries) }
-    invariant if at < stored.size {
-      every done in summaries { done.last < stored[at].first }
-    }
-
-    invariant if 0 < at < stored.size {
-      every reading in rest { stored[at].first <= reading.time }
-    }
-
-    // A table takes every reading that comes before the next table.
-    count = if stored.get(at + 1) is some(next) {
-      rest.partition_point(reading => reading.time < next.first)
-    } else {
-      rest.size
-    }
-
-    if count == 0 {
-      summaries.push(summary)
-    } else {
-      parts = @add_to_table(summary, rest[..count])
-      prove every done in summaries {
-        every part in parts { done.last < part.first }
-      }
-
-      summaries.append(parts)
-      rest = rest[count..]
-    }
-  }
-
-  summaries
-}
-
-// Returns the tables that take this one's place. If it's damaged, it's still one of them.
-fn TableWriter.add_to_table(edit self, summary: Summary, fresh: [Reading]) -> List<Summary> {
-  proved require fresh.size > 0 and is_in_order(fresh)
-  proved require summary.first <= summary.last and summary.id < @next_id
-  claim @next_id >= old @next_id
-  claim if succeeds {
-    (old @written).is_prefix_of(@written) and are_all_made_among(@written)
-  }
-
-  claim if succeeds { is_sound_series(result, @next_id) }
-  claim if succeeds {
-    every part in result {
-      min(summary.first, fresh[0].time) <= part.first
-        and part.last <= max(summary.last, fresh[fresh.size - 1].time)
-    }
-  }
-
-  claim if succeeds {
-    every reading in fresh { was_written(reading, result) }
-  }
-
-  claim if succeeds { was_carried_over(summary, fresh, result) }
-  claim if fails StoreError(_) { meets_damage(fresh, [summary]) }
-
-  stored = read_table(@folder, summary) catch StoreError(e) {
-    if summary.spans_any(fresh) { fail e }
-    count = fresh.partition_point(reading => reading.time < summary.first)
-    earlier = @write(fresh[..count])
-    later = @write(fresh[count..])
-    return earlier + [summary] + later
-  }
-
-  @write(merge(stored, fresh))
-}
-
-// Splits the readings evenly. Filling each table in turn would leave a tiny one behind whenever a
-// late reading lands in a full table.
-fn TableWriter.write(edit self, readings: [Reading]) -> List<Summary> {
-  proved require is_in_order(readings)
-  claim @next_id >= old @next_id
-  claim if succeeds {
-    (old @written).is_prefix_of(@written) and are_all_made_among(@written)
-  }
-
-  claim if succeeds {
-    if readings.size == 0 { result.size == 0 } else { is_sound_series(result, @next_id) }
-  }
-
-  claim if succeeds and readings.size > 0 {
-    every summary in result {
-      readings[0].time <= summary.first and summary.last <= readings[readings.size - 1].time
-    }
-  }
-
-  claim if succeeds {
-    every reading in readings { was_written(reading, result) }
-  }
-
-  var summaries = List<Summary>(), rest = readings
-  for tables_left in reverse 1..=readings.size.ceil_div(@capacity) {
-    invariant rest.size <= readings.size and rest == readings[readings.size - rest.size..]
-    invariant (old @written).is_prefix_of(@written) and are_all_made_among(@written)
-    invariant every done in summaries {
-      done.id < @next_id
-        and readings[0].time <= done.first
-        and rest.size < readings.size
-        and done.last <= readings[readings.size - rest.size - 1].time
-    }
-
-    count = rest.size.ceil_div(tables_left)
-    (summary, contents) = tables.encode(@next_id, rest[..count])
-    @folder.save(summary.file_name(), contents, durable: false)
-    @written.push(summary.file_name())
-    @next_id += 1
-    summaries.push(summary)
-    rest = rest[count..]
-  }
-
-  summaries
 }
 
 // Fails with :busy if a snapshot is open, since that may still need them.

@@ -1,0 +1,145 @@
+// Works out a series' new tables, and writes their files. They aren't synced or listed here.
+part of store
+
+type TableWriter { folder: read io.Folder, capacity: Size, next_id: Size, written: List<Text> = [] }
+
+// Rewrites the tables that these ordered readings fall in, and returns the series' new list.
+fn TableWriter.add_to_series(edit self, stored: [Summary], fresh: [Reading]) -> List<Summary> {
+  proved require fresh.size > 0 and is_in_order(fresh)
+  proved require stored.is_empty() or is_sound_series(stored, @next_id)
+  claim @next_id >= old @next_id
+  claim if succeeds {
+    (old @written).is_prefix_of(@written) and are_all_made_among(@written)
+  }
+
+  claim if succeeds { is_sound_series(result, @next_id) }
+  claim if succeeds {
+    every reading in fresh { was_written(reading, result) }
+  }
+
+  claim if succeeds {
+    every summary in stored { was_carried_over(summary, fresh, result) }
+  }
+
+  // Damage only keeps out readings that fall in the damaged table's times.
+  claim if fails StoreError(_) { meets_damage(fresh, stored) }
+
+  if stored.is_empty() { return @write(fresh) }
+  var summaries = List<Summary>(), rest = fresh
+  for at, summary in stored {
+    invariant rest.size <= fresh.size and rest == fresh[fresh.size - rest.size..]
+    invariant at < stored.size or rest.size == 0
+    invariant (old @written).is_prefix_of(@written) and are_all_made_among(@written)
+    invariant every i in 0..fresh.size - rest.size { was_written(fresh[i], summaries) }
+    invariant every i in 0..at { was_carried_over(stored[i], fresh, summaries) }
+    invariant if at < stored.size {
+      every done in summaries { done.last < stored[at].first }
+    }
+
+    invariant if 0 < at < stored.size {
+      every reading in rest { stored[at].first <= reading.time }
+    }
+
+    // A table takes every reading that comes before the next table.
+    count = if stored.get(at + 1) is some(next) {
+      rest.partition_point(reading => reading.time < next.first)
+    } else {
+      rest.size
+    }
+
+    if count == 0 {
+      summaries.push(summary)
+    } else {
+      parts = @add_to_table(summary, rest[..count])
+      prove every done in summaries {
+        every part in parts { done.last < part.first }
+      }
+
+      summaries.append(parts)
+      rest = rest[count..]
+    }
+  }
+
+  summaries
+}
+
+// Returns the tables that take this one's place. If it's damaged, it's still one of them.
+fn TableWriter.add_to_table(edit self, summary: Summary, fresh: [Reading]) -> List<Summary> {
+  proved require fresh.size > 0 and is_in_order(fresh)
+  proved require summary.first <= summary.last and summary.id < @next_id
+  claim @next_id >= old @next_id
+  claim if succeeds {
+    (old @written).is_prefix_of(@written) and are_all_made_among(@written)
+  }
+
+  claim if succeeds { is_sound_series(result, @next_id) }
+  claim if succeeds {
+    every part in result {
+      min(summary.first, fresh[0].time) <= part.first
+        and part.last <= max(summary.last, fresh[fresh.size - 1].time)
+    }
+  }
+
+  claim if succeeds {
+    every reading in fresh { was_written(reading, result) }
+  }
+
+  claim if succeeds { was_carried_over(summary, fresh, result) }
+  claim if fails StoreError(_) { meets_damage(fresh, [summary]) }
+
+  stored = read_table(@folder, summary) catch StoreError(e) {
+    if summary.spans_any(fresh) { fail e }
+    count = fresh.partition_point(reading => reading.time < summary.first)
+    earlier = @write(fresh[..count])
+    later = @write(fresh[count..])
+    return earlier + [summary] + later
+  }
+
+  @write(merge(stored, fresh))
+}
+
+// Splits the readings evenly. Filling each table in turn would leave a tiny one behind whenever a
+// late reading lands in a full table.
+fn TableWriter.write(edit self, readings: [Reading]) -> List<Summary> {
+  proved require is_in_order(readings)
+  claim @next_id >= old @next_id
+  claim if succeeds {
+    (old @written).is_prefix_of(@written) and are_all_made_among(@written)
+  }
+
+  claim if succeeds {
+    if readings.size == 0 { result.size == 0 } else { is_sound_series(result, @next_id) }
+  }
+
+  claim if succeeds and readings.size > 0 {
+    every summary in result {
+      readings[0].time <= summary.first and summary.last <= readings[readings.size - 1].time
+    }
+  }
+
+  claim if succeeds {
+    every reading in readings { was_written(reading, result) }
+  }
+
+  var summaries = List<Summary>(), rest = readings
+  for tables_left in reverse 1..=readings.size.ceil_div(@capacity) {
+    invariant rest.size <= readings.size and rest == readings[readings.size - rest.size..]
+    invariant (old @written).is_prefix_of(@written) and are_all_made_among(@written)
+    invariant every done in summaries {
+      done.id < @next_id
+        and readings[0].time <= done.first
+        and rest.size < readings.size
+        and done.last <= readings[readings.size - rest.size - 1].time
+    }
+
+    count = rest.size.ceil_div(tables_left)
+    (summary, contents) = tables.encode(@next_id, rest[..count])
+    @folder.save(summary.file_name(), contents, durable: false)
+    @written.push(summary.file_name())
+    @next_id += 1
+    summaries.push(summary)
+    rest = rest[count..]
+  }
+
+  summaries
+}

@@ -80,6 +80,9 @@ pub fn add(path: Path, take batch: Batch, capacity: Size = readings_per_table) {
     last io.Folder.sync_all(_, names) returned _ and are_all_made_among(names)
   }
 
+  // It looks for damage before it makes any table.
+  claim before tables.encode(_, _) { check_for_damage returned _ }
+
   // It removes no table that the catalog lists. That's the new one, if it was saved.
   claim before io.Folder.remove(_, name, _) {
     (last save_catalog(_, saved) returned _ and not saved.lists(name))
@@ -111,7 +114,7 @@ pub fn add(path: Path, take batch: Batch, capacity: Size = readings_per_table) {
   remove_unused(table_folder, contents) catch e { warn_of_unused(e) }
 }
 
-// Writes the batch's tables and then the catalog, which it returns.
+// Takes a change's steps in the order that makes it safe, and returns the new catalog.
 inline fn commit(
   folder: io.Folder,
   table_folder: io.Folder,
@@ -119,50 +122,62 @@ inline fn commit(
   capacity: Size,
 ) -> Catalog {
   var contents = read_catalog(folder)
-  spec was = contents
+  put_each_in_order(edit batch)
+  check_for_damage(table_folder, contents, batch)
+  written = write_tables(table_folder, edit contents, batch, capacity)
+  table_folder.sync_all(written)
+  table_folder.sync()
+  save_catalog(folder, contents)
+  contents
+}
+
+fn put_each_in_order(edit batch: Batch) {
+  claim every name: Text {
+    batch.has(name) == (old batch).has(name)
+      and if batch.has(name) { is_ordering_of(batch[name], (old batch)[name]) }
+  }
+
   spec given = batch
-  for name, edit fresh in batch {
-    invariant every other: Text {
-      batch.has(other) == given.has(other)
-        and if given.has(other) {
-          if _rest.has(other) {
-            batch[other] == given[other]
+  for _, edit fresh in batch {
+    invariant every name: Text {
+      batch.has(name) == given.has(name)
+        and if given.has(name) {
+          if _rest.has(name) {
+            batch[name] == given[name]
           } else {
-            is_ordering_of(batch[other], given[other])
+            is_ordering_of(batch[name], given[name])
           }
         }
     }
 
     put_in_order(edit fresh)
+  }
+}
 
-    // If damage keeps the batch out, this fails before any table has been written.
-    for summary in contents.series.get(name) else [] {
-      if summary.spans_any(fresh) { _ = read_table(table_folder, summary) }
-    }
+// Tries each table that the change can't do without, so that a refusal comes before any writing.
+fn check_for_damage(table_folder: io.Folder, contents: Catalog, batch: Batch) {
+  proved require every _, fresh in batch { is_in_order(fresh) }
+  claim if fails StoreError(_) {
+    any name, fresh in batch { meets_damage(fresh, tables_of(contents, name)) }
   }
 
-  var writer = TableWriter { folder: table_folder, capacity, next_id: contents.next_id }
   for name, fresh in batch {
-    invariant every _, summaries in contents.series { is_sound_series(summaries, writer.next_id) }
-    invariant are_all_made_among(writer.written)
-    invariant every other: Text {
-      if _rest.has(other) or not given.has(other) {
-        contents.series.get(other) == was.series.get(other)
-      } else {
-        loses_nothing(tables_of(was, other), given[other], tables_of(contents, other))
-      }
+    for summary in contents.series.get(name) else [] {
+      _ = read_if_needed(table_folder, summary, fresh)
     }
+  }
+}
 
-    if fresh.is_empty() { continue }
-    edit summaries = contents.series.get_or_insert(name, [])
-    summaries = writer.add_to_series(summaries, fresh)
+// Reads a table if one of these readings is within its times. This alone decides whether damage
+// refuses a change, since readings that are outside those times can go into tables beside it.
+fn read_if_needed(table_folder: io.Folder, summary: Summary, fresh: [Reading]) -> List<Reading>? {
+  proved require is_in_order(fresh)
+  claim if fails StoreError(_) { meets_damage(fresh, [summary]) }
+  claim if succeeds {
+    (result is not none) == any reading in fresh { summary.spans(reading.time) }
   }
 
-  table_folder.sync_all(writer.written)
-  table_folder.sync()
-  contents.next_id = writer.next_id
-  save_catalog(folder, contents)
-  contents
+  if summary.spans_any(fresh) { read_table(table_folder, summary) } else { none }
 }
 
 // A change that failed or was killed may have replaced the catalog without syncing it. So this

@@ -1,5 +1,46 @@
-// Works out a series' new tables, and writes their files. They aren't synced or listed here.
+// Works out a change's new tables, and writes their files. It's `commit` that makes them durable.
 part of store
+
+// Writes the tables for these ordered readings, lists them in `contents`, and returns their names.
+fn write_tables(
+  table_folder: io.Folder,
+  edit contents: Catalog,
+  batch: Batch,
+  capacity: Size,
+) -> List<Text> {
+  proved require contents.is_sound() and every _, fresh in batch { is_in_order(fresh) }
+  claim if succeeds { contents.is_sound() and are_all_made_among(result) }
+  claim if succeeds {
+    every name: Text {
+      loses_nothing(
+        tables_of(old contents, name),
+        batch.get(name) else [],
+        tables_of(contents, name),
+      )
+    }
+  }
+
+  spec was = contents
+  var writer = TableWriter { folder: table_folder, capacity, next_id: contents.next_id }
+  for name, fresh in batch {
+    invariant every _, summaries in contents.series { is_sound_series(summaries, writer.next_id) }
+    invariant are_all_made_among(writer.written)
+    invariant every other: Text {
+      if _rest.has(other) or not batch.has(other) {
+        contents.series.get(other) == was.series.get(other)
+      } else {
+        loses_nothing(tables_of(was, other), batch[other], tables_of(contents, other))
+      }
+    }
+
+    if fresh.is_empty() { continue }
+    edit summaries = contents.series.get_or_insert(name, [])
+    summaries = writer.add_to_series(summaries, fresh)
+  }
+
+  contents.next_id = writer.next_id
+  writer.written
+}
 
 type TableWriter { folder: read io.Folder, capacity: Size, next_id: Size, written: List<Text> = [] }
 
@@ -87,8 +128,10 @@ fn TableWriter.add_to_table(edit self, summary: Summary, fresh: [Reading]) -> Li
   claim if succeeds { was_carried_over(summary, fresh, result) }
   claim if fails StoreError(_) { meets_damage(fresh, [summary]) }
 
-  stored = read_table(@folder, summary) catch StoreError(e) {
-    if summary.spans_any(fresh) { fail e }
+  if read_if_needed(@folder, summary, fresh) is some(needed) { return @write(merge(needed, fresh)) }
+
+  // The readings are all outside its times, so joining them to it only saves making small tables.
+  stored = read_table(@folder, summary) catch StoreError(_) {
     count = fresh.partition_point(reading => reading.time < summary.first)
     earlier = @write(fresh[..count])
     later = @write(fresh[count..])

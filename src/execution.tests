@@ -1,13 +1,12 @@
 // Compares whole queries with a model that has no planner, tables or batches. It's written from the
 // README's words, in seconds, and mustn't call the code's filling or averaging.
-import io
 import system { FakeDisk }
 import ./notation { Mistake }
 import ./parsing { Request, parse_query }
 import ./planner
 import ./readings { Reading }
+import ./sample_stores { Damage, damage_table, store_of }
 import ./store { StoreError }
-import ./tables { Summary }
 
 with Fs, Disk, FileInfo, FileControl = FakeDisk.new()
 
@@ -130,15 +129,8 @@ fn with_usual_readings(logged: Logged) -> Logged {
   usual + logged
 }
 
-fn store_of(logged: Logged) -> Snapshot {
-  all = logged.map(((second, level)) => Reading {
-    time: second * 1_000_000,
-    value: level * 1_000_000,
-  })
-
-  store.create("farm")
-  store.add("farm", Map.of_pairs([("air", all)]), capacity: 3)
-  store.open("farm")
+fn readings_of(logged: Logged) -> List<Reading> {
+  logged.map(((second, level)) => Reading { time: second * 1_000_000, value: level * 1_000_000 })
 }
 
 fn plain_query(request: Request) -> PlainQuery {
@@ -162,7 +154,7 @@ test "every period matches the model" (
 ) {
   (a, b) = (drawn.0.allowed_at(step), drawn.1.allowed_at(step))
   logged = with_usual_readings(extra)
-  snapshot = store_of(logged)
+  snapshot = store_of(readings_of(logged))
   var latest = Map<Int, Int>()
   for (second, level) in logged { latest[second] = level }
 
@@ -195,22 +187,6 @@ test "every period matches the model" (
   }
 }
 
-type Damage = removed | emptied | changed
-
-fn damage_tables(snapshot: Snapshot, damage: Damage, is_chosen: fn(Summary) -> Bool) {
-  for summary in snapshot.catalog.series["air"] {
-    if not is_chosen(summary) { continue }
-    path: Path = "farm/tables/{summary.file_name()}"
-    var contents = io.read(path)
-    contents[contents.size - 1] ^= 1
-    match damage {
-      :removed => io.remove(path)
-      :emptied => io.save(path, "")
-      :changed => io.save(path, contents)
-    }
-  }
-}
-
 fn request_for(column: ModelColumn, step: Step, from: Int, to: Int) -> Request {
   Request {
     from: time_text(from),
@@ -240,12 +216,12 @@ test "a damaged table never alters a row, and only an error cuts the rows short"
   damage: Damage,
   position: u8,
 ) {
-  snapshot = store_of(with_usual_readings(extra))
+  snapshot = store_of(readings_of(with_usual_readings(extra)))
   request = request_for(drawn.allowed_at(step), step, -25, 25)
   whole = result_of(snapshot, request, batch)
   summaries = snapshot.catalog.series["air"]
   victim = summaries[Int(position) % summaries.size]
-  damage_tables(snapshot, damage, summary => summary == victim)
+  damage_table(victim, damage)
 
   var output = List<u8>()
   run(
@@ -285,11 +261,13 @@ test "damage beyond a query's reach doesn't disturb it" (
     (earliest, latest) = (earliest - limit + 1, latest + limit - 1)
   }
 
-  snapshot = store_of(with_usual_readings(extra))
+  snapshot = store_of(readings_of(with_usual_readings(extra)))
   whole = result_of(snapshot, request, batch)
-  damage_tables(snapshot, :removed, summary => {
-    summary.last < earliest * 1_000_000 or latest * 1_000_000 < summary.first
-  })
+  for summary in snapshot.catalog.series["air"] {
+    if summary.last < earliest * 1_000_000 or latest * 1_000_000 < summary.first {
+      damage_table(summary, :removed)
+    }
+  }
 
   expect result_of(snapshot, request, batch) == whole
 }

@@ -4,16 +4,9 @@ import ./conditions { Condition }
 import ./filling { Fill }
 import ./grid { Points }
 import ./planner
-import ./store
+import ./sample_stores { store_of }
 
 with Fs, Disk, FileInfo, FileControl = FakeDisk.new()
-
-// Makes a store with two readings in each table.
-fn store_of(take readings: List<Reading>) -> Snapshot {
-  store.create("farm")
-  store.add("farm", Map.of_pairs([("air", readings)]), capacity: 2)
-  store.open("farm")
-}
 
 type SmallTime = Int where -20 <= it <= 20
 type Small = Int where 1 <= it <= 8
@@ -29,7 +22,7 @@ test "a seek finds what a search of every reading does" (
   column = Column { name: "air", series: "air", fill: :linear(limit) }
   needs = planner.needs(column, Points { step, first: first / step, count })
   visible = all.filter(reading => needs.times.earliest <= reading.time <= needs.times.latest)
-  expect find_neighbors(store_of(all), column, needs) == List.filled_by(count, at => {
+  expect find_neighbors(store_of(all, capacity: 2), column, needs) == List.filled_by(count, at => {
     time = (first / step + at) * step
     Neighbors {
       before: visible.last_where(reading => reading.time <= time),
@@ -40,7 +33,7 @@ test "a seek finds what a search of every reading does" (
 
 test "only the tables beside the points are opened" {
   // Table n has readings at 20n - 20 and 20n - 10, and the points are at 55 and 110.
-  snapshot = store_of(List.filled_by(20, at => Reading { time: 10 * at, value: at }))
+  snapshot = store_of(List.filled_by(20, at => Reading { time: 10 * at, value: at }), capacity: 2)
   for id in [1, 2, 5, 8, 9, 10] { io.remove("farm/tables/{id.zero_pad(8)}.table") }
   column = Column { name: "air", series: "air", fill: each(Fill.hold(1000), :linear(1000)) }
   found =
@@ -50,7 +43,10 @@ test "only the tables beside the points are opened" {
 
 test "a seek crosses tables with nothing to keep, and skips those that the catalog rules out" {
   values = [5, 5, 0, 9, 0, 0, 0, 9, 0, 9, 0, 9, 5, 5]
-  snapshot = store_of(List.filled_by(values.size, time => Reading { time, value: values[time] }))
+  snapshot = store_of(
+    List.filled_by(values.size, time => Reading { time, value: values[time] }),
+    capacity: 2,
+  )
   io.remove("farm/tables/00000003.table")
   keep: List<Condition> = [Condition { comparison: :equal, bound: 5 }]
   column = Column { name: "air", series: "air", keep, fill: :linear(100) }

@@ -70,7 +70,7 @@ test "spans are whole at both ends of the calendar" {
   }
 }
 
-// The starts near a time, from the ticket's words and the library's own idea of a date's start.
+// The starts near a time, from the README's words and the library's own idea of a date's start.
 fn model_starts(place: Zone, unit: Unit, near: Moment) -> List<Int> {
   var starts = List<Int>()
   if unit is :hour {

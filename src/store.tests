@@ -1,6 +1,7 @@
 import system { FakeDisk }
 import tasks
 import ./readings { Value }
+import ./sample_stores { Damage, damage_table, path_of }
 
 with Fs, Disk, FileInfo, FileControl = FakeDisk.new()
 
@@ -183,23 +184,9 @@ test "a batch that's refused for one series leaves no table of another behind" {
   expect io.list_names("farm/tables") == ["00000001.table"]
 }
 
-type Harm = removed | emptied | changed
 type Entries = List<(Sensor, FewTimes, Value)> where 1 <= it.size <= 4
-type Event = add(Entries) | damage(Sensor, u8, Harm)
+type Event = add(Entries) | damage(Sensor, u8, Damage)
 data DamagedTable { sensor: Sensor, summary: Summary, good_copy: List<u8> }
-
-fn path_of(summary: Summary) -> Path { "farm/tables/{summary.file_name()}" }
-
-fn damage_table(sensor: Sensor, summary: Summary, harm: Harm) -> DamagedTable {
-  good_copy = io.read(path_of(summary))
-  match harm {
-    :removed => io.remove(path_of(summary))
-    :emptied => io.save(path_of(summary), "")
-    :changed => io.save(path_of(summary), good_copy.map(byte => byte ^ 1))
-  }
-
-  DamagedTable { sensor, summary, good_copy }
-}
 
 fn all_files() -> Map<Text, List<u8>> {
   var files = Map.of(io.list_names("farm/tables"), name => (name, io.read("farm/tables/{name}")))
@@ -218,12 +205,13 @@ test "damage keeps out only the batches with a reading in its times, and can be 
 
   for event in events {
     match event {
-      :damage(sensor, position, harm) => {
+      :damage(sensor, position, damage) => {
         current = open("farm")
         summaries = current.catalog.series[sensor.name]
         victim = summaries[Int(position) % summaries.size]
         if damaged.any(table => table.summary == victim) { continue }
-        damaged.push(damage_table(sensor, victim, harm))
+        damaged.push(DamagedTable { sensor, summary: victim, good_copy: io.read(path_of(victim)) })
+        damage_table(victim, damage)
       }
       :add(entries) => {
         is_refused = damaged.any(table => entries.any(((sensor, time, _)) => {

@@ -1,16 +1,15 @@
 // Compares summaries with a model that works from the rows that the same query prints without --by,
 // as a spreadsheet would. It's written from the README's words, and mustn't call spans or tallies.
-import io
 import system { FakeDisk }
 import ./conditions { Comparison }
+import ./execution
 import ./notation { parse_time, parse_value, parse_zone }
 import ./parsing { Request, parse_query }
 import ./readings { Reading }
+import ./sample_stores { damage_table, store_of }
 import ./spans { Unit }
 import ./store { StoreError }
-import ./tables { Summary }
 import ./tallies { Percent }
-import ./execution
 
 with Fs, Disk, FileInfo, FileControl = FakeDisk.new()
 
@@ -47,17 +46,10 @@ fn While.option(self) -> Text {
 fn time_of(ticks: Int) -> Int { 1_635_681_600_000_000 + ticks * tick }
 
 // The usual readings make some hours wholly measured, and leave gaps of several lengths.
-fn store_of(extra: Logged) -> Snapshot {
+fn with_usual_readings(extra: Logged) -> List<Reading> {
   var logged: Logged = [(-60, 1), (-41, -4), (-30, 0), (3, 5), (9, -1), (21, 2), (22, 3), (40, -5)]
   for at in -26..-16 { logged.push((at, at % 4)) }
-  all = (logged + extra).map(((at, level)) => Reading {
-    time: time_of(at),
-    value: level * 1_000_000,
-  })
-
-  store.create("farm")
-  store.add("farm", Map.of_pairs([("air", all)]), capacity: 3)
-  store.open("farm")
+  (logged + extra).map(((at, level)) => Reading { time: time_of(at), value: level * 1_000_000 })
 }
 
 fn Asked.plain(self, from: Int, to: Int) -> Request {
@@ -178,7 +170,7 @@ fn compare_with_model(
   batch: BatchSize,
   whiles: [While],
 ) {
-  snapshot = store_of(extra)
+  snapshot = store_of(with_usual_readings(extra))
   place = parse_zone("Europe/Warsaw")
   for (from, to) in [(-30, 25), (Int(min(ends.0, ends.1)), Int(max(ends.0, ends.1)))] {
     var expected = List<Text>(), start = model_start(asked.unit, place, from)
@@ -218,12 +210,6 @@ test "every summary with --while matches the model, in either order" (
   expect forward == backward
 }
 
-fn remove_tables(snapshot: Snapshot, is_chosen: fn(Summary) -> Bool) {
-  for summary in snapshot.catalog.series["air"] {
-    if is_chosen(summary) { io.remove("farm/tables/{summary.file_name()}") }
-  }
-}
-
 test "a span that damage cuts short has no row, and the rows before it are right" (
   extra: Logged,
   asked: Asked,
@@ -233,12 +219,12 @@ test "a span that damage cuts short has no row, and the rows before it are right
 ) {
   // A table that can't be read mustn't pass for points that failed a --while.
   whiles = drawn[..each(0, drawn.size)]
-  snapshot = store_of(extra)
+  snapshot = store_of(with_usual_readings(extra))
   var whole = "", output = ""
   asked.summarize(snapshot, -80, 60, batch, edit whole, whiles)
   summaries = snapshot.catalog.series["air"]
   victim = summaries[Int(position) % summaries.size]
-  remove_tables(snapshot, summary => summary == victim)
+  damage_table(victim, :removed)
 
   asked.summarize(snapshot, -80, 60, batch, edit output, whiles) catch StoreError(e) {
     expect e == :damaged("tables/{victim.file_name()}")
@@ -260,10 +246,15 @@ test "damage outside the spans doesn't disturb a summary that fills nothing" (
   place = parse_zone("Europe/Warsaw")
   start = time_of(model_start(asked.unit, place, from))
   end = time_of(model_start(asked.unit, place, to))
-  snapshot = store_of(extra)
+  snapshot = store_of(with_usual_readings(extra))
   var whole = "", output = ""
   asked.summarize(snapshot, from, to, batch, edit whole)
-  remove_tables(snapshot, summary => start == end or summary.last < start or end <= summary.first)
+  for summary in snapshot.catalog.series["air"] {
+    if start == end or summary.last < start or end <= summary.first {
+      damage_table(summary, :removed)
+    }
+  }
+
   asked.summarize(snapshot, from, to, batch, edit output)
   expect output == whole
 }

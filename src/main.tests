@@ -5,29 +5,19 @@ import server/scenarios {
 }
 import tasks
 import ./catalog
+import ./commands/samples {
+  Sample, airing, cellar, correction, half_hour, later, log, morning, patchy, vent_fields, warsaw,
+  wet,
+}
 import ./tables
 
-const morning = """
-  time,series,value
-  2027-01-07T06:02:00Z,humidity,88
-  2027-01-07T05:58:00Z,humidity,86
-  2027-01-07T05:00:00Z,vent,20
-  2027-01-07T06:10:00Z,humidity,92
-  2027-01-07T06:12:00Z,vent,60
-  2027-01-07T06:40:00Z,humidity,80
-  """
-
-const correction =
-  "time,series,value\n2027-01-07T06:10:00Z,humidity,93\n2027-01-07T06:11:00Z,co2,900"
-
-const later = "time,series,value\n2027-01-07T06:10:00Z,humidity,94\n2027-01-07T07:00:00Z,vent,0"
-
-// Runs a test's commands beside a store named farm, which has the morning's readings.
-fn with_farm(scene: fn()) {
-  files = [("morning.csv", morning), ("correction.csv", correction), ("later.csv", later)]
+// Runs a test's commands beside a store named farm, which has the sample's readings.
+fn with_store(sample: Sample, scene: fn()) {
+  files = [("correction.csv", correction), ("later.csv", later)]
   scenarios.run(main, autostart: false, files: files.map(x => (x.0, x.1.bytes)), () => {
     expect run_command("init farm") == CommandResult {}
-    expect run_command("add farm morning.csv") == printed(["added 6 readings"])
+    expect run_command("add farm {sample.options}", input: sample.csv)
+      == printed(["added {sample.readings} readings"])
     scene()
   })
 }
@@ -39,7 +29,7 @@ fn refused(exit_code: Int, message: Str) -> CommandResult {
 }
 
 test "readings are added and corrected, and a second init keeps them" with scenarios {
-  with_farm(() => {
+  with_store(morning, () => {
     expect run_command("add farm", input: correction) == printed(["added 2 readings"])
     expect run_command("init farm") == CommandResult {}
     expect run_command("check farm") == printed(["ok"])
@@ -53,7 +43,7 @@ test "readings are added and corrected, and a second init keeps them" with scena
 }
 
 test "the later of two rows wins, both are counted, and case matters in a name" with scenarios {
-  with_farm(() => {
+  with_store(morning, () => {
     rows = "2027-01-07T06:00:00Z,Vent,2\n2027-01-07T07:00:00+01:00,Vent,1"
     expect run_command("add farm", input: "time,series,value\n{rows}")
       == printed(["added 2 readings"])
@@ -66,10 +56,8 @@ test "the later of two rows wins, both are counted, and case matters in a name" 
   })
 }
 
-const half_hour = "--from 2027-01-07T06:00:00Z --to 2027-01-07T06:30:00Z --every 5m"
-
 test "a query fills its edges from readings outside the period" with scenarios {
-  with_farm(() => {
+  with_store(morning, () => {
     columns = "'humidity | linear 10m' 'mean = humidity | hold 30m | avg 10m' 'vent | hold 65m'"
     expect run_command("query farm {half_hour} {columns}") == printed([
       "time,humidity,humidity_label,mean,mean_label,vent,vent_label",
@@ -85,7 +73,7 @@ test "a query fills its edges from readings outside the period" with scenarios {
 
 // Filtering first would drop the 86 and the 88, and leave nothing to interpolate from.
 test "a filter sees the filled values" with scenarios {
-  with_farm(() => {
+  with_store(morning, () => {
     expect run_command("query farm {half_hour} 'rh = humidity | linear 10m' --where 'rh>89'")
       == printed([
         "time,rh,rh_label",
@@ -96,7 +84,7 @@ test "a filter sees the filled values" with scenarios {
 }
 
 test "the grid stays regular through the night when the clocks go back" with scenarios {
-  with_farm(() => {
+  with_store(morning, () => {
     night = "time;series;value\n2026-10-25 01:00;wilgotność;80,5\n2026-10-25 03:00;wilgotność;83,5"
     expect run_command("add farm", input: night)
       == refused(1, "line 2: 2026-10-25 01:00 needs an offset such as Z or +01:00, or else --zone")
@@ -113,7 +101,7 @@ test "the grid stays regular through the night when the clocks go back" with sce
 }
 
 test "a daily grid is aligned to UTC, whatever the zone" with scenarios {
-  with_farm(() => {
+  with_store(morning, () => {
     request =
       "farm --zone Europe/Warsaw --from 2027-01-07 --to 2027-01-09 --every 1d 'vent | hold 1d'"
     expect run_command("query {request}") == printed([
@@ -128,7 +116,7 @@ test "a daily grid is aligned to UTC, whatever the zone" with scenarios {
 }
 
 test "explain works backward from the output" with scenarios {
-  with_farm(() => {
+  with_store(morning, () => {
     columns = "'rh = humidity | keep > 0 | linear 10m | avg 15m | avg 10m centered' vent"
     filters = "--where 'rh > 89' --where 'vent > 60'"
     expect run_command("explain farm {half_hour} {columns} {filters}") == printed([
@@ -150,7 +138,7 @@ test "explain works backward from the output" with scenarios {
 }
 
 test "a plan can reach past both ends of the calendar" with scenarios {
-  with_farm(() => {
+  with_store(morning, () => {
     period = "--from 0000-01-01T00:00Z --to 9999-12-31T00:00Z --every 3000y"
     column = "'humidity | linear 10000y | avg 9000y centered'"
     expect run_command("explain farm {period} {column}").stdout
@@ -162,7 +150,7 @@ test "a plan can reach past both ends of the calendar" with scenarios {
 // There's no store named shed. With a real one, a damaged copy of these arguments that's just
 // within the limit would set off a query of trillions of points.
 test "a query with more points than can be counted is refused" with scenarios {
-  with_farm(() => {
+  with_store(morning, () => {
     too_many = "that's too many points. Use a longer step for --every"
     (from, column, message) = each(
       ("0000", "vent", too_many),
@@ -177,7 +165,7 @@ test "a query with more points than can be counted is refused" with scenarios {
 }
 
 test "a period with no points prints just the header" with scenarios {
-  with_farm(() => {
+  with_store(morning, () => {
     request = "farm --from 2027-01-07T06:01Z --to 2027-01-07T06:04Z --every 5m 'vent | hold 6h'"
     expect run_command("query {request}") == printed(["time,vent,vent_label"])
     expect run_command("explain {request}")
@@ -186,20 +174,20 @@ test "a period with no points prints just the header" with scenarios {
 }
 
 test "a query needs a period and a column" with scenarios {
-  with_farm(() => {
+  with_store(morning, () => {
     expect run_command(each("query farm vent", "query farm {half_hour}")).exit_code == 2
   })
 }
 
 test "a mistyped series is an error, and not a gap" with scenarios {
-  with_farm(() => {
+  with_store(morning, () => {
     expect run_command("query farm {half_hour} humdity")
       == refused(1, "the store has no series named humdity")
   })
 }
 
 test "a file with one bad line adds nothing" with scenarios {
-  with_farm(() => {
+  with_store(morning, () => {
     before = run_command("list farm")
     expect run_command("add farm", input: "{correction}\n2027-01-07T06:12:00Z,co2,high")
       == refused(1, "line 4: 'high' isn't a number")
@@ -208,14 +196,14 @@ test "a file with one bad line adds nothing" with scenarios {
 }
 
 test "a mistyped folder doesn't become a store" with scenarios {
-  with_farm(() => {
-    expect run_command("add {each("fram", ".")} morning.csv")
+  with_store(morning, () => {
+    expect run_command("add {each("fram", ".")} later.csv")
       == refused(2, "there's no store in that folder. To make one, run gapfill init")
   })
 }
 
 test "damage is reported, and never built on" with scenarios {
-  with_farm(() => {
+  with_store(morning, () => {
     vent = read_file_bytes("farm/tables/00000002.table") else panic("vent has the second table")
     write_file("farm/tables/00000001.table", vent)
     remove_file("farm/tables/00000002.table")
@@ -242,7 +230,7 @@ type Flaw = swapped | overlapping | backward | no_tables | id_not_issued
 
 // Each of these catalogs has a good checksum, as it would if a faulty release had written it.
 test "a catalog that can't be right is damage" with scenarios {
-  with_farm(() => {
+  with_store(morning, () => {
     var contents = catalog.decode(read_file_bytes("farm/catalog") else [])
       else panic("the catalog was just written")
     (vent, humidity) = (contents.series["vent"][0], contents.series["humidity"][0])
@@ -264,11 +252,11 @@ test "a catalog that can't be right is damage" with scenarios {
 const reads: List<Text> = ["list farm", "check farm"]
 
 test "whatever fails, a file is added whole or not at all" with scenarios {
-  with_farm(() => check_all_or_nothing("add farm correction.csv", reads: reads))
+  with_store(morning, () => check_all_or_nothing("add farm correction.csv", reads: reads))
 }
 
 test "whatever fails, a store can still be made" with scenarios {
-  with_farm(() => check_all_or_nothing("init shed", reads: ["check shed"]))
+  with_store(morning, () => check_all_or_nothing("init shed", reads: ["check shed"]))
 }
 
 table Concurrent | arguments: Str {
@@ -283,18 +271,18 @@ test "two commands at once act as if one ran after the other" (
   first: Concurrent,
   second: Concurrent,
 ) with scenarios {
-  with_farm(() => check_concurrent(first.arguments, second.arguments, reads: reads))
+  with_store(morning, () => check_concurrent(first.arguments, second.arguments, reads: reads))
 }
 
 test "a store that's being made isn't called damaged" with scenarios {
-  with_farm(() => {
+  with_store(morning, () => {
     write_file("shed/notes.txt", "")
     check_concurrent("check shed", "init shed", reads: ["check shed"])
   })
 }
 
 test "a reader that races with the first writers sees no store or a sound one" with scenarios {
-  with_farm(() => {
+  with_store(morning, () => {
     // An init that was killed may have left the second of these.
     folder = each("shed", "shed/tables")
     main_host().edit_disk(disk => disk.folders[folder] = true)
@@ -312,41 +300,12 @@ test "a reader that races with the first writers sees no store or a sound one" w
   })
 }
 
-const log = """
-  time,series,value
-  2027-01-07T06:00:00+01:00,humidity,88
-  2027-01-07T06:15:00+01:00,humidity,91
-  2027-01-07T06:30:00+01:00,humidity,93
-  2027-01-07T06:45:00+01:00,humidity,90
-  2027-01-07T07:00:00+01:00,humidity,89
-  2027-01-07T07:30:00+01:00,humidity,95
-  2027-01-07T08:10:00+01:00,humidity,0
-  2027-01-07T08:15:00+01:00,humidity,92
-  2027-01-07T08:40:00+01:00,humidity,87
-  2027-01-07T09:05:00+01:00,humidity,82
-  2026-10-20T12:00:00+02:00,vent,20
-  2026-10-25T02:30:00+01:00,vent,60
-  2026-10-26T06:00:00+01:00,vent,10
-  """
-
-// Runs a test's commands beside a store that has the log, and which `warsaw` names.
-fn with_log(scene: fn()) {
-  scenarios.run(main, autostart: false, () => {
-    expect run_command("init farm") == CommandResult {}
-    expect run_command("add farm", input: log) == printed(["added 13 readings"])
-    scene()
-  })
-}
-
-const warsaw = "farm --zone Europe/Warsaw"
 const rh = "'rh = humidity | keep > 0 | linear 30m'"
-const vent_fields = "time,points,vent_min,vent_mean,vent_max,vent_label,vent_unknown"
 
-const wet = "--count 'wet = rh > 90'"
 const wet_fields = "time,points,rh_min,rh_mean,rh_max,rh_label,rh_unknown,wet,wet_label"
 
 test "a gap blanks a span's figures and its counts" with scenarios {
-  with_log(() => {
+  with_store(log, () => {
     period = "--from 2027-01-07T06:00 --to 2027-01-07T09:00 --every 15m --by hour"
     expect run_command("query {warsaw} {period} {wet} {rh}") == printed([
       wet_fields,
@@ -358,7 +317,7 @@ test "a gap blanks a span's figures and its counts" with scenarios {
 }
 
 test "--need allows a gap, and then the span is filled" with scenarios {
-  with_log(() => {
+  with_store(log, () => {
     period = "--from 2027-01-07T06:20 --to 2027-01-07T08:01 --every 15m --by hour"
     expect run_command("query {warsaw} {period} --need 75% {wet} {rh}") == printed([
       wet_fields,
@@ -369,7 +328,7 @@ test "--need allows a gap, and then the span is filled" with scenarios {
 }
 
 test "a day can have 25 hours, and each column has its own label" with scenarios {
-  with_log(() => {
+  with_store(log, () => {
     period = "--from 2026-10-24 --to 2026-10-27 --every 1h --by day"
     columns = "--count 'open = vent >= 50' 'vent | hold 30d' {rh}"
     expect run_command("query {warsaw} {period} {columns}") == printed([
@@ -382,7 +341,7 @@ test "a day can have 25 hours, and each column has its own label" with scenarios
 }
 
 test "a span with no points has a row, and the repeated hour has two" with scenarios {
-  with_log(() => {
+  with_store(log, () => {
     period = "--from 2026-10-25T01:00 --to 2026-10-25T04:00 --every 2h --by hour"
     expect run_command("query {warsaw} {period} 'vent | hold 30d'") == printed([
       vent_fields,
@@ -395,7 +354,7 @@ test "a span with no points has a row, and the repeated hour has two" with scena
 }
 
 test "a week that starts in the period is covered whole" with scenarios {
-  with_log(() => {
+  with_store(log, () => {
     period = "--from 2026-10-15 --to 2026-10-27 --every 1h --by week"
     expect run_command("query {warsaw} {period} --need 50% 'vent | hold 30d'") == printed([
       vent_fields,
@@ -406,14 +365,14 @@ test "a week that starts in the period is covered whole" with scenarios {
 }
 
 test "a period in which no span starts prints just the header" with scenarios {
-  with_log(() => {
+  with_store(log, () => {
     period = "--from 2026-10-02 --to 2026-11-01 --every 1h --by month"
     expect run_command("query {warsaw} {period} vent") == printed([vent_fields])
   })
 }
 
 test "a span can end after the year 9999" with scenarios {
-  with_log(() => {
+  with_store(log, () => {
     period = "--from 9999-12-31T00:00Z --to 9999-12-31T23:30Z --every 1h --by month"
     expect run_command("query {warsaw} {period} 'vent | hold 9000y'")
       == printed([vent_fields, "9999-12-31T23:00:00Z,744,10,10,10,filled,0"])
@@ -421,7 +380,7 @@ test "a span can end after the year 9999" with scenarios {
 }
 
 test "explain shows the spans, and what covers them" with scenarios {
-  with_log(() => {
+  with_store(log, () => {
     period = "--from 2027-01-07T06:20 --to 2027-01-07T08:01 --every 15m --by hour"
     expect run_command("explain {warsaw} {period} --need 75% {wet} {rh}") == printed([
       "by hour: 2 spans from 2027-01-07T07:00:00+01:00 to 2027-01-07T09:00:00+01:00",
@@ -437,7 +396,7 @@ test "explain shows the spans, and what covers them" with scenarios {
 }
 
 test "explain says when a summary reads nothing" with scenarios {
-  with_log(() => {
+  with_store(log, () => {
     request = "{warsaw} --from 2027-01-07T06:00 --to 2027-01-07T06:01 --every 1d vent"
     expect run_command("explain {request} --by day")
       == printed(["no day starts in the period, so nothing is read"])
@@ -452,7 +411,7 @@ test "explain says when a summary reads nothing" with scenarios {
 const one_day = "--from 2027-01-07 --to 2027-01-08 --every 15m"
 
 test "a summary that's wrongly asked for is refused" with scenarios {
-  with_log(() => {
+  with_store(log, () => {
     use_while = "--where can't be used with --by. To summarize only some points, use --while"
     (options, message) = each(
       ("--by year", "--by takes hour, day, week or month, and not 'year'"),
@@ -478,42 +437,6 @@ test "a summary that's wrongly asked for is refused" with scenarios {
   })
 }
 
-const airing = """
-  time,series,value
-  2027-01-07T05:45:00+01:00,humidity,86
-  2027-01-07T06:00:00+01:00,humidity,88
-  2027-01-07T06:15:00+01:00,humidity,91
-  2027-01-07T06:30:00+01:00,humidity,93
-  2027-01-07T06:45:00+01:00,humidity,90
-  2027-01-07T07:00:00+01:00,humidity,89
-  2027-01-07T07:30:00+01:00,humidity,95
-  2027-01-07T07:45:00+01:00,humidity,94
-  2027-01-07T08:00:00+01:00,humidity,86
-  2027-01-07T08:15:00+01:00,humidity,85
-  2027-01-07T08:30:00+01:00,humidity,87
-  2027-01-07T08:45:00+01:00,humidity,90
-  2027-01-07T06:00:00+01:00,temperature,17
-  2027-01-07T06:15:00+01:00,temperature,17.5
-  2027-01-07T06:45:00+01:00,temperature,18.5
-  2027-01-07T07:00:00+01:00,temperature,18
-  2027-01-07T07:15:00+01:00,temperature,17.5
-  2027-01-07T07:30:00+01:00,temperature,17
-  2027-01-07T07:45:00+01:00,temperature,16
-  2027-01-07T05:00:00+01:00,vent,20
-  2027-01-07T06:10:00+01:00,vent,60
-  2027-01-07T07:20:00+01:00,vent,50
-  2027-01-07T07:40:00+01:00,vent,20
-  """
-
-// Runs a test's commands beside a store whose vent is open from 06:10 to 07:40 in Warsaw.
-fn with_airing(scene: fn()) {
-  scenarios.run(main, autostart: false, () => {
-    expect run_command("init farm") == CommandResult {}
-    expect run_command("add farm", input: airing) == printed(["added 23 readings"])
-    scene()
-  })
-}
-
 const two_hours = "{warsaw} --from 2027-01-07T06:00 --to 2027-01-07T08:00 --every 15m --by hour"
 const three_hours = "{warsaw} --from 2027-01-07T06:00 --to 2027-01-07T09:00 --every 15m --by hour"
 const while_open = "--while 'vent >= 50'"
@@ -521,7 +444,7 @@ const rh_and_vent = "'rh = humidity | linear 30m' 'vent | hold 6h'"
 
 test "--while leaves points out of every field, and a span with none left has a row"
     with scenarios {
-  with_airing(() => {
+  with_store(airing, () => {
     expect run_command("query {three_hours} {while_open} {wet} {rh_and_vent}") == printed([
       "time,points,rh_min,rh_mean,rh_max,rh_label,rh_unknown,vent_min,vent_mean,vent_max,vent_label,vent_unknown,wet,wet_label",
       "2027-01-07T06:00:00+01:00,3,90,91.333333,93,measured,0,60,60,60,filled,0,2,measured",
@@ -532,7 +455,7 @@ test "--while leaves points out of every field, and a span with none left has a 
 }
 
 test "a point has to pass every --while, in either order" with scenarios {
-  with_airing(() => {
+  with_store(airing, () => {
     whiles = each("{while_open} --while 'rh < 93'", "--while 'rh < 93' {while_open}")
     expect run_command("query {two_hours} {whiles} {rh_and_vent}") == printed([
       "time,points,rh_min,rh_mean,rh_max,rh_label,rh_unknown,vent_min,vent_mean,vent_max,vent_label,vent_unknown",
@@ -543,7 +466,7 @@ test "a point has to pass every --while, in either order" with scenarios {
 }
 
 test "--need is a share of the points that remain" with scenarios {
-  with_airing(() => {
+  with_store(airing, () => {
     request = "{two_hours} {while_open} 'temp = temperature' 'vent | hold 6h'"
     expect run_command("query {request} --need 66%") == printed([
       "time,points,temp_min,temp_mean,temp_max,temp_label,temp_unknown,vent_min,vent_mean,vent_max,vent_label,vent_unknown",
@@ -559,7 +482,7 @@ test "--need is a share of the points that remain" with scenarios {
 }
 
 test "--while comes after the filling and averaging" with scenarios {
-  with_airing(() => {
+  with_store(airing, () => {
     column = "'rh = humidity | linear 30m | avg 30m'"
     expect run_command("query {three_hours} --while 'rh > 90' {column}") == printed([
       "time,points,rh_min,rh_mean,rh_max,rh_label,rh_unknown",
@@ -572,7 +495,7 @@ test "--while comes after the filling and averaging" with scenarios {
 
 // The vent is only known at 06:15, 06:30, 07:30 and 07:45.
 test "an unknown value neither passes nor fails a --while, even one with !=" with scenarios {
-  with_airing(() => {
+  with_store(airing, () => {
     expect run_command("query {two_hours} --while 'vent != 20' 'vent | hold 20m'") == printed([
       vent_fields,
       "2027-01-07T06:00:00+01:00,4,,,,unknown,2",
@@ -582,7 +505,7 @@ test "an unknown value neither passes nor fails a --while, even one with !=" wit
 }
 
 test "a --while that every point passes changes nothing, even beside gaps" with scenarios {
-  with_airing(() => {
+  with_store(airing, () => {
     request = "{three_hours} --need 75% {wet} {rh_and_vent} temperature"
     unfiltered = run_command("query {request}")
     expect unfiltered.stdout.lines().size == 4
@@ -591,7 +514,7 @@ test "a --while that every point passes changes nothing, even beside gaps" with 
 }
 
 test "explain shows each --while, and where it's applied" with scenarios {
-  with_airing(() => {
+  with_store(airing, () => {
     request = "{two_hours} {while_open} --while 'temp>19' 'temp = temperature' 'vent | hold 6h'"
     expect run_command("explain {request}") == printed([
       "by hour: 2 spans from 2027-01-07T06:00:00+01:00 to 2027-01-07T08:00:00+01:00",
@@ -612,7 +535,7 @@ test "explain shows each --while, and where it's applied" with scenarios {
 }
 
 test "explain shows a --while even if the spans have no points" with scenarios {
-  with_airing(() => {
+  with_store(airing, () => {
     period = "--from 2027-01-07T06:00 --to 2027-01-07T06:01 --every 1d --by hour"
     expect run_command("explain {warsaw} {period} {while_open} vent") == printed([
       "by hour: 1 span from 2027-01-07T06:00:00+01:00 to 2027-01-07T07:00:00+01:00",
@@ -624,7 +547,7 @@ test "explain shows a --while even if the spans have no points" with scenarios {
 }
 
 test "a dead vent logger doesn't look like a shut vent" with scenarios {
-  with_farm(() => {
+  with_store(morning, () => {
     hour = "--from 2027-01-07T06:00Z --to 2027-01-07T07:00Z --every 1m --by hour"
     (column, unknown) = each(("vent | hold 10m", 49), ("vent", 59))
     expect run_command("query farm {hour} {while_open} '{column}'")
@@ -632,45 +555,10 @@ test "a dead vent logger doesn't look like a shut vent" with scenarios {
   })
 }
 
-const patchy = """
-  time;series;value
-  2027-01-07 06:00;rh;80
-  2027-01-07 06:15;rh;95
-  2027-01-07 06:30;rh;97
-  2027-01-07 06:45;rh;99
-  2027-01-07 07:00;rh;88
-  2027-01-07 07:15;rh;92
-  2027-01-07 07:30;rh;94
-  2027-01-07 07:45;rh;98
-  2027-01-07 08:00;rh;91
-  2027-01-07 08:15;rh;85
-  2027-01-07 08:30;rh;93
-  2027-01-07 06:00;vent;60
-  2027-01-07 07:00;vent;20
-  2027-01-07 07:15;vent;70
-  2027-01-07 08:00;vent;50
-  2027-01-07 08:15;vent;20
-  2027-01-07 08:30;vent;60
-  2027-01-07 08:45;vent;10
-  2027-01-07 06:00;co2;17.5
-  2027-01-07 06:15;co2;0.125
-  2027-01-07 06:30;co2;1200.125
-  2027-01-07 06:45;co2;1,200
-  """
-
-// Runs a test's commands beside a store whose vent logger missed some quarters of an hour.
-fn with_patchy(scene: fn()) {
-  scenarios.run(main, autostart: false, () => {
-    expect run_command("init farm") == CommandResult {}
-    expect run_command("add {warsaw}", input: patchy) == printed(["added 22 readings"])
-    scene()
-  })
-}
-
 const patchy_fields = "time,points,rh_min,rh_mean,rh_max,rh_label,rh_unknown,vent_min,vent_mean,vent_max,vent_label,vent_unknown,wet,wet_label"
 
 test "a gap in a column that --while tests is a gap in every column" with scenarios {
-  with_patchy(() => {
+  with_store(patchy, () => {
     expect run_command("query {three_hours} {while_open} {wet} rh 'vent | hold 10m'") == printed([
       patchy_fields,
       "2027-01-07T06:00:00+01:00,4,,,,unknown,3,,,,unknown,3,,unknown",
@@ -682,7 +570,7 @@ test "a gap in a column that --while tests is a gap in every column" with scenar
 
 test "a known value that fails leaves its point out, even with no fill or beside a gap"
     with scenarios {
-  with_patchy(() => {
+  with_store(patchy, () => {
     period = "--from 2027-01-07T06:00 --to 2027-01-07T10:00 --every 15m --by hour"
     whiles = each("{while_open} --while 'rh < 96'", "--while 'rh < 96' {while_open}")
     expect run_command("query {warsaw} {period} --need 50% {whiles} {wet} rh vent") == printed([
@@ -697,7 +585,7 @@ test "a known value that fails leaves its point out, even with no fill or beside
 
 test "a lost table doesn't stop its series' logging, and a copy of it mends the store"
     with scenarios {
-  with_farm(() => {
+  with_store(morning, () => {
     vent = read_file_bytes("farm/tables/00000002.table") else panic("vent has the second table")
     remove_file("farm/tables/00000002.table")
     rows = "2030-01-01T00:00Z,humidity,70\n2030-01-01T00:00Z,vent,30\n"
@@ -730,7 +618,7 @@ test "a lost table doesn't stop its series' logging, and a copy of it mends the 
 // Runs a test's commands beside a store that has lost the vent's table, and a file with vent
 // readings on both sides of it.
 fn with_lost_vent(scene: fn()) {
-  with_farm(() => {
+  with_store(morning, () => {
     remove_file("farm/tables/00000002.table")
     write_file("around.csv", "{correction}\n2027-01-07T04:00Z,vent,5\n2027-01-07T07:00Z,vent,7\n")
     scene()
@@ -763,7 +651,7 @@ test "two commands at once beside a lost table act as if one ran after the other
 }
 
 test "an average of one point is refused" with scenarios {
-  with_patchy(() => {
+  with_store(patchy, () => {
     period = "--from 2027-01-07T07:00 --to 2027-01-07T09:00 --every 1h {each("", "--by hour")}"
     column = "rh | hold 1h | {each("avg 1h", "avg 119m centered", "avg 3h | avg 1m")}"
     expect run_command("{each("query", "explain")} {warsaw} {period} '{column}'") == refused(
@@ -774,7 +662,7 @@ test "an average of one point is refused" with scenarios {
 }
 
 test "an average that only just reaches a second point is accepted" with scenarios {
-  with_patchy(() => {
+  with_store(patchy, () => {
     period = "--from 2027-01-07T06:00 --to 2027-01-07T07:00 --every 15m"
     columns = "rh co2 'back = rh | avg 16m' 'mid = rh | avg 30m centered'"
     expect run_command("query {warsaw} {period} {columns}") == printed([
@@ -790,7 +678,7 @@ test "an average that only just reaches a second point is accepted" with scenari
 const needs_break = "the last row may have been cut short, so it needs a line break after it"
 
 test "a row that's cut short in its time doesn't replace another reading" with scenarios {
-  with_patchy(() => {
+  with_store(patchy, () => {
     before = read_file_bytes("farm/catalog")
     cut = "series,value,time\nrh,70,2027-01-07T06:30\nrh,95,2027-01-07T06"
     write_file("cut.csv", cut)
@@ -802,7 +690,7 @@ test "a row that's cut short in its time doesn't replace another reading" with s
 }
 
 test "a thousands mark isn't read as a decimal mark" with scenarios {
-  with_patchy(() => {
+  with_store(patchy, () => {
     before = read_file_bytes("farm/catalog")
     co2 = "time;series;value\n2027-01-07 06:00;co2;980\n2027-01-07 06:15;co2;1.200\n"
     expect run_command("add {warsaw}", input: co2) == refused(
@@ -813,23 +701,8 @@ test "a thousands mark isn't read as a decimal mark" with scenarios {
   })
 }
 
-const cellar = """
-  Series,note,Time,Value
-  rh,,2027-01-31T23:30,90
-  rh,,2027-01-31T23:50,94
-  rh,glitch,2027-02-01T00:00,0
-  rh,,2027-02-01T00:10,91
-  rh,no answer,2027-02-01T00:20,
-  rh,,2027-02-01T00:50,85
-  temp,,2027-02-01T00:00,17
-  temp,again,2027-02-01T00:00,17.4999995
-  temp,,2027-01-31T23:40,-0.5
-  """
-
 test "one store is taken through every command" with scenarios {
-  scenarios.run(main, autostart: false, () => {
-    expect run_command("init farm") == CommandResult {}
-    expect run_command("add {warsaw}", input: "{cellar}\n") == printed(["added 8 readings"])
+  with_store(cellar, () => {
     write_file("fix.csv", "time,series,value\n2027-01-31T23:10:00Z,rh,92\n")
     expect run_command("add farm fix.csv") == printed(["added 1 reading"])
     expect run_command("list {warsaw}") == printed([

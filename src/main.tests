@@ -1,18 +1,12 @@
-// These tests run the real main on a simulated machine.
-import server/scenarios {
-  CommandResult, check_all_or_nothing, check_concurrent, main_host, read_file_bytes, remove_file,
-  run_command, write_file,
-}
-import tasks
-import ./catalog
+// Runs the real main on a simulated machine. The tests in commands/ use these helpers too.
+import server/scenarios { CommandResult, run_command, write_file }
 import ./commands/samples {
   Sample, airing, cellar, correction, half_hour, later, log, morning, patchy, vent_fields, warsaw,
   wet,
 }
-import ./tables
 
 // Runs a test's commands beside a store named farm, which has the sample's readings.
-fn with_store(sample: Sample, scene: fn()) {
+pub fn with_store(sample: Sample, scene: fn()) {
   files = [("correction.csv", correction), ("later.csv", later)]
   scenarios.run(main, autostart: false, files: files.map(x => (x.0, x.1.bytes)), () => {
     expect run_command("init farm") == CommandResult {}
@@ -22,38 +16,10 @@ fn with_store(sample: Sample, scene: fn()) {
   })
 }
 
-fn printed(lines: [Str]) -> CommandResult { CommandResult { stdout: lines.join("\n") + "\n" } }
+pub fn printed(lines: [Str]) -> CommandResult { CommandResult { stdout: lines.join("\n") + "\n" } }
 
-fn refused(exit_code: Int, message: Str) -> CommandResult {
+pub fn refused(exit_code: Int, message: Str) -> CommandResult {
   CommandResult { exit_code, stderr: "gapfill: {message}\n" }
-}
-
-test "readings are added and corrected, and a second init keeps them" with scenarios {
-  with_store(morning, () => {
-    expect run_command("add farm", input: correction) == printed(["added 2 readings"])
-    expect run_command("init farm") == CommandResult {}
-    expect run_command("check farm") == printed(["ok"])
-    expect run_command("list farm") == printed([
-      "series,readings,first,last,lowest,highest",
-      "co2,1,2027-01-07T06:11:00Z,2027-01-07T06:11:00Z,900,900",
-      "humidity,4,2027-01-07T05:58:00Z,2027-01-07T06:40:00Z,80,93",
-      "vent,2,2027-01-07T05:00:00Z,2027-01-07T06:12:00Z,20,60",
-    ])
-  })
-}
-
-test "the later of two rows wins, both are counted, and case matters in a name" with scenarios {
-  with_store(morning, () => {
-    rows = "2027-01-07T06:00:00Z,Vent,2\n2027-01-07T07:00:00+01:00,Vent,1"
-    expect run_command("add farm", input: "time,series,value\n{rows}")
-      == printed(["added 2 readings"])
-    expect run_command("list farm") == printed([
-      "series,readings,first,last,lowest,highest",
-      "Vent,1,2027-01-07T06:00:00Z,2027-01-07T06:00:00Z,1,1",
-      "humidity,4,2027-01-07T05:58:00Z,2027-01-07T06:40:00Z,80,92",
-      "vent,2,2027-01-07T05:00:00Z,2027-01-07T06:12:00Z,20,60",
-    ])
-  })
 }
 
 test "a query fills its edges from readings outside the period" with scenarios {
@@ -186,122 +152,7 @@ test "a mistyped series is an error, and not a gap" with scenarios {
   })
 }
 
-test "a file with one bad line adds nothing" with scenarios {
-  with_store(morning, () => {
-    before = run_command("list farm")
-    expect run_command("add farm", input: "{correction}\n2027-01-07T06:12:00Z,co2,high")
-      == refused(1, "line 4: 'high' isn't a number")
-    expect run_command("list farm") == before
-  })
-}
-
-test "a mistyped folder doesn't become a store" with scenarios {
-  with_store(morning, () => {
-    expect run_command("add {each("fram", ".")} later.csv")
-      == refused(2, "there's no store in that folder. To make one, run gapfill init")
-  })
-}
-
-test "damage is reported, and never built on" with scenarios {
-  with_store(morning, () => {
-    vent = read_file_bytes("farm/tables/00000002.table") else panic("vent has the second table")
-    write_file("farm/tables/00000001.table", vent)
-    remove_file("farm/tables/00000002.table")
-    expect run_command("check farm") == refused(
-      3,
-      [
-        "the store's tables/00000001.table is damaged or missing: it has humidity from 2027-01-07T05:58:00Z to 2027-01-07T06:40:00Z",
-        "the store's tables/00000002.table is damaged or missing: it has vent from 2027-01-07T05:00:00Z to 2027-01-07T06:12:00Z",
-      ].join("\ngapfill: "),
-    )
-    expect run_command("add farm correction.csv")
-      == refused(3, "the store's tables/00000001.table is damaged or missing")
-    expect run_command("query farm {half_hour} vent") == CommandResult {
-      ..refused(3, "the store's tables/00000002.table is damaged or missing"),
-      stdout: "time,vent,vent_label\n",
-    }
-
-    write_file("farm/catalog", "")
-    expect run_command("list farm") == refused(3, "the store's catalog is damaged or missing")
-  })
-}
-
-type Flaw = swapped | overlapping | backward | no_tables | id_not_issued
-
-// Each of these catalogs has a good checksum, as it would if a faulty release had written it.
-test "a catalog that can't be right is damage" with scenarios {
-  with_store(morning, () => {
-    var contents = catalog.decode(read_file_bytes("farm/catalog") else [])
-      else panic("the catalog was just written")
-    (vent, humidity) = (contents.series["vent"][0], contents.series["humidity"][0])
-    after_vent = tables.Summary { ..humidity, first: vent.last + 1 }
-    contents.series["vent"] = match each(Flaw.all) {
-      :swapped => [after_vent, vent]
-      :overlapping => [vent, tables.Summary { ..humidity, first: vent.last }]
-      :backward => [tables.Summary { ..vent, first: vent.last + 1 }]
-      :no_tables => []
-      :id_not_issued => [tables.Summary { ..vent, id: contents.next_id }]
-    }
-
-    write_file("farm/catalog", contents.encode())
-    command = each("check farm", "list farm", "query farm {half_hour} vent", "add farm later.csv")
-    expect run_command(command) == refused(3, "the store's catalog is damaged or missing")
-  })
-}
-
-const reads: List<Text> = ["list farm", "check farm"]
-
-test "whatever fails, a file is added whole or not at all" with scenarios {
-  with_store(morning, () => check_all_or_nothing("add farm correction.csv", reads: reads))
-}
-
-test "whatever fails, a store can still be made" with scenarios {
-  with_store(morning, () => check_all_or_nothing("init shed", reads: ["check shed"]))
-}
-
-table Concurrent | arguments: Str {
-  correct        | "add farm correction.csv"
-  extend         | "add farm later.csv"
-  init           | "init farm"
-  check          | "check farm"
-  query          | "query farm --from 2027-01-07T06:10:00Z --to 2027-01-07T06:15:00Z --every 1m humidity vent"
-}
-
-test "two commands at once act as if one ran after the other" (
-  first: Concurrent,
-  second: Concurrent,
-) with scenarios {
-  with_store(morning, () => check_concurrent(first.arguments, second.arguments, reads: reads))
-}
-
-test "a store that's being made isn't called damaged" with scenarios {
-  with_store(morning, () => {
-    write_file("shed/notes.txt", "")
-    check_concurrent("check shed", "init shed", reads: ["check shed"])
-  })
-}
-
-test "a reader that races with the first writers sees no store or a sound one" with scenarios {
-  with_store(morning, () => {
-    // An init that was killed may have left the second of these.
-    folder = each("shed", "shed/tables")
-    main_host().edit_disk(disk => disk.folders[folder] = true)
-    no_store = refused(2, "there's no store in that folder. To make one, run gapfill init")
-    simulate(only: [], () => {
-      _ = tasks.map([true, false], is_writer => if is_writer {
-        expect run_command("init shed") == CommandResult {}
-        expect run_command("add shed later.csv") == printed(["added 2 readings"])
-      } else {
-        for _ in 0..3 {
-          expect [no_store, printed(["ok"])].has(run_command("check shed"))
-        }
-      })
-    })
-  })
-}
-
 const rh = "'rh = humidity | keep > 0 | linear 30m'"
-
 const wet_fields = "time,points,rh_min,rh_mean,rh_max,rh_label,rh_unknown,wet,wet_label"
 
 test "a gap blanks a span's figures and its counts" with scenarios {
@@ -583,73 +434,6 @@ test "a known value that fails leaves its point out, even with no fill or beside
   })
 }
 
-test "a lost table doesn't stop its series' logging, and a copy of it mends the store"
-    with scenarios {
-  with_store(morning, () => {
-    vent = read_file_bytes("farm/tables/00000002.table") else panic("vent has the second table")
-    remove_file("farm/tables/00000002.table")
-    rows = "2030-01-01T00:00Z,humidity,70\n2030-01-01T00:00Z,vent,30\n"
-    expect run_command("add farm", input: "time,series,value\n{rows}")
-      == printed(["added 2 readings"])
-    new_year = "--from 2030-01-01T00:00Z --to 2030-01-01T01:00Z --every 1h"
-    expect run_command("query farm {new_year} humidity 'vent | hold 5y'") == printed([
-      "time,humidity,humidity_label,vent,vent_label",
-      "2030-01-01T00:00:00Z,70,measured,30,measured",
-    ])
-
-    lost = "the store's tables/00000002.table is damaged or missing"
-    across =
-      "query farm --from 2029-12-31T23:00Z --to 2030-01-01T01:00Z --every 1h 'vent | hold 5y'"
-    expect run_command(across)
-      == CommandResult { ..refused(3, lost), stdout: "time,vent,vent_label\n" }
-    expect run_command("check farm")
-      == refused(3, "{lost}: it has vent from 2027-01-07T05:00:00Z to 2027-01-07T06:12:00Z")
-
-    write_file("farm/tables/00000002.table", vent)
-    expect run_command("check farm") == printed(["ok"])
-    expect run_command(across) == printed([
-      "time,vent,vent_label",
-      "2029-12-31T23:00:00Z,60,filled",
-      "2030-01-01T00:00:00Z,30,measured",
-    ])
-  })
-}
-
-// Runs a test's commands beside a store that has lost the vent's table, and a file with vent
-// readings on both sides of it.
-fn with_lost_vent(scene: fn()) {
-  with_store(morning, () => {
-    remove_file("farm/tables/00000002.table")
-    write_file("around.csv", "{correction}\n2027-01-07T04:00Z,vent,5\n2027-01-07T07:00Z,vent,7\n")
-    scene()
-  })
-}
-
-fn vent_at(hour: Str) -> Text {
-  "query farm --from 2027-01-07T{hour}:00Z --to 2027-01-07T{hour}:01Z --every 1m vent"
-}
-
-test "readings are added on both sides of a lost table" with scenarios {
-  with_lost_vent(() => {
-    expect run_command("add farm around.csv") == printed(["added 4 readings"])
-    (hour, value) = each(("04", 5), ("07", 7))
-    expect run_command(vent_at(hour))
-      == printed(["time,vent,vent_label", "2027-01-07T{hour}:00:00Z,{value},measured"])
-  })
-}
-
-test "whatever fails, readings around a lost table are added whole or not at all" with scenarios {
-  with_lost_vent(() => {
-    check_all_or_nothing("add farm around.csv", reads: reads + [vent_at("04"), vent_at("07")])
-  })
-}
-
-test "two commands at once beside a lost table act as if one ran after the other" (
-  other: Concurrent,
-) with scenarios {
-  with_lost_vent(() => check_concurrent("add farm around.csv", other.arguments, reads: reads))
-}
-
 test "an average of one point is refused" with scenarios {
   with_store(patchy, () => {
     period = "--from 2027-01-07T07:00 --to 2027-01-07T09:00 --every 1h {each("", "--by hour")}"
@@ -672,32 +456,6 @@ test "an average that only just reaches a second point is accepted" with scenari
       "2027-01-07T06:30:00+01:00,97,measured,1200.125,measured,96,measured,97,measured",
       "2027-01-07T06:45:00+01:00,99,measured,1.2,measured,98,measured,94.666667,measured",
     ])
-  })
-}
-
-const needs_break = "the last row may have been cut short, so it needs a line break after it"
-
-test "a row that's cut short in its time doesn't replace another reading" with scenarios {
-  with_store(patchy, () => {
-    before = read_file_bytes("farm/catalog")
-    cut = "series,value,time\nrh,70,2027-01-07T06:30\nrh,95,2027-01-07T06"
-    write_file("cut.csv", cut)
-    expect run_command("add {warsaw} {each("cut.csv", "-")}", input: cut)
-      == refused(1, "line 3: {needs_break}")
-    expect read_file_bytes("farm/catalog") == before
-    expect run_command("add {warsaw}", input: "{cut}:45\n") == printed(["added 2 readings"])
-  })
-}
-
-test "a thousands mark isn't read as a decimal mark" with scenarios {
-  with_store(patchy, () => {
-    before = read_file_bytes("farm/catalog")
-    co2 = "time;series;value\n2027-01-07 06:00;co2;980\n2027-01-07 06:15;co2;1.200\n"
-    expect run_command("add {warsaw}", input: co2) == refused(
-      1,
-      "line 3: the point in 1.200 could be a thousands mark. Use a decimal comma, or drop the mark",
-    )
-    expect read_file_bytes("farm/catalog") == before
   })
 }
 

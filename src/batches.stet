@@ -11,7 +11,7 @@ import ./query { Column, Sheet }
 import ./readings { Reading }
 import ./scan
 import ./store { Snapshot }
-import ./tables { Summary }
+import ./tables { TableInfo }
 
 pub const points_per_batch = 32_768
 
@@ -32,8 +32,8 @@ pub spec fn holds_all(snapshot: Snapshot, sheet: Sheet, stored: Stored) -> Bool 
   every column in sheet.columns { snapshot.holds(column.series, series_of(stored, column)) }
 }
 
-pub spec fn is_within_reach(summary: Summary, column: Column, points: Points) -> Bool {
-  earliest_needed(column, points) <= summary.last and summary.first <= latest_needed(column, points)
+pub spec fn is_within_reach(info: TableInfo, column: Column, points: Points) -> Bool {
+  earliest_needed(column, points) <= info.last and info.first <= latest_needed(column, points)
 }
 
 // A mistyped name would otherwise look like a sensor that was never read.
@@ -55,8 +55,8 @@ pub fn batch_from(snapshot: Snapshot, sheet: Sheet, number: Int, least: Size) ->
       and number < number + result.points.count <= sheet.points.first + sheet.points.count
   }
 
-  claim before Snapshot.read(_, summary) {
-    any column in sheet.columns { is_within_reach(summary, column, sheet.points) }
+  claim before Snapshot.read(_, info) {
+    any column in sheet.columns { is_within_reach(info, column, sheet.points) }
   }
 
   claim every stored: Stored {
@@ -117,7 +117,7 @@ fn batch_at(snapshot: Snapshot, sheet: Sheet, points: Points) -> Batch {
 }
 
 fn cells_of(snapshot: Snapshot, column: Column, points: Points) -> List<Cell> {
-  claim before Snapshot.read(_, summary) { is_within_reach(summary, column, points) }
+  claim before Snapshot.read(_, info) { is_within_reach(info, column, points) }
   claim if succeeds { result.size == points.count }
   claim every readings: List<Reading> {
     if succeeds and snapshot.holds(column.series, readings) {

@@ -2,35 +2,33 @@
 import bytes { Bytes }
 import crc
 import ./readings { Time, Value }
-import ./tables { Summary }
+import ./tables { TableInfo }
 
-pub data Catalog { next_id: Size = 1, series: Map<Text, List<Summary>> = Map() }
+pub data Catalog { next_id: Size = 1, series: Map<Text, List<TableInfo>> = Map() }
 
 Catalog is Bytes { is_saved = true }
 
 // The tables are in time order and never overlap, so each time belongs to at most one.
-pub spec fn are_in_order(summaries: [Summary]) -> Bool {
-  (every summary in summaries { summary.first <= summary.last }) and every i in 0..summaries.size {
-    every j in i + 1..summaries.size { summaries[i].last < summaries[j].first }
+pub spec fn are_in_order(infos: [TableInfo]) -> Bool {
+  (every info in infos { info.first <= info.last }) and every i in 0..infos.size {
+    every j in i + 1..infos.size { infos[i].last < infos[j].first }
   }
 }
 
 // What the store relies on in each series' list. If the tables were out of order, a seek would
 // miss readings and call that a gap. If an id weren't below `next_id`, a later table would be
 // written over that one.
-pub spec fn is_sound_series(summaries: [Summary], next_id: Int) -> Bool {
-  summaries.size > 0
-    and are_in_order(summaries)
-    and every summary in summaries { summary.id < next_id }
+pub spec fn is_sound_series(infos: [TableInfo], next_id: Int) -> Bool {
+  infos.size > 0 and are_in_order(infos) and every info in infos { info.id < next_id }
 }
 
 pub spec fn Catalog.is_sound(self) -> Bool {
-  every _, summaries in @series { is_sound_series(summaries, @next_id) }
+  every _, infos in @series { is_sound_series(infos, @next_id) }
 }
 
 pub spec fn Catalog.lists(self, file_name: Str) -> Bool {
-  any _, summaries in @series {
-    any summary in summaries { summary.file_name() == file_name }
+  any _, infos in @series {
+    any info in infos { info.file_name() == file_name }
   }
 }
 
@@ -38,30 +36,30 @@ pub spec fn Catalog.lists(self, file_name: Str) -> Bool {
 pub fn Catalog.passes_inspection(self) -> Bool {
   claim result == @is_sound()
 
-  @series.all((_, summaries) => series_passes(summaries, @next_id))
+  @series.all((_, infos) => series_passes(infos, @next_id))
 }
 
-fn series_passes(summaries: [Summary], next_id: Size) -> Bool {
-  claim result == is_sound_series(summaries, next_id)
+fn series_passes(infos: [TableInfo], next_id: Size) -> Bool {
+  claim result == is_sound_series(infos, next_id)
 
-  for at, summary in summaries {
-    if summary.id >= next_id or summary.first > summary.last { return false }
-    if at > 0 and summaries[at - 1].last >= summary.first { return false }
+  for at, info in infos {
+    if info.id >= next_id or info.first > info.last { return false }
+    if at > 0 and infos[at - 1].last >= info.first { return false }
   }
 
-  not summaries.is_empty()
+  not infos.is_empty()
 }
 
 pub data Total { count: Int, first: Time, last: Time, lowest: Value, highest: Value }
 
 pub fn Catalog.total_of(self, name: Str) -> Total? {
-  summaries = try @series.get(name)
+  infos = try @series.get(name)
   Total {
-    count: summaries.sum(summary => summary.count),
-    first: try summaries.first()?.first,
-    last: try summaries.last()?.last,
-    lowest: try summaries.map(summary => summary.lowest).min(),
-    highest: try summaries.map(summary => summary.highest).max(),
+    count: infos.sum(info => info.count),
+    first: try infos.first()?.first,
+    last: try infos.last()?.last,
+    lowest: try infos.map(info => info.lowest).min(),
+    highest: try infos.map(info => info.highest).max(),
   }
 }
 

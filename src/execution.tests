@@ -219,8 +219,8 @@ test "a damaged table never alters a row, and only an error cuts the rows short"
   snapshot = store_of(readings_of(with_usual_readings(extra)))
   request = request_for(drawn.allowed_at(step), step, -25, 25)
   whole = result_of(snapshot, request, batch)
-  summaries = snapshot.catalog.series["air"]
-  victim = summaries[Int(position) % summaries.size]
+  infos = snapshot.catalog.series["air"]
+  victim = infos[Int(position) % infos.size]
   damage_table(victim, damage)
 
   var output = List<u8>()
@@ -263,9 +263,9 @@ test "damage beyond a query's reach doesn't disturb it" (
 
   snapshot = store_of(readings_of(with_usual_readings(extra)))
   whole = result_of(snapshot, request, batch)
-  for summary in snapshot.catalog.series["air"] {
-    if summary.last < earliest * 1_000_000 or latest * 1_000_000 < summary.first {
-      damage_table(summary, :removed)
+  for info in snapshot.catalog.series["air"] {
+    if info.last < earliest * 1_000_000 or latest * 1_000_000 < info.first {
+      damage_table(info, :removed)
     }
   }
 

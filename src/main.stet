@@ -118,18 +118,18 @@ fn list(snapshot: store.Snapshot, local: Zone?) {
 fn check(snapshot: store.Snapshot, local: Zone?) -> u8 {
   // It only passes a store if it has read every table.
   claim if succeeds and result == 0 {
-    every _, summaries in snapshot.catalog.series {
-      every summary in summaries {
-        any store.Snapshot.read(_, opened) returned _ { opened == summary }
+    every _, infos in snapshot.catalog.series {
+      every info in infos {
+        any store.Snapshot.read(_, opened) returned _ { opened == info }
       }
     }
   }
 
   var exit_code: u8 = 0
-  for name, summaries in snapshot.catalog.series {
-    for summary in summaries {
-      _ = snapshot.read(summary) catch StoreError(e) {
-        times = "{format_time(summary.first, local)} to {format_time(summary.last, local)}"
+  for name, infos in snapshot.catalog.series {
+    for info in infos {
+      _ = snapshot.read(info) catch StoreError(e) {
+        times = "{format_time(info.first, local)} to {format_time(info.last, local)}"
         exit_code = report(exit_damaged, "{e.message()}: it has {name} from {times}")
       }
     }

@@ -2,7 +2,7 @@
 import io
 import ./readings { Reading }
 import ./store { Snapshot }
-import ./tables { Summary }
+import ./tables { TableInfo }
 
 // Makes a store whose one series is named air. Its tables are tiny, so that there are many.
 pub fn store_of(take readings: List<Reading>, capacity: Size = 3) -> Snapshot {
@@ -13,10 +13,10 @@ pub fn store_of(take readings: List<Reading>, capacity: Size = 3) -> Snapshot {
 
 pub type Damage = removed | emptied | last_byte_changed | every_byte_changed
 
-pub fn path_of(summary: Summary) -> Path { "farm/tables/{summary.file_name()}" }
+pub fn path_of(info: TableInfo) -> Path { "farm/tables/{info.file_name()}" }
 
-pub fn damage_table(summary: Summary, damage: Damage) {
-  path = path_of(summary)
+pub fn damage_table(info: TableInfo, damage: Damage) {
+  path = path_of(info)
   var contents = io.read(path)
   match damage {
     :removed => return io.remove(path)

@@ -10,7 +10,7 @@ import ./planner { Needs }
 import ./query { Column }
 import ./readings { Reading, is_in_order }
 import ./store { Snapshot, were_read }
-import ./tables { Summary }
+import ./tables { TableInfo }
 
 // Whether `found` has the neighbors of each point, as far as they lie within the planned times.
 pub spec fn is_scan(found: [Neighbors], readings: [Reading], points: Points, times: Times) -> Bool {
@@ -24,29 +24,29 @@ spec fn is_wanted(reading: Reading, column: Column, times: Times) -> Bool {
 }
 
 // Returns the tables that may have a reading for this column at these times.
-pub fn candidates(snapshot: Snapshot, column: Column, times: Times) -> List<Summary> {
+pub fn candidates(snapshot: Snapshot, column: Column, times: Times) -> List<TableInfo> {
   claim are_in_order(result)
   claim snapshot.catalog.series.get(column.series) is some(all)
-    and every summary in result { all.has(summary) }
+    and every info in result { all.has(info) }
 
-  claim every summary in result { summary.overlaps(times) }
+  claim every info in result { info.overlaps(times) }
 
   // No table is passed over that could have such a reading.
-  claim snapshot.catalog.series.get(column.series) is some(all) and every summary in all {
+  claim snapshot.catalog.series.get(column.series) is some(all) and every info in all {
     every reading: Reading {
       if is_wanted(reading, column, times)
-          and summary.spans(reading.time)
-          and summary.lowest <= reading.value <= summary.highest {
-        result.has(summary)
+          and info.covers(reading.time)
+          and info.lowest <= reading.value <= info.highest {
+        result.has(info)
       }
     }
   }
 
-  summaries = snapshot.catalog.series.get(column.series) else panic("the series was looked up")
-  start = summaries.partition_point(summary => summary.last < times.earliest)
-  count = summaries[start..].partition_point(summary => summary.first <= times.latest)
-  summaries[start..start + count].filter(summary => {
-    column.keep.all(condition => condition.may_accept_between(summary.lowest, summary.highest))
+  infos = snapshot.catalog.series.get(column.series) else panic("the series was looked up")
+  start = infos.partition_point(info => info.last < times.earliest)
+  count = infos[start..].partition_point(info => info.first <= times.latest)
+  infos[start..start + count].filter(info => {
+    column.keep.all(condition => condition.may_accept_between(info.lowest, info.highest))
   })
 }
 
@@ -55,7 +55,7 @@ pub fn find_neighbors(snapshot: Snapshot, column: Column, needs: Needs) -> List<
   proved require needs.times.earliest <= needs.points.first * needs.points.step
   proved require (needs.points.first + needs.points.count - 1) * needs.points.step
     <= needs.times.latest
-  claim before Snapshot.read(_, summary) { summary.overlaps(needs.times) }
+  claim before Snapshot.read(_, info) { info.overlaps(needs.times) }
   claim if succeeds { result.size == needs.points.count }
 
   // It finds what a search of every reading would, whichever tables it skips.
@@ -65,8 +65,8 @@ pub fn find_neighbors(snapshot: Snapshot, column: Column, needs: Needs) -> List<
     }
   }
 
-  var seeker = Seeker { snapshot, column, summaries: candidates(snapshot, column, needs.times) }
-  spec summaries = seeker.summaries
+  var seeker = Seeker { snapshot, column, infos: candidates(snapshot, column, needs.times) }
+  spec infos = seeker.infos
   var found = List<Neighbors>()
 
   // A window that could never fit in memory fails here at once, and not after using it all.
@@ -97,7 +97,7 @@ pub fn find_neighbors(snapshot: Snapshot, column: Column, needs: Needs) -> List<
           around.within(needs.times) == nearest(kept(column, readings), time).within(needs.times)
         }
       } by {
-        a_seek_finds_the_nearest(around, column, summaries, readings, needs.times, time)
+        a_seek_finds_the_nearest(around, column, infos, readings, needs.times, time)
       }
 
       found.push(around.within(needs.times))
@@ -110,42 +110,42 @@ pub fn find_neighbors(snapshot: Snapshot, column: Column, needs: Needs) -> List<
 type Seeker {
   snapshot: read Snapshot,
   column: read Column,
-  summaries: List<Summary>,
-  loaded: Int? = none,  // Which of the summaries `readings` came from.
+  infos: List<TableInfo>,
+  loaded: Int? = none,  // Which of those tables `readings` came from.
   readings: List<Reading> = [],
 }
-  claim are_in_order(@summaries)
+  claim are_in_order(@infos)
   claim is_in_order(@readings)
 
 // It goes on to further tables only if the nearer ones have no reading that the column keeps.
 fn Seeker.seek(edit self, time: Int) -> Neighbors {
-  claim before Snapshot.read(_, summary) { (old @summaries).has(summary) }
-  claim @column == old @column and @summaries == old @summaries
+  claim before Snapshot.read(_, info) { (old @infos).has(info) }
+  claim @column == old @column and @infos == old @infos
   claim every series: List<Reading> {
-    if succeeds and were_read(series, @summaries) and (old self).is_cache_of(series) {
-      @is_cache_of(series) and is_seek(result, @column, @summaries, series, time)
+    if succeeds and were_read(series, @infos) and (old self).is_cache_of(series) {
+      @is_cache_of(series) and is_seek(result, @column, @infos, series, time)
     }
   }
 
-  started = @summaries.partition_point(summary => summary.first <= time)
+  started = @infos.partition_point(info => info.first <= time)
   var found = if started > 0 { @seek_in(started - 1, time) } else { Neighbors {} }
   for index in reverse 0..started - 1 {
     invariant every series: List<Reading> {
-      if were_read(series, @summaries) and (old self).is_cache_of(series) {
+      if were_read(series, @infos) and (old self).is_cache_of(series) {
         @is_cache_of(series)
           and is_kept_in(found.before, @column, series)
           and is_kept_in(found.after, @column, series)
           and (every i in max(index, 0)..started {
-            has_none_later(found.before, @column, @summaries[i], series, time)
+            has_none_later(found.before, @column, @infos[i], series, time)
           })
           and (if found.before is some(before) {
-            0 <= index < @summaries.size and @summaries[index].first <= before.time
+            0 <= index < @infos.size and @infos[index].first <= before.time
           })
           and (if found.after is some(after) {
-            started > 0 and after.time <= @summaries[started - 1].last
+            started > 0 and after.time <= @infos[started - 1].last
           })
           and if started > 0 {
-            has_none_earlier(found.after, @column, @summaries[started - 1], series, time)
+            has_none_earlier(found.after, @column, @infos[started - 1], series, time)
           }
       }
     }
@@ -154,22 +154,18 @@ fn Seeker.seek(edit self, time: Int) -> Neighbors {
     found.before = @seek_in(index, time).before
   }
 
-  for index in started..@summaries.size {
+  for index in started..@infos.size {
     invariant found.surround(time)
     invariant every series: List<Reading> {
-      if were_read(series, @summaries) and (old self).is_cache_of(series) {
+      if were_read(series, @infos) and (old self).is_cache_of(series) {
         @is_cache_of(series)
           and is_kept_in(found.before, @column, series)
           and is_kept_in(found.after, @column, series)
-          and (every summary in @summaries {
-            has_none_later(found.before, @column, summary, series, time)
-          })
+          and (every info in @infos { has_none_later(found.before, @column, info, series, time) })
           and (every i in 0..index {
-            has_none_earlier(found.after, @column, @summaries[i], series, time)
+            has_none_earlier(found.after, @column, @infos[i], series, time)
           })
-          and (if found.after is some(after) {
-            index > 0 and after.time <= @summaries[index - 1].last
-          })
+          and (if found.after is some(after) { index > 0 and after.time <= @infos[index - 1].last })
       }
     }
 
@@ -181,24 +177,24 @@ fn Seeker.seek(edit self, time: Int) -> Neighbors {
 }
 
 fn Seeker.seek_in(edit self, index: Int, time: Int) -> Neighbors {
-  proved require 0 <= index < @summaries.size
-  spec summary = (old @summaries)[index]
-  claim @column == old @column and @summaries == old @summaries
+  proved require 0 <= index < @infos.size
+  spec info = (old @infos)[index]
+  claim @column == old @column and @infos == old @infos
   claim if succeeds { result.surround(time) }
   claim every series: List<Reading> {
-    if succeeds and were_read(series, @summaries) and (old self).is_cache_of(series) {
+    if succeeds and were_read(series, @infos) and (old self).is_cache_of(series) {
       @is_cache_of(series)
         and is_kept_in(result.before, @column, series)
         and is_kept_in(result.after, @column, series)
-        and (if result.before is some(before) { summary.spans(before.time) })
-        and (if result.after is some(after) { summary.spans(after.time) })
-        and has_none_later(result.before, @column, summary, series, time)
-        and has_none_earlier(result.after, @column, summary, series, time)
+        and (if result.before is some(before) { info.covers(before.time) })
+        and (if result.after is some(after) { info.covers(after.time) })
+        and has_none_later(result.before, @column, info, series, time)
+        and has_none_earlier(result.after, @column, info, series, time)
     }
   }
 
   if @loaded != index {
-    @readings = @snapshot.read(@summaries[index])
+    @readings = @snapshot.read(@infos[index])
     @readings.retain(reading => @column.keeps(reading.value))
     @loaded = index
   }

@@ -14,7 +14,7 @@ import file_trees
 import io
 import ./catalog { Catalog, are_in_order, is_sound_series }
 import ./readings { Reading, is_in_order, latest_at, merge, put_in_order }
-import ./tables { Summary }
+import ./tables { TableInfo }
 
 // A larger table costs more to rewrite for one new reading, and a smaller one makes more files.
 const readings_per_table = 16_384
@@ -63,10 +63,10 @@ pub fn open(path: Path) -> Snapshot {
   Snapshot { catalog: read_catalog(folder), table_folder, _lock: lock }
 }
 
-pub fn Snapshot.read(self, summary: Summary) -> List<Reading> {
-  claim if succeeds { is_in_order(result) and summary.describes(result) }
+pub fn Snapshot.read(self, info: TableInfo) -> List<Reading> {
+  claim if succeeds { is_in_order(result) and info.describes(result) }
 
-  read_table(@table_folder, summary)
+  read_table(@table_folder, info)
 }
 
 // Adds the whole batch or none of it. It's durable once this returns.
@@ -162,22 +162,20 @@ fn check_for_damage(table_folder: io.Folder, contents: Catalog, batch: Batch) {
   }
 
   for name, fresh in batch {
-    for summary in contents.series.get(name) else [] {
-      _ = read_if_needed(table_folder, summary, fresh)
-    }
+    for info in contents.series.get(name) else [] { _ = read_if_needed(table_folder, info, fresh) }
   }
 }
 
 // Reads a table if one of these readings is within its times. This alone decides whether damage
 // refuses a change, since readings that are outside those times can go into tables beside it.
-fn read_if_needed(table_folder: io.Folder, summary: Summary, fresh: [Reading]) -> List<Reading>? {
+fn read_if_needed(table_folder: io.Folder, info: TableInfo, fresh: [Reading]) -> List<Reading>? {
   proved require is_in_order(fresh)
-  claim if fails StoreError(_) { meets_damage(fresh, [summary]) }
+  claim if fails StoreError(_) { meets_damage(fresh, [info]) }
   claim if succeeds {
-    (result is not none) == any reading in fresh { summary.spans(reading.time) }
+    (result is not none) == any reading in fresh { info.covers(reading.time) }
   }
 
-  if summary.spans_any(fresh) { read_table(table_folder, summary) } else { none }
+  if info.covers_any(fresh) { read_table(table_folder, info) } else { none }
 }
 
 // A change that failed or was killed may have replaced the catalog without syncing it. So this
@@ -198,13 +196,13 @@ fn remove_unused(table_folder: io.Folder, contents: Catalog) {
 
   _no_readers = table_folder.lock(wait: 0s)
   var used = Set<Text>()
-  for _, summaries in contents.series {
+  for _, infos in contents.series {
     invariant every name, listed in contents.series {
-      _rest.has(name) or every summary in listed { used.has(summary.file_name()) }
+      _rest.has(name) or every info in listed { used.has(info.file_name()) }
     }
 
-    names = summaries.map(summary => summary.file_name())
-    prove every at, summary in summaries { names[at] == summary.file_name() }
+    names = infos.map(info => info.file_name())
+    prove every at, info in infos { names[at] == info.file_name() }
     used.extend(names)
     prove every at in 0..names.size { used.has(names[at]) }
   }
@@ -244,13 +242,13 @@ fn save_catalog(folder: io.Folder, contents: Catalog) {
   folder.save("catalog", contents.encode())
 }
 
-fn read_table(table_folder: io.Folder, summary: Summary) -> List<Reading> {
-  claim if succeeds { is_in_order(result) and summary.describes(result) }
+fn read_table(table_folder: io.Folder, info: TableInfo) -> List<Reading> {
+  claim if succeeds { is_in_order(result) and info.describes(result) }
 
-  name = summary.file_name()
+  name = info.file_name()
   contents = table_folder.read(name) catch io.Error { reason: :missing, .. } {
     fail StoreError.damaged("tables/{name}")
   }
 
-  tables.decode(summary, contents) else fail StoreError.damaged("tables/{name}")
+  tables.decode(info, contents) else fail StoreError.damaged("tables/{name}")
 }

@@ -18,8 +18,8 @@ fn batch_of(entries: [(Sensor, FewTimes, Value)]) -> Batch {
 }
 
 fn Snapshot.all_of(self, sensor: Sensor) -> List<Reading> {
-  summaries = @catalog.series.get(sensor.name) else return []
-  summaries.flat_map(summary => @read(summary))
+  infos = @catalog.series.get(sensor.name) else return []
+  infos.flat_map(info => @read(info))
 }
 
 test "the store agrees with a plain map" (batches: List<List<(Sensor, FewTimes, Value)>>) {
@@ -186,7 +186,7 @@ test "a batch that's refused for one series leaves no table of another behind" {
 
 type Entries = List<(Sensor, FewTimes, Value)> where 1 <= it.size <= 4
 type Event = add(Entries) | damage(Sensor, u8, Damage)
-data DamagedTable { sensor: Sensor, summary: Summary, good_copy: List<u8> }
+data DamagedTable { sensor: Sensor, info: TableInfo, good_copy: List<u8> }
 
 fn all_files() -> Map<Text, List<u8>> {
   var files = Map.of(io.list_names("farm/tables"), name => (name, io.read("farm/tables/{name}")))
@@ -207,15 +207,15 @@ test "damage keeps out only the batches with a reading in its times, and can be 
     match event {
       :damage(sensor, position, damage) => {
         current = open("farm")
-        summaries = current.catalog.series[sensor.name]
-        victim = summaries[Int(position) % summaries.size]
-        if damaged.any(table => table.summary == victim) { continue }
-        damaged.push(DamagedTable { sensor, summary: victim, good_copy: io.read(path_of(victim)) })
+        infos = current.catalog.series[sensor.name]
+        victim = infos[Int(position) % infos.size]
+        if damaged.any(table => table.info == victim) { continue }
+        damaged.push(DamagedTable { sensor, info: victim, good_copy: io.read(path_of(victim)) })
         damage_table(victim, damage)
       }
       :add(entries) => {
         is_refused = damaged.any(table => entries.any(((sensor, time, _)) => {
-          sensor == table.sensor and table.summary.first <= time <= table.summary.last
+          sensor == table.sensor and table.info.first <= time <= table.info.last
         }))
 
         if is_refused {
@@ -232,9 +232,9 @@ test "damage keeps out only the batches with a reading in its times, and can be 
 
   snapshot = open("farm")
   for table in damaged {
-    expect snapshot.catalog.series[table.sensor.name].has(table.summary)
-    expect snapshot.read(table.summary) fails StoreError.damaged(_)
-    io.save(path_of(table.summary), table.good_copy)
+    expect snapshot.catalog.series[table.sensor.name].has(table.info)
+    expect snapshot.read(table.info) fails StoreError.damaged(_)
+    io.save(path_of(table.info), table.good_copy)
   }
 
   for sensor in Sensor.all {

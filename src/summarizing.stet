@@ -79,9 +79,9 @@ pub fn run<E>(
   claim if succeeds { is_written_up_to(asked, asked.spans.end) }
 
   // It only opens a table that has times which one of the columns needs.
-  claim before Snapshot.read(_, summary) {
+  claim before Snapshot.read(_, info) {
     asked.sheet.points.count > 0
-      and any column in asked.sheet.columns { is_within_reach(summary, column, asked.sheet.points) }
+      and any column in asked.sheet.columns { is_within_reach(info, column, asked.sheet.points) }
   }
 
   // Whatever is written is whole and right, even if the query goes on to fail.

@@ -222,8 +222,8 @@ test "a span that damage cuts short has no row, and the rows before it are right
   snapshot = store_of(with_usual_readings(extra))
   var whole = "", output = ""
   asked.summarize(snapshot, -80, 60, batch, edit whole, whiles)
-  summaries = snapshot.catalog.series["air"]
-  victim = summaries[Int(position) % summaries.size]
+  infos = snapshot.catalog.series["air"]
+  victim = infos[Int(position) % infos.size]
   damage_table(victim, :removed)
 
   asked.summarize(snapshot, -80, 60, batch, edit output, whiles) catch StoreError(e) {
@@ -249,10 +249,8 @@ test "damage outside the spans doesn't disturb a summary that fills nothing" (
   snapshot = store_of(with_usual_readings(extra))
   var whole = "", output = ""
   asked.summarize(snapshot, from, to, batch, edit whole)
-  for summary in snapshot.catalog.series["air"] {
-    if start == end or summary.last < start or end <= summary.first {
-      damage_table(summary, :removed)
-    }
+  for info in snapshot.catalog.series["air"] {
+    if start == end or info.last < start or end <= info.first { damage_table(info, :removed) }
   }
 
   asked.summarize(snapshot, from, to, batch, edit output)

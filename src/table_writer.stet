@@ -23,7 +23,7 @@ fn write_tables(
   spec was = contents
   var writer = TableWriter { folder: table_folder, capacity, next_id: contents.next_id }
   for name, fresh in batch {
-    invariant every _, summaries in contents.series { is_sound_series(summaries, writer.next_id) }
+    invariant every _, infos in contents.series { is_sound_series(infos, writer.next_id) }
     invariant are_all_made_among(writer.written)
     invariant every other: Text {
       if _rest.has(other) or not batch.has(other) {
@@ -34,8 +34,8 @@ fn write_tables(
     }
 
     if fresh.is_empty() { continue }
-    edit summaries = contents.series.get_or_insert(name, [])
-    summaries = writer.add_to_series(summaries, fresh)
+    edit infos = contents.series.get_or_insert(name, [])
+    infos = writer.add_to_series(infos, fresh)
   }
 
   contents.next_id = writer.next_id
@@ -45,7 +45,7 @@ fn write_tables(
 type TableWriter { folder: read io.Folder, capacity: Size, next_id: Size, written: List<Text> = [] }
 
 // Rewrites the tables that these ordered readings fall in, and returns the series' new list.
-fn TableWriter.add_to_series(edit self, stored: [Summary], fresh: [Reading]) -> List<Summary> {
+fn TableWriter.add_to_series(edit self, stored: [TableInfo], fresh: [Reading]) -> List<TableInfo> {
   proved require fresh.size > 0 and is_in_order(fresh)
   proved require stored.is_empty() or is_sound_series(stored, @next_id)
   claim @next_id >= old @next_id
@@ -59,22 +59,22 @@ fn TableWriter.add_to_series(edit self, stored: [Summary], fresh: [Reading]) -> 
   }
 
   claim if succeeds {
-    every summary in stored { was_carried_over(summary, fresh, result) }
+    every info in stored { was_carried_over(info, fresh, result) }
   }
 
   // Damage only keeps out readings that fall in the damaged table's times.
   claim if fails StoreError(_) { meets_damage(fresh, stored) }
 
   if stored.is_empty() { return @write(fresh) }
-  var summaries = List<Summary>(), rest = fresh
-  for at, summary in stored {
+  var infos = List<TableInfo>(), rest = fresh
+  for at, info in stored {
     invariant rest.size <= fresh.size and rest == fresh[fresh.size - rest.size..]
     invariant at < stored.size or rest.size == 0
     invariant (old @written).is_prefix_of(@written) and are_all_made_among(@written)
-    invariant every i in 0..fresh.size - rest.size { was_written(fresh[i], summaries) }
-    invariant every i in 0..at { was_carried_over(stored[i], fresh, summaries) }
+    invariant every i in 0..fresh.size - rest.size { was_written(fresh[i], infos) }
+    invariant every i in 0..at { was_carried_over(stored[i], fresh, infos) }
     invariant if at < stored.size {
-      every done in summaries { done.last < stored[at].first }
+      every done in infos { done.last < stored[at].first }
     }
 
     invariant if 0 < at < stored.size {
@@ -89,25 +89,25 @@ fn TableWriter.add_to_series(edit self, stored: [Summary], fresh: [Reading]) -> 
     }
 
     if count == 0 {
-      summaries.push(summary)
+      infos.push(info)
     } else {
-      parts = @add_to_table(summary, rest[..count])
-      prove every done in summaries {
+      parts = @add_to_table(info, rest[..count])
+      prove every done in infos {
         every part in parts { done.last < part.first }
       }
 
-      summaries.append(parts)
+      infos.append(parts)
       rest = rest[count..]
     }
   }
 
-  summaries
+  infos
 }
 
 // Returns the tables that take this one's place. If it's damaged, it's still one of them.
-fn TableWriter.add_to_table(edit self, summary: Summary, fresh: [Reading]) -> List<Summary> {
+fn TableWriter.add_to_table(edit self, info: TableInfo, fresh: [Reading]) -> List<TableInfo> {
   proved require fresh.size > 0 and is_in_order(fresh)
-  proved require summary.first <= summary.last and summary.id < @next_id
+  proved require info.first <= info.last and info.id < @next_id
   claim @next_id >= old @next_id
   claim if succeeds {
     (old @written).is_prefix_of(@written) and are_all_made_among(@written)
@@ -116,8 +116,8 @@ fn TableWriter.add_to_table(edit self, summary: Summary, fresh: [Reading]) -> Li
   claim if succeeds { is_sound_series(result, @next_id) }
   claim if succeeds {
     every part in result {
-      min(summary.first, fresh[0].time) <= part.first
-        and part.last <= max(summary.last, fresh[fresh.size - 1].time)
+      min(info.first, fresh[0].time) <= part.first
+        and part.last <= max(info.last, fresh[fresh.size - 1].time)
     }
   }
 
@@ -125,17 +125,17 @@ fn TableWriter.add_to_table(edit self, summary: Summary, fresh: [Reading]) -> Li
     every reading in fresh { was_written(reading, result) }
   }
 
-  claim if succeeds { was_carried_over(summary, fresh, result) }
-  claim if fails StoreError(_) { meets_damage(fresh, [summary]) }
+  claim if succeeds { was_carried_over(info, fresh, result) }
+  claim if fails StoreError(_) { meets_damage(fresh, [info]) }
 
-  if read_if_needed(@folder, summary, fresh) is some(needed) { return @write(merge(needed, fresh)) }
+  if read_if_needed(@folder, info, fresh) is some(needed) { return @write(merge(needed, fresh)) }
 
   // The readings are all outside its times, so joining them to it only saves making small tables.
-  stored = read_table(@folder, summary) catch StoreError(_) {
-    count = fresh.partition_point(reading => reading.time < summary.first)
+  stored = read_table(@folder, info) catch StoreError(_) {
+    count = fresh.partition_point(reading => reading.time < info.first)
     earlier = @write(fresh[..count])
     later = @write(fresh[count..])
-    return earlier + [summary] + later
+    return earlier + [info] + later
   }
 
   @write(merge(stored, fresh))
@@ -143,7 +143,7 @@ fn TableWriter.add_to_table(edit self, summary: Summary, fresh: [Reading]) -> Li
 
 // Splits the readings evenly. Filling each table in turn would leave a tiny one behind whenever a
 // late reading lands in a full table.
-fn TableWriter.write(edit self, readings: [Reading]) -> List<Summary> {
+fn TableWriter.write(edit self, readings: [Reading]) -> List<TableInfo> {
   proved require is_in_order(readings)
   claim @next_id >= old @next_id
   claim if succeeds {
@@ -155,8 +155,8 @@ fn TableWriter.write(edit self, readings: [Reading]) -> List<Summary> {
   }
 
   claim if succeeds and readings.size > 0 {
-    every summary in result {
-      readings[0].time <= summary.first and summary.last <= readings[readings.size - 1].time
+    every info in result {
+      readings[0].time <= info.first and info.last <= readings[readings.size - 1].time
     }
   }
 
@@ -164,11 +164,11 @@ fn TableWriter.write(edit self, readings: [Reading]) -> List<Summary> {
     every reading in readings { was_written(reading, result) }
   }
 
-  var summaries = List<Summary>(), rest = readings
+  var infos = List<TableInfo>(), rest = readings
   for tables_left in reverse 1..=readings.size.ceil_div(@capacity) {
     invariant rest.size <= readings.size and rest == readings[readings.size - rest.size..]
     invariant (old @written).is_prefix_of(@written) and are_all_made_among(@written)
-    invariant every done in summaries {
+    invariant every done in infos {
       done.id < @next_id
         and readings[0].time <= done.first
         and rest.size < readings.size
@@ -176,13 +176,13 @@ fn TableWriter.write(edit self, readings: [Reading]) -> List<Summary> {
     }
 
     count = rest.size.ceil_div(tables_left)
-    (summary, contents) = tables.encode(@next_id, rest[..count])
-    @folder.save(summary.file_name(), contents, durable: false)
-    @written.push(summary.file_name())
+    (info, contents) = tables.encode(@next_id, rest[..count])
+    @folder.save(info.file_name(), contents, durable: false)
+    @written.push(info.file_name())
     @next_id += 1
-    summaries.push(summary)
+    infos.push(info)
     rest = rest[count..]
   }
 
-  summaries
+  infos
 }

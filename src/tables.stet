@@ -8,7 +8,7 @@ import ./grid { Times }
 import ./readings { Reading, Time, Value, is_in_order }
 
 // What the catalog knows about a table. It's enough to tell whether a query needs the file.
-pub data Summary {
+pub data TableInfo {
   id: Size,
   count: Size,
   first: Time,
@@ -18,7 +18,7 @@ pub data Summary {
   checksum: u32,  // This is kept outside the file, so that one table can't pass for another.
 }
 
-pub spec fn Summary.describes(self, readings: [Reading]) -> Bool {
+pub spec fn TableInfo.describes(self, readings: [Reading]) -> Bool {
   readings.size > 0
     and @count == readings.size
     and @first == readings[0].time
@@ -28,22 +28,22 @@ pub spec fn Summary.describes(self, readings: [Reading]) -> Bool {
     and every reading in readings { @lowest <= reading.value <= @highest }
 }
 
-pub spec fn Summary.spans(self, time: Int) -> Bool { @first <= time <= @last }
+pub spec fn TableInfo.covers(self, time: Int) -> Bool { @first <= time <= @last }
 
 // Whether any of these readings is within the table's times.
-pub fn Summary.spans_any(self, readings: [Reading]) -> Bool {
+pub fn TableInfo.covers_any(self, readings: [Reading]) -> Bool {
   proved require is_in_order(readings)
-  claim result == any reading in readings { @spans(reading.time) }
+  claim result == any reading in readings { @covers(reading.time) }
 
   at = readings.partition_point(reading => reading.time < @first)
   at < readings.size and readings[at].time <= @last
 }
 
-pub spec fn Summary.overlaps(self, times: Times) -> Bool {
+pub spec fn TableInfo.overlaps(self, times: Times) -> Bool {
   times.earliest <= @last and @first <= times.latest
 }
 
-pub fn Summary.file_name(self) -> Text { "{@id.zero_pad(8)}.table" }
+pub fn TableInfo.file_name(self) -> Text { "{@id.zero_pad(8)}.table" }
 
 pub fn is_file_name(name: Str) -> Bool {
   name.strip_suffix(".table") is some(id) and id.parse_digits(10) is not none
@@ -63,14 +63,14 @@ spec fn entries(readings: [Reading], count: Int) -> [u8] {
 }
 
 // Whether this is what `encode` makes of the readings.
-pub spec fn is_table_of(readings: [Reading], summary: Summary, contents: [u8]) -> Bool {
+pub spec fn is_table_of(readings: [Reading], info: TableInfo, contents: [u8]) -> Bool {
   is_in_order(readings)
     and contents == entries(readings, readings.size)
-    and summary.describes(readings)
-    and summary.checksum == crc.crc32c_of(0, contents)
+    and info.describes(readings)
+    and info.checksum == crc.crc32c_of(0, contents)
 }
 
-pub fn encode(id: Size, readings: [Reading]) -> (Summary, List<u8>) {
+pub fn encode(id: Size, readings: [Reading]) -> (TableInfo, List<u8>) {
   require readings.size > 0
   proved require is_in_order(readings)
   claim result.0.id == id and is_table_of(readings, result.0, result.1)
@@ -85,31 +85,31 @@ pub fn encode(id: Size, readings: [Reading]) -> (Summary, List<u8>) {
     previous = reading
   }
 
-  (summarize(id, readings, crc.crc32c(0, contents)), contents)
+  (info_of(id, readings, crc.crc32c(0, contents)), contents)
 }
 
-// Returns none unless this is the table that the summary describes.
-pub fn decode(summary: Summary, contents: [u8]) -> List<Reading>? {
-  claim if result is some(decoded) { is_in_order(decoded) and summary.describes(decoded) }
+// Returns none unless this is the table that `info` describes.
+pub fn decode(info: TableInfo, contents: [u8]) -> List<Reading>? {
+  claim if result is some(decoded) { is_in_order(decoded) and info.describes(decoded) }
 
   // Whatever `encode` wrote reads back.
   claim every written: List<Reading> {
-    if is_table_of(written, summary, contents) { result == written }
+    if is_table_of(written, info, contents) { result == written }
   }
 
   checksum = crc.crc32c(0, contents)
-  if checksum != summary.checksum { return none }
+  if checksum != info.checksum { return none }
   var readings = List<Reading>(), previous = Reading { time: 0, value: 0 }, at = 0
   while at < contents.size {
     invariant previous == (readings.last() else Reading { time: 0, value: 0 })
     invariant every written: List<Reading> {
-      if is_table_of(written, summary, contents) {
+      if is_table_of(written, info, contents) {
         readings.is_prefix_of(written) and at == entries(written, readings.size).size
       }
     }
 
     prove every written: List<Reading> {
-      if is_table_of(written, summary, contents) {
+      if is_table_of(written, info, contents) {
         readings.size < written.size
           and is_next(
             contents,
@@ -131,12 +131,12 @@ pub fn decode(summary: Summary, contents: [u8]) -> List<Reading>? {
   }
 
   prove every written: List<Reading> {
-    if is_table_of(written, summary, contents) { readings == written }
+    if is_table_of(written, info, contents) { readings == written }
   } by {
     if readings.size < written.size { next_entry(written, readings.size, previous) }
   }
 
-  if readings.is_empty() or summarize(summary.id, readings, checksum) != summary { return none }
+  if readings.is_empty() or info_of(info.id, readings, checksum) != info { return none }
   readings
 }
 
@@ -144,7 +144,7 @@ inline fn add_change(previous: Int, contents: [u8], edit at: Int) -> Int? {
   previous.checked_add(leb128.from_zigzag(try leb128.read(contents, edit at)))
 }
 
-fn summarize(id: Size, readings: [Reading], checksum: u32) -> Summary {
+fn info_of(id: Size, readings: [Reading], checksum: u32) -> TableInfo {
   require readings.size > 0
   claim result.id == id and result.describes(readings)
 
@@ -154,7 +154,7 @@ fn summarize(id: Size, readings: [Reading], checksum: u32) -> Summary {
     highest = max(highest, reading.value)
   }
 
-  Summary {
+  TableInfo {
     id,
     count: readings.size,
     first: readings[0].time,

@@ -51,13 +51,13 @@ test "a catalog that can't be right is damage" with scenarios {
     var contents = catalog.decode(read_file_bytes("farm/catalog") else [])
       else panic("the catalog was just written")
     (vent, humidity) = (contents.series["vent"][0], contents.series["humidity"][0])
-    after_vent = tables.Summary { ..humidity, first: vent.last + 1 }
+    after_vent = tables.TableInfo { ..humidity, first: vent.last + 1 }
     contents.series["vent"] = match each(Flaw.all) {
       :swapped => [after_vent, vent]
-      :overlapping => [vent, tables.Summary { ..humidity, first: vent.last }]
-      :backward => [tables.Summary { ..vent, first: vent.last + 1 }]
+      :overlapping => [vent, tables.TableInfo { ..humidity, first: vent.last }]
+      :backward => [tables.TableInfo { ..vent, first: vent.last + 1 }]
       :no_tables => []
-      :id_not_issued => [tables.Summary { ..vent, id: contents.next_id }]
+      :id_not_issued => [tables.TableInfo { ..vent, id: contents.next_id }]
     }
 
     write_file("farm/catalog", contents.encode())

@@ -4,20 +4,20 @@ part of scan
 // Whether the table that's loaded has just the kept readings of the series in its times.
 spec fn Seeker.is_cache_of(self, series: [Reading]) -> Bool {
   index = @loaded else return true
-  @summaries.get(index) is some(summary) and is_kept_table(@readings, @column, summary, series)
+  @infos.get(index) is some(info) and is_kept_table(@readings, @column, info, series)
 }
 
 spec fn is_kept_table(
   table: [Reading],
   column: Column,
-  summary: Summary,
+  info: TableInfo,
   series: [Reading],
 ) -> Bool {
   (every reading in table {
-    series.has(reading) and column.keeps(reading.value) and summary.spans(reading.time)
+    series.has(reading) and column.keeps(reading.value) and info.covers(reading.time)
   })
     and every reading in series {
-      if column.keeps(reading.value) and summary.spans(reading.time) { table.has(reading) }
+      if column.keeps(reading.value) and info.covers(reading.time) { table.has(reading) }
     }
 }
 
@@ -30,12 +30,12 @@ spec fn is_kept_in(found: Reading?, column: Column, series: [Reading]) -> Bool {
 spec fn has_none_later(
   before: Reading?,
   column: Column,
-  summary: Summary,
+  info: TableInfo,
   series: [Reading],
   time: Int,
 ) -> Bool {
   every reading in series {
-    if column.keeps(reading.value) and summary.spans(reading.time) and reading.time <= time {
+    if column.keeps(reading.value) and info.covers(reading.time) and reading.time <= time {
       before is some(found) and reading.time <= found.time
     }
   }
@@ -45,12 +45,12 @@ spec fn has_none_later(
 spec fn has_none_earlier(
   after: Reading?,
   column: Column,
-  summary: Summary,
+  info: TableInfo,
   series: [Reading],
   time: Int,
 ) -> Bool {
   every reading in series {
-    if column.keeps(reading.value) and summary.spans(reading.time) and time < reading.time {
+    if column.keeps(reading.value) and info.covers(reading.time) and time < reading.time {
       after is some(found) and found.time <= reading.time
     }
   }
@@ -60,31 +60,31 @@ spec fn has_none_earlier(
 spec fn is_seek(
   found: Neighbors,
   column: Column,
-  summaries: [Summary],
+  infos: [TableInfo],
   series: [Reading],
   time: Int,
 ) -> Bool {
   found.surround(time)
     and is_kept_in(found.before, column, series)
     and is_kept_in(found.after, column, series)
-    and (every summary in summaries { has_none_later(found.before, column, summary, series, time) })
-    and every summary in summaries { has_none_earlier(found.after, column, summary, series, time) }
+    and (every info in infos { has_none_later(found.before, column, info, series, time) })
+    and every info in infos { has_none_earlier(found.after, column, info, series, time) }
 }
 
 // Within the planned times, it makes no difference that the other tables were left out.
 proof fn a_seek_finds_the_nearest(
   found: Neighbors,
   column: Column,
-  summaries: [Summary],
+  infos: [TableInfo],
   series: [Reading],
   times: Times,
   time: Int,
 ) {
   require is_in_order(series), times.earliest <= time <= times.latest
-  require is_seek(found, column, summaries, series, time)
+  require is_seek(found, column, infos, series, time)
   require every reading in series {
     if is_wanted(reading, column, times) {
-      any summary in summaries { summary.spans(reading.time) }
+      any info in infos { info.covers(reading.time) }
     }
   }
 

@@ -4,54 +4,54 @@ part of store
 // Whether these are all of a series' readings, as far as the catalog and the tables that have been
 // read can show. A proof can't know what a file holds, so claims about queries suppose this.
 pub spec fn Snapshot.holds(self, series: Str, readings: [Reading]) -> Bool {
-  @catalog.series.get(series) is some(summaries)
+  @catalog.series.get(series) is some(infos)
     and is_in_order(readings)
-    and are_summarized(readings, summaries)
-    and were_read(readings, summaries)
+    and are_covered(readings, infos)
+    and were_read(readings, infos)
 }
 
 // Each reading is within the times and the values of one of these tables.
-spec fn are_summarized(readings: [Reading], summaries: [Summary]) -> Bool {
+spec fn are_covered(readings: [Reading], infos: [TableInfo]) -> Bool {
   every reading in readings {
-    any summary in summaries {
-      summary.spans(reading.time) and summary.lowest <= reading.value <= summary.highest
+    any info in infos {
+      info.covers(reading.time) and info.lowest <= reading.value <= info.highest
     }
   }
 }
 
 // Whenever one of these tables was read, it had just those of the readings that fall in its times.
-pub spec fn were_read(readings: [Reading], summaries: [Summary]) -> Bool {
-  every Snapshot.read(_, summary) returned table {
-    not summaries.has(summary) or table == readings.filter(reading => summary.spans(reading.time))
+pub spec fn were_read(readings: [Reading], infos: [TableInfo]) -> Bool {
+  every Snapshot.read(_, info) returned table {
+    not infos.has(info) or table == readings.filter(reading => info.covers(reading.time))
   }
 }
 
 // Whether the reading has been put into a new table, which is one of these.
-spec fn was_written(reading: Reading, summaries: [Summary]) -> Bool {
-  any tables.encode(_, readings) returned table { summaries.has(table.0) and readings.has(reading) }
+spec fn was_written(reading: Reading, infos: [TableInfo]) -> Bool {
+  any tables.encode(_, readings) returned table { infos.has(table.0) and readings.has(reading) }
 }
 
 // Whether the table is still listed, or else each of its readings was replaced or written again.
-spec fn was_carried_over(summary: Summary, fresh: [Reading], summaries: [Summary]) -> Bool {
-  summaries.has(summary) or any read_table(_, opened) returned table {
-    opened == summary and every reading in table {
-      was_written(reading, summaries) or fresh.any(other => other.time == reading.time)
+spec fn was_carried_over(info: TableInfo, fresh: [Reading], infos: [TableInfo]) -> Bool {
+  infos.has(info) or any read_table(_, opened) returned table {
+    opened == info and every reading in table {
+      was_written(reading, infos) or fresh.any(other => other.time == reading.time)
     }
   }
 }
 
 // Whether a series' new tables have the last of the given readings at each time, and all the old
 // ones at other times.
-spec fn loses_nothing(stored: [Summary], given: [Reading], summaries: [Summary]) -> Bool {
+spec fn loses_nothing(stored: [TableInfo], given: [Reading], infos: [TableInfo]) -> Bool {
   (every reading in given {
-    latest_at(given, reading.time) != reading or was_written(reading, summaries)
-  }) and every summary in stored { was_carried_over(summary, given, summaries) }
+    latest_at(given, reading.time) != reading or was_written(reading, infos)
+  }) and every info in stored { was_carried_over(info, given, infos) }
 }
 
 // Whether one of these readings is within the times of one of these tables that couldn't be read.
-spec fn meets_damage(fresh: [Reading], stored: [Summary]) -> Bool {
-  any read_table(_, summary) failed _ {
-    stored.has(summary) and any reading in fresh { summary.spans(reading.time) }
+spec fn meets_damage(fresh: [Reading], stored: [TableInfo]) -> Bool {
+  any read_table(_, info) failed _ {
+    stored.has(info) and any reading in fresh { info.covers(reading.time) }
   }
 }
 
@@ -62,7 +62,7 @@ spec fn is_ordering_of(fresh: [Reading], given: [Reading]) -> Bool {
     and every reading in fresh { latest_at(given, reading.time) == reading }
 }
 
-spec fn tables_of(contents: Catalog, name: Str) -> [Summary] { contents.series.get(name) else [] }
+spec fn tables_of(contents: Catalog, name: Str) -> [TableInfo] { contents.series.get(name) else [] }
 
 spec fn are_all_made_among(names: [Text]) -> Bool {
   every tables.encode(_, _) returned table { names.has(table.0.file_name()) }

@@ -5,7 +5,7 @@ import system
 import zone { Zone }
 import ./notation { Mistake, parse_name, parse_time, parse_value }
 import ./readings { Reading, Value }
-import ./store { Batch }
+import ./store { NewReadings }
 
 // Where each part of a reading is in a row.
 data Layout { time: Size, series: Size, value: Size, width: Size }
@@ -20,13 +20,13 @@ unique type Importer {
   has_decimal_commas: Bool = false,
   layout: Layout? = none,
   line_number: Int = 0,
-  batch: Batch = Map(),
+  incoming: NewReadings = Map(),
 }
 
 const byte_order_mark = "\u{feff}"
 
 // Reads a whole file, whose bytes come from `source` in pieces of any size.
-pub fn read_batch<E>(take local: Zone?, source: fn() -> List<u8>? fails E) -> Batch {
+pub fn read_csv<E>(take local: Zone?, source: fn() -> List<u8>? fails E) -> NewReadings {
   var importer = Importer { local }, lines = streams.LineReader.new(system.no_limit)
   while (lines.next(() => source()) catch streams.LineTooLong(_) { panic("lines have no limit") }) {
     var line = lines.line()
@@ -73,10 +73,10 @@ fn Importer.read_line(edit self, line: [u8]) -> csv.LineResult {
   by_semicolons
 }
 
-fn Importer.finish(take self) -> Batch {
+fn Importer.finish(take self) -> NewReadings {
   if @rows.is_mid_row() { fail @on_this_line("a quote isn't closed") }
   if @layout is none { fail Mistake { message: "the input is empty" } }
-  take @batch
+  take @incoming
 }
 
 fn Importer.add_row(edit self) {
@@ -98,10 +98,10 @@ fn Importer.add_row(edit self) {
   }
 
   name = row[layout.series].trim()
-  if edit @batch.get(name) is some(series) {
+  if edit @incoming.get(name) is some(series) {
     series.push(reading)
   } else {
-    @batch[parse_name(name)] = [reading]
+    @incoming[parse_name(name)] = [reading]
   }
 }
 

@@ -1,7 +1,7 @@
 // The text arrives a byte at a time, as it might from a pipe.
-fn read_all(text: Str) -> Batch {
+fn read_all(text: Str) -> NewReadings {
   var unread = text.bytes.reversed()
-  read_batch(Zone.new_utc(), () => [try unread.pop()])
+  read_csv(Zone.new_utc(), () => [try unread.pop()])
 }
 
 fn complaint(text: Str) -> Text {
@@ -9,7 +9,7 @@ fn complaint(text: Str) -> Text {
   "accepted"
 }
 
-const air_at_one_second: Batch =
+const air_at_one_second: NewReadings =
   Map.of_pairs([("air", [Reading { time: 1_000_000, value: 17_500_000 }])])
 
 test "columns are found by name, and blank lines and values are passed over" {
@@ -112,12 +112,12 @@ test "wherever a file is cut, no reading gets another time or series" (
       continue
     }
 
-    batch = read_all(cut) catch _ {
+    incoming = read_all(cut) catch _ {
       expect cut.lines().last() != text.lines()[line - 1]  // Only part of a line can be refused.
       continue
     }
 
-    for name, readings in batch {
+    for name, readings in incoming {
       expect whole.get(name)?.first()?.time == readings[0].time and readings.size == 1
     }
   }
@@ -125,8 +125,8 @@ test "wherever a file is cut, no reading gets another time or series" (
 
 fn value_in(separator: Str, cell: Str) -> Int? {
   text = "time;series;value\n1970-01-01T00:00Z;co2;".replace(";", separator) + cell
-  batch = read_all(text) catch _ { return none }
-  batch["co2"][0].value
+  incoming = read_all(text) catch _ { return none }
+  incoming["co2"][0].value
 }
 
 // A spreadsheet that groups thousands with points writes 1200 as 1.200, and never as 01.200.

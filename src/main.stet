@@ -71,9 +71,9 @@ fn run(options: Options) -> u8 {
 
 fn add(dir: Path, file: Path?, local: Zone?) {
   var input = io.reader_or_stdin(file)
-  batch = importing.read_batch(local, () => input.next())
-  count = batch.map((_, readings) => readings.size).sum()
-  store.add(dir, batch)
+  incoming = importing.read_csv(local, () => input.next())
+  count = incoming.map((_, readings) => readings.size).sum()
+  store.add(dir, incoming)
   print("added {count.with_noun("reading", "readings")}")
 }
 

@@ -30,7 +30,7 @@ pub fn StoreError.message(self) -> Text {
 }
 
 // The readings to add to each series, in any order.
-pub type Batch = Map<Text, List<Reading>>
+pub type NewReadings = Map<Text, List<Reading>>
 
 // The store as it was when it was opened, whatever is added later.
 pub type Snapshot { pub readonly catalog: Catalog, table_folder: io.Folder, _lock: io.Lock }
@@ -69,8 +69,8 @@ pub fn Snapshot.read(self, info: TableInfo) -> List<Reading> {
   read_table(@table_folder, info)
 }
 
-// Adds the whole batch or none of it. It's durable once this returns.
-pub fn add(path: Path, take batch: Batch, capacity: Size = readings_per_table) {
+// Adds all of these readings or none of them. They're durable once this returns.
+pub fn add(path: Path, take incoming: NewReadings, capacity: Size = readings_per_table) {
   require capacity > 0
   claim if succeeds { save_catalog returned _ }
   claim before save_catalog(_, _) { io.Folder.sync_all returned _ and io.Folder.sync returned _ }
@@ -92,7 +92,7 @@ pub fn add(path: Path, take batch: Batch, capacity: Size = readings_per_table) {
   // The new catalog has all that was given, and all that was stored and isn't replaced.
   claim before save_catalog(_, saved) {
     last read_catalog(_) returned was and every name: Text {
-      loses_nothing(tables_of(was, name), batch.get(name) else [], tables_of(saved, name))
+      loses_nothing(tables_of(was, name), incoming.get(name) else [], tables_of(saved, name))
     }
   }
 
@@ -102,7 +102,7 @@ pub fn add(path: Path, take batch: Batch, capacity: Size = readings_per_table) {
 
   _turn = folder.lock()
   table_folder = open_table_folder(folder)
-  contents = commit(folder, table_folder, batch, capacity) catch io.Error(e) {
+  contents = commit(folder, table_folder, incoming, capacity) catch io.Error(e) {
     if e.reason is :full {
       free_space(folder, table_folder) catch io.Error(f) { warn_of_unused(f) }
     }
@@ -118,34 +118,34 @@ pub fn add(path: Path, take batch: Batch, capacity: Size = readings_per_table) {
 inline fn commit(
   folder: io.Folder,
   table_folder: io.Folder,
-  take batch: Batch,
+  take incoming: NewReadings,
   capacity: Size,
 ) -> Catalog {
   var contents = read_catalog(folder)
-  put_each_in_order(edit batch)
-  check_for_damage(table_folder, contents, batch)
-  written = write_tables(table_folder, edit contents, batch, capacity)
+  put_each_in_order(edit incoming)
+  check_for_damage(table_folder, contents, incoming)
+  written = write_tables(table_folder, edit contents, incoming, capacity)
   table_folder.sync_all(written)
   table_folder.sync()
   save_catalog(folder, contents)
   contents
 }
 
-fn put_each_in_order(edit batch: Batch) {
+fn put_each_in_order(edit incoming: NewReadings) {
   claim every name: Text {
-    batch.has(name) == (old batch).has(name)
-      and if batch.has(name) { is_ordering_of(batch[name], (old batch)[name]) }
+    incoming.has(name) == (old incoming).has(name)
+      and if incoming.has(name) { is_ordering_of(incoming[name], (old incoming)[name]) }
   }
 
-  spec given = batch
-  for _, edit fresh in batch {
+  spec given = incoming
+  for _, edit fresh in incoming {
     invariant every name: Text {
-      batch.has(name) == given.has(name)
+      incoming.has(name) == given.has(name)
         and if given.has(name) {
           if _rest.has(name) {
-            batch[name] == given[name]
+            incoming[name] == given[name]
           } else {
-            is_ordering_of(batch[name], given[name])
+            is_ordering_of(incoming[name], given[name])
           }
         }
     }
@@ -155,13 +155,13 @@ fn put_each_in_order(edit batch: Batch) {
 }
 
 // Tries each table that the change can't do without, so that a refusal comes before any writing.
-fn check_for_damage(table_folder: io.Folder, contents: Catalog, batch: Batch) {
-  proved require every _, fresh in batch { is_in_order(fresh) }
+fn check_for_damage(table_folder: io.Folder, contents: Catalog, incoming: NewReadings) {
+  proved require every _, fresh in incoming { is_in_order(fresh) }
   claim if fails StoreError(_) {
-    any name, fresh in batch { meets_damage(fresh, tables_of(contents, name)) }
+    any name, fresh in incoming { meets_damage(fresh, tables_of(contents, name)) }
   }
 
-  for name, fresh in batch {
+  for name, fresh in incoming {
     for info in contents.series.get(name) else [] { _ = read_if_needed(table_folder, info, fresh) }
   }
 }

@@ -8,13 +8,13 @@ with Fs, Disk, FileInfo, FileControl = FakeDisk.new()
 type Sensor = air | compost
 type FewTimes = Int where 0 <= it < 30
 
-fn batch_of(entries: [(Sensor, FewTimes, Value)]) -> Batch {
-  var batch: Batch = Map()
+fn readings_of(entries: [(Sensor, FewTimes, Value)]) -> NewReadings {
+  var incoming: NewReadings = Map()
   for (sensor, time, value) in entries {
-    batch.get_or_insert(sensor.name, []).push(Reading { time, value })
+    incoming.get_or_insert(sensor.name, []).push(Reading { time, value })
   }
 
-  batch
+  incoming
 }
 
 fn Snapshot.all_of(self, sensor: Sensor) -> List<Reading> {
@@ -22,11 +22,11 @@ fn Snapshot.all_of(self, sensor: Sensor) -> List<Reading> {
   infos.flat_map(info => @read(info))
 }
 
-test "the store agrees with a plain map" (batches: List<List<(Sensor, FewTimes, Value)>>) {
+test "the store agrees with a plain map" (files: List<List<(Sensor, FewTimes, Value)>>) {
   create("farm")
   var model = Map<(Sensor, Int), Value>()
-  for entries in batches {
-    add("farm", batch_of(entries), capacity: 4)
+  for entries in files {
+    add("farm", readings_of(entries), capacity: 4)
     for (sensor, time, value) in entries { model[(sensor, time)] = value }
   }
 
@@ -50,32 +50,32 @@ test "the store agrees with a plain map" (batches: List<List<(Sensor, FewTimes, 
 
 test "a snapshot keeps its tables, and doesn't hold up a writer" {
   create("farm")
-  add("farm", batch_of([(:air, 1, 10)]))
+  add("farm", readings_of([(:air, 1, 10)]))
   if true {
     snapshot = open("farm")
-    add("farm", batch_of([(:air, 1, 20)]))
+    add("farm", readings_of([(:air, 1, 20)]))
     expect snapshot.all_of(:air) == [Reading { time: 1, value: 10 }]
   }
 
-  add("farm", batch_of([(:compost, 1, 30)]))
+  add("farm", readings_of([(:compost, 1, 30)]))
   expect io.list_names("farm/tables") == ["00000002.table", "00000003.table"]
 }
 
 test "tables aren't given up when their catalog is lost" {
   create("farm")
-  add("farm", batch_of([(:air, 1, 10)]))
+  add("farm", readings_of([(:air, 1, 10)]))
   io.remove("farm/catalog")
-  expect add("farm", batch_of([(:air, 2, 20)])) fails StoreError.damaged("catalog")
+  expect add("farm", readings_of([(:air, 2, 20)])) fails StoreError.damaged("catalog")
   expect create("farm") fails StoreError.not_empty
   expect io.list_names("farm/tables") == ["00000001.table"]
 }
 
-test "a power cut leaves all of a batch or none, and all of one that was acknowledged" {
+test "a power cut leaves all of a file or none, and all of one that was acknowledged" {
   create("farm")
-  add("farm", batch_of([(:air, 1, 10), (:air, 5, 50), (:air, 9, 90)]), capacity: 2)
+  add("farm", readings_of([(:air, 1, 10), (:air, 5, 50), (:air, 9, 90)]), capacity: 2)
   Disk.power_loss_after = each(0..24)
   var is_acknowledged = true
-  add("farm", batch_of([(:air, 3, 30), (:compost, 1, 11)]), capacity: 2) catch _ {
+  add("farm", readings_of([(:air, 3, 30), (:compost, 1, 11)]), capacity: 2) catch _ {
     is_acknowledged = false
   }
 
@@ -88,7 +88,7 @@ test "a power cut leaves all of a batch or none, and all of one that was acknowl
 test "a lost folder of tables is damage" {
   create("farm")
   io.remove("farm/tables")
-  expect add("farm", batch_of([(:air, 1, 10)])) fails StoreError.damaged("tables")
+  expect add("farm", readings_of([(:air, 1, 10)])) fails StoreError.damaged("tables")
 }
 
 test "a series with no readings isn't listed" {
@@ -102,7 +102,7 @@ test "loggers that each make the store and then add to it lose nothing" {
   simulate(only: [], () => {
     _ = tasks.map(Sensor.all, sensor => {
       create("farm")
-      add("farm", batch_of([(sensor, 1, 10)]))
+      add("farm", readings_of([(sensor, 1, 10)]))
     })
   })
 
@@ -112,7 +112,7 @@ test "loggers that each make the store and then add to it lose nothing" {
 
 test "a file that's too large for the disk doesn't keep a small one out" {
   create("farm")
-  add("farm", batch_of([(:air, 0, 10)]), capacity: 2)
+  add("farm", readings_of([(:air, 0, 10)]), capacity: 2)
   Fs.free_bytes = 200
   large = List.filled_by(1000, time => Reading { time, value: 10 })
   expect add("farm", Map.of_pairs([("compost", large)]), capacity: 2) fails io.Error {
@@ -120,7 +120,7 @@ test "a file that's too large for the disk doesn't keep a small one out" {
     ..,
   }
 
-  add("farm", batch_of([(:air, 1, 20)]), capacity: 2)
+  add("farm", readings_of([(:air, 1, 20)]), capacity: 2)
   expect open("farm").all_of(:air).map(reading => reading.value) == [10, 20]
 }
 
@@ -128,7 +128,7 @@ type FewBytes = Int where 0 <= it < 300
 type FewChanges = Int where 0 <= it < 30
 type Mishap = low_space(FewBytes) | failed_change(FewChanges) | power_cut(FewChanges) | slow_reader
 
-fn add_despite(mishap: Mishap, take batch: Batch) {
+fn add_despite(mishap: Mishap, take incoming: NewReadings) {
   _reader = if mishap is :slow_reader { some(open("farm")) } else { none }
   match mishap {
     :low_space(bytes) => Fs.free_bytes = bytes
@@ -137,7 +137,7 @@ fn add_despite(mishap: Mishap, take batch: Batch) {
     :slow_reader => {}
   }
 
-  add("farm", batch, capacity: 2) catch io.Error(_) {}
+  add("farm", incoming, capacity: 2) catch io.Error(_) {}
   if mishap is :power_cut(after) { Disk.restart(after) }
   Disk.power_loss_after = -1
   Fs.failing_changes = []
@@ -155,7 +155,7 @@ test "whatever came before, an add that finds the disk full frees every unused f
   seed: u8,
 ) {
   create("farm")
-  for (mishap, entries) in history { add_despite(mishap, batch_of(entries)) }
+  for (mishap, entries) in history { add_despite(mishap, readings_of(entries)) }
   before = all_readings()
 
   Fs.free_bytes = room
@@ -174,11 +174,11 @@ test "whatever came before, an add that finds the disk full frees every unused f
   expect all_readings() == before
 }
 
-test "a batch that's refused for one series leaves no table of another behind" {
+test "a file that's refused for one series leaves no table of another behind" {
   create("farm")
-  add("farm", batch_of([(:air, 1, 10), (:compost, 1, 20)]))
+  add("farm", readings_of([(:air, 1, 10), (:compost, 1, 20)]))
   io.remove("farm/tables/00000002.table")
-  expect add("farm", batch_of([(:air, 2, 11), (:compost, 1, 21)])) fails StoreError.damaged(
+  expect add("farm", readings_of([(:air, 2, 11), (:compost, 1, 21)])) fails StoreError.damaged(
     "tables/00000002.table"
   )
   expect io.list_names("farm/tables") == ["00000001.table"]
@@ -194,14 +194,14 @@ fn all_files() -> Map<Text, List<u8>> {
   files
 }
 
-test "damage keeps out only the batches with a reading in its times, and can be mended" (
+test "damage keeps out only the files with a reading in its times, and can be mended" (
   events: List<Event>,
 ) {
   // Each series starts with three tables, which have room before, inside, between and after them.
   var accepted = List<(Sensor, FewTimes, Value)>(), damaged = List<DamagedTable>()
   for time in [4, 6, 13, 15, 22, 24] { accepted.append([(:air, time, 1), (:compost, time, 2)]) }
   create("farm")
-  add("farm", batch_of(accepted), capacity: 2)
+  add("farm", readings_of(accepted), capacity: 2)
 
   for event in events {
     match event {
@@ -220,10 +220,10 @@ test "damage keeps out only the batches with a reading in its times, and can be 
 
         if is_refused {
           before = all_files()
-          expect add("farm", batch_of(entries), capacity: 2) fails StoreError.damaged(_)
+          expect add("farm", readings_of(entries), capacity: 2) fails StoreError.damaged(_)
           expect all_files() == before
         } else {
-          add("farm", batch_of(entries), capacity: 2)
+          add("farm", readings_of(entries), capacity: 2)
           accepted.extend(entries)
         }
       }

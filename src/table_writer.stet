@@ -5,16 +5,16 @@ part of store
 fn write_tables(
   table_folder: io.Folder,
   edit contents: Catalog,
-  batch: Batch,
+  incoming: NewReadings,
   capacity: Size,
 ) -> List<Text> {
-  proved require contents.is_sound() and every _, fresh in batch { is_in_order(fresh) }
+  proved require contents.is_sound() and every _, fresh in incoming { is_in_order(fresh) }
   claim if succeeds { contents.is_sound() and are_all_made_among(result) }
   claim if succeeds {
     every name: Text {
       loses_nothing(
         tables_of(old contents, name),
-        batch.get(name) else [],
+        incoming.get(name) else [],
         tables_of(contents, name),
       )
     }
@@ -22,14 +22,14 @@ fn write_tables(
 
   spec was = contents
   var writer = TableWriter { folder: table_folder, capacity, next_id: contents.next_id }
-  for name, fresh in batch {
+  for name, fresh in incoming {
     invariant every _, infos in contents.series { is_sound_series(infos, writer.next_id) }
     invariant are_all_made_among(writer.written)
     invariant every other: Text {
-      if _rest.has(other) or not batch.has(other) {
+      if _rest.has(other) or not incoming.has(other) {
         contents.series.get(other) == was.series.get(other)
       } else {
-        loses_nothing(tables_of(was, other), batch[other], tables_of(contents, other))
+        loses_nothing(tables_of(was, other), incoming[other], tables_of(contents, other))
       }
     }
 

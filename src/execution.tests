@@ -11,12 +11,13 @@ import ./store { StoreError }
 with Fs, Disk, FileInfo, FileControl = FakeDisk.new()
 
 type Second = Int where -20 <= it <= 20
-type Length = Int where 1 <= it <= 12
+type ModelLength = Int where 1 <= it <= 12
+type BatchSize = Int where 1 <= it <= 12
 type Step = Int where 1 <= it <= 4
 type Level = Int where -5 <= it <= 5
 type Logged = List<(Second, Level)>
-type ModelFill = exact | hold(Length) | linear(Length)
-data ModelAverage { length: Length, is_centered: Bool }
+type ModelFill = exact | hold(ModelLength) | linear(ModelLength)
+data ModelAverage { length: ModelLength, is_centered: Bool }
 type ModelAverages = List<ModelAverage> where it.size <= 2
 data ModelColumn { keep: ModelCondition?, fill: ModelFill, averages: ModelAverages }
 
@@ -150,7 +151,7 @@ test "every period matches the model" (
   filters: ModelFilters,
   step: Step,
   ends: (Second, Second),
-  batch: Length,
+  batch: BatchSize,
 ) {
   (a, b) = (drawn.0.allowed_at(step), drawn.1.allowed_at(step))
   logged = with_usual_readings(extra)
@@ -212,7 +213,7 @@ test "a damaged table never alters a row, and only an error cuts the rows short"
   extra: Logged,
   drawn: ModelColumn,
   step: Step,
-  batch: Length,
+  batch: BatchSize,
   damage: Damage,
   position: u8,
 ) {
@@ -245,7 +246,7 @@ test "damage beyond a query's reach doesn't disturb it" (
   drawn: ModelColumn,
   step: Step,
   point: Level,
-  batch: Length,
+  batch: BatchSize,
 ) {
   column = drawn.allowed_at(step)
   var earliest = Int(point) * step, latest = earliest

@@ -4,7 +4,7 @@ import ./batches { check_series }
 import ./conditions { Condition }
 import ./filling { Fill }
 import ./grid { Points }
-import ./notation { format_span, format_time, format_value }
+import ./notation { format_length, format_time, format_value }
 import ./planner
 import ./query { Column, Filter, PlainQuery, Sheet, SummaryQuery }
 import ./readings { Time }
@@ -59,7 +59,7 @@ fn explain_sheet(
   local: Zone?,
   explain_filter: fn(Column, Condition) -> Text,
 ) -> Text {
-  var text = "every {format_span(sheet.points.step)}: {describe_points(sheet.points, local)}\n"
+  var text = "every {format_length(sheet.points.step)}: {describe_points(sheet.points, local)}\n"
   for at, column in sheet.columns {
     text.add("{column.name}\n")
     for filter in filters {
@@ -93,8 +93,8 @@ fn explain_column(snapshot: Snapshot, column: Column, wanted: Points, local: Zon
 fn describe_fill(fill: Fill) -> Text {
   match fill {
     :exact => "no filling"
-    :hold(limit) => "hold {format_span(limit)}"
-    :linear(limit) => "linear {format_span(limit)}"
+    :hold(limit) => "hold {format_length(limit)}"
+    :linear(limit) => "linear {format_length(limit)}"
   }
 }
 

@@ -1,12 +1,12 @@
 // Works out the value at a point of the grid from the readings on each side of it.
 import ./cells { Cell }
 import ./grid { Times }
-import ./readings { Reading, Span, Value }
+import ./readings { Reading, Length, Value }
 
 pub type Fill =
-  | exact         // Use only a reading that's exactly on the point.
-  | hold(Span)    // Repeat the last reading, if it's no older than this.
-  | linear(Span)  // Join two readings by a line, if they're no further apart than this.
+  | exact           // Use only a reading that's exactly on the point.
+  | hold(Length)    // Repeat the last reading, if it's no older than this.
+  | linear(Length)  // Join two readings by a line, if they're no further apart than this.
 
 // The last reading at or before some time, and the first one after it.
 pub data Neighbors { before: Reading? = none, after: Reading? = none }

@@ -1,15 +1,15 @@
 // The grid has a point at each multiple of its step, counted from the start of 1970 in UTC. It
 // mustn't be counted from the start of a period, or two periods would have different points.
-import ./readings { Span }
+import ./readings { Length }
 
 // A run of points. Point number n is at the time n * step.
-pub data Points { step: Span, first: Int, count: Size }
+pub data Points { step: Length, first: Int, count: Size }
 
 // The times from `earliest` to `latest`, including both.
 pub data Times { earliest: Int, latest: Int }
 
 // Returns the points from `from` up to `to`, including the first but not the second.
-pub fn points_between(from: Int, to: Int, step: Span) -> Points {
+pub fn points_between(from: Int, to: Int, step: Length) -> Points {
   require from <= to
   claim result.step == step
   claim every number: Int {

@@ -4,7 +4,7 @@ import time
 import tzdata
 import unicode
 import zone { Zone }
-import ./readings { Span, Time, Value }
+import ./readings { Length, Time, Value }
 
 const places = 6
 
@@ -65,18 +65,18 @@ pub fn format_time(at: Time, local: Zone? = none) -> Text {
   stamp.format_with_offset(place.offset_at(moment).seconds / 60)
 }
 
-pub fn parse_span(text: Str) -> Span {
-  if time.parse_duration(text) is some(length) and Span.of(length.micros()) is some(span) {
+pub fn parse_length(text: Str) -> Length {
+  if time.parse_duration(text) is some(duration) and Length.of(duration.micros()) is some(length) {
     // The parser rounds down, so a length that it has rounded doesn't mirror its negative.
     negative = time.parse_duration("-{text.trim_prefix("+").replace(" ", "")}")
-    if negative?.micros() == -span { return span }
+    if negative?.micros() == -length { return length }
     fail Mistake { message: "{text} isn't a whole number of microseconds" }
   }
 
   fail Mistake { message: "'{text}' isn't a length of time such as 90s, 15m, 1h30m or 2d" }
 }
 
-pub fn format_span(span: Span) -> Text { time.format_duration(1us * span) }
+pub fn format_length(length: Length) -> Text { time.format_duration(1us * length) }
 
 // Loggers often print numbers like 21.299999237, so extra places are rounded and not refused.
 pub fn parse_value(text: Str) -> Value {

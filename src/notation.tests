@@ -70,7 +70,7 @@ expect parse_time(
 
 test "a length that isn't a whole number of microseconds is refused" {
   text = each("1500ns", "0.0000015s", "1.5 usec", "+1d1ns", "PT0.0000015S")
-  expect parse_span(text) fails Mistake { message: "{text} isn't a whole number of microseconds" }
+  expect parse_length(text) fails Mistake { message: "{text} isn't a whole number of microseconds" }
 }
 
 type Nanos = Int where 1000 <= it <= 1_000_000_000_000
@@ -85,8 +85,8 @@ test "a length is read exactly or not at all" (nanos: Nanos) {
     "{exact / 1_000_000} ms {exact % 1_000_000} ns",
   )
   if exact % 1000 == 0 {
-    expect parse_span(text) * 1000 == exact
+    expect parse_length(text) * 1000 == exact
   } else {
-    expect parse_span(text) fails Mistake { .. }
+    expect parse_length(text) fails Mistake { .. }
   }
 }

@@ -5,10 +5,10 @@ import ./averages { Window }
 import ./conditions { Comparison, Condition }
 import ./filling { Fill }
 import ./grid { points_between }
-import ./notation { Mistake, parse_name, parse_span, parse_time, parse_value }
+import ./notation { Mistake, parse_name, parse_length, parse_time, parse_value }
 import ./planner { spread }
 import ./query { Column, Count, Filter, PlainQuery, Query, Sheet, SummaryQuery }
-import ./readings { Span, Time }
+import ./readings { Length, Time }
 import ./spans { Unit, spans_between }
 import ./tallies { Percent }
 
@@ -59,7 +59,7 @@ pub fn parse_query(request: Request, local: Zone? = none) -> Query {
   from = parse_time(request.from, local)
   to = parse_time(request.to, local)
   if to < from { fail Mistake { message: "--to is earlier than --from" } }
-  step = parse_span(request.every)
+  step = parse_length(request.every)
   columns = request.columns.map(text => parse_column(text, step) catch e { fail quoting(text, e) })
   if request.unit is some(unit_name) {
     :summary(parse_summary(request, unit_name, columns, from, to, step, local))
@@ -73,7 +73,7 @@ fn parse_plain(
   take columns: List<Column>,
   from: Time,
   to: Time,
-  step: Span,
+  step: Length,
 ) -> PlainQuery {
   claim if succeeds {
     result.sheet.columns == columns and is_countable(result.sheet)
@@ -95,7 +95,7 @@ fn parse_summary(
   take columns: List<Column>,
   from: Time,
   to: Time,
-  step: Span,
+  step: Length,
   local: Zone?,
 ) -> SummaryQuery {
   claim if succeeds { result.is_sound(local) }
@@ -130,7 +130,7 @@ fn only_with_by(option: Str) -> Mistake {
   Mistake { message: "{option} can only be used with --by" }
 }
 
-fn sheet_between(start: Int, end: Int, step: Span, take columns: List<Column>) -> Sheet {
+fn sheet_between(start: Int, end: Int, step: Length, take columns: List<Column>) -> Sheet {
   claim if succeeds { is_countable(result) }
 
   count = end.ceil_div(step) - start.ceil_div(step)
@@ -173,7 +173,7 @@ fn parse_count(text: Str, columns: [Column]) -> Count {
 }
 
 // Reads `[NAME =] SERIES | OPERATOR | ...`.
-fn parse_column(text: Str, step: Span) -> Column {
+fn parse_column(text: Str, step: Length) -> Column {
   claim if succeeds {
     every window in result.windows { window.before + window.after > 0 }
   }
@@ -189,11 +189,12 @@ fn parse_column(text: Str, step: Span) -> Column {
   for operator in parts[1..] {
     match operator.words().list() {
       ["keep", ..] => add_keep(edit column, parse_condition(operator.trim().trim_prefix("keep")))
-      ["hold", limit] => set_fill(edit column, :hold(parse_span(limit)))
-      ["linear", limit] => set_fill(edit column, :linear(parse_span(limit)))
-      ["avg", length] => column.windows.push(trailing_window(parse_length(length, step), step))
+      ["hold", limit] => set_fill(edit column, :hold(parse_length(limit)))
+      ["linear", limit] => set_fill(edit column, :linear(parse_length(limit)))
+      ["avg", length] =>
+        column.windows.push(trailing_window(parse_window_length(length, step), step))
       ["avg", length, "centered"] =>
-        column.windows.push(centered_window(parse_length(length, step), step))
+        column.windows.push(centered_window(parse_window_length(length, step), step))
       else => fail Mistake {
         message: "'{operator.trim()}' isn't one of keep > N, hold LIMIT, linear LIMIT or avg LENGTH [centered]",
       }
@@ -209,7 +210,7 @@ fn parse_column(text: Str, step: Span) -> Column {
   // This keeps every time in the plan within an Int.
   for window in column.windows {
     reach += (window.before + window.after) * step
-    if reach > 0 and Span.of(reach) is none {
+    if reach > 0 and Length.of(reach) is none {
       fail Mistake { message: "the averages cover more than 10,000 years" }
     }
   }
@@ -217,8 +218,8 @@ fn parse_column(text: Str, step: Span) -> Column {
   column
 }
 
-fn parse_length(text: Str, step: Span) -> Span {
-  length = parse_span(text)
+fn parse_window_length(text: Str, step: Length) -> Length {
+  length = parse_length(text)
   check_point_count(length / step)
   length
 }
@@ -276,14 +277,14 @@ fn set_fill(edit column: Column, fill: Fill) {
 }
 
 // The points that are less than `length` before a point, and that point.
-fn trailing_window(length: Span, step: Span) -> Window {
+fn trailing_window(length: Length, step: Length) -> Window {
   claim result.after == 0 and result.before * step < length <= (result.before + 1) * step
 
   Window { before: (length - 1) / step, after: 0 }
 }
 
 // The points that are no more than half of `length` from a point.
-fn centered_window(length: Span, step: Span) -> Window {
+fn centered_window(length: Length, step: Length) -> Window {
   claim result.before == result.after
   claim 2 * result.after * step <= length < 2 * (result.after + 1) * step
 

@@ -86,8 +86,8 @@ test "the most extreme queries are either refused or planned" {
 
   // An average of one point is left out, or its refusal would hide all the rest.
   var column = "a | linear {each("1us", "10000y")}"
-  if parse_span(trailing) > parse_span(step) { column.add(" | avg {trailing}") }
-  if parse_span(centered) >= 2 * parse_span(step) { column.add(" | avg {centered} centered") }
+  if parse_length(trailing) > parse_length(step) { column.add(" | avg {trailing}") }
+  if parse_length(centered) >= 2 * parse_length(step) { column.add(" | avg {centered} centered") }
   (from, to) = each(("0000", "0000"), ("0000", "9999"), ("9998", "9999"))
   parsed = sheet_of(Request {
     from: "{from}-01-01T00:00Z",

@@ -5,7 +5,7 @@
 pub type Time = Int where -62_167_219_200_000_000 <= it < 253_402_300_800_000_000
 
 // A length of time in microseconds. None is longer than the 10,000 years that a Time can cover.
-pub type Span = Int where 0 < it <= 315_569_520_000_000_000
+pub type Length = Int where 0 < it <= 315_569_520_000_000_000
 
 // Millionths of the sensor's unit. The difference between two of them fits in an Int.
 pub type Value = Int where -1_000_000_000_000_000_000 <= it <= 1_000_000_000_000_000_000

@@ -5,6 +5,14 @@ import ./readings { Value }
 // How many points on each side of a point are averaged with it.
 pub data Window { before: Size, after: Size }
 
+// How many other points are averaged with each point.
+pub fn Window.spread(self) -> Int { @before + @after }
+
+// Claims use this in place of `Window.spread`, so that they wouldn't share a mistake in it.
+pub spec fn spread_of(window: Window) -> Int { window.before + window.after }
+
+pub spec fn total_spread(windows: [Window]) -> Int { windows.sum(window => spread_of(window)) }
+
 // What a cell adds to a total. An average that has an unknown cell in it doesn't use its total.
 pub fn amount(cell: Cell) -> Value { cell.value() else 0 }
 
@@ -26,18 +34,18 @@ pub spec fn average_of(cells: [Cell]) -> Cell {
 
 // The averages around each cell, with each one worked out afresh.
 pub spec fn averaged(window: Window, cells: [Cell]) -> [Cell] {
-  spread = window.before + window.after
+  spread = spread_of(window)
   range_list(0, max(cells.size - spread, 0)).map(at => average_of(cells[at..at + spread + 1]))
 }
 
 // Returns the average around each cell that has its whole window in `cells`.
 pub fn Window.averages(self, cells: [Cell]) -> List<Cell> {
-  require cells.size >= @before + @after
-  claim result.size == cells.size - @before - @after
-  claim every at, average in result { is_average(average, cells[at..at + @before + @after + 1]) }
+  require cells.size >= @spread()
+  claim result.size == cells.size - spread_of(self)
+  claim every at, average in result { is_average(average, cells[at..at + spread_of(self) + 1]) }
   claim result == averaged(self, cells)
 
-  width = @before + @after + 1
+  width = @spread() + 1
   var averages = List<Cell>(), total: i128 = 0, unknown = 0, filled = 0
   for at, cell in cells {
     invariant averages.size == max(at - width + 1, 0)

@@ -78,9 +78,7 @@ fn batch_size_for(sheet: Sheet, least: Size) -> Int {
   claim result >= least
 
   var size = least
-  for column in sheet.columns {
-    size = max(size, column.windows.sum(window => window.before + window.after))
-  }
+  for column in sheet.columns { size = max(size, column.spread()) }
 
   size
 }

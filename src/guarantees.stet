@@ -1,6 +1,6 @@
 // The rules that tie the planner to what a query means, or compare two runs of it. Nothing here is
 // built into the program.
-import ./averages { Window }
+import ./averages { Window, spread_of, total_spread }
 import ./cells { Cell }
 import ./conditions { Condition }
 import ./filling { Neighbors, cell_for }
@@ -9,7 +9,7 @@ import ./meaning {
   Stored, agree_at, averaged_at, cell_of, filled_at, kept, mean_the_same, nearest, row_of,
   series_of,
 }
-import ./planner { evaluated, filled, needs, push_down, smoothed, spread }
+import ./planner { evaluated, filled, needs, push_down, smoothed }
 import ./query { Column, Filter, PlainQuery }
 import ./readings { Reading, is_in_order }
 import ./scan { is_scan }
@@ -108,8 +108,8 @@ pub proof fn a_shorter_period_is_a_cut(
   // Both plans fill each point as the whole series would, so they agree before any averaging.
   spec long_cells = filled(column.fill, long_plan.points, long_scan)
   spec short_cells = filled(column.fill, short_plan.points, short_scan)
-  prove short_cells.size == count + spread(column.windows)
-  prove long_cells.size == long.count + spread(column.windows)
+  prove short_cells.size == count + total_spread(column.windows)
+  prove long_cells.size == long.count + total_spread(column.windows)
   prove every at in 0..short_cells.size { short_cells[at] == long_cells[skipped + at] } by {
     spec time = (short_plan.points.first + at) * long.step
     prove time == (long_plan.points.first + (skipped + at)) * long.step
@@ -124,13 +124,13 @@ pub proof fn a_shorter_period_is_a_cut(
 
 // An average depends only on its own window, so cutting and averaging can be done in either order.
 proof fn smoothing_a_cut(windows: [Window], cells: [Cell], skipped: Int, count: Int) {
-  require skipped >= 0, count >= 0, skipped + count + spread(windows) <= cells.size
-  claim smoothed(windows, cells[skipped..skipped + count + spread(windows)])
+  require skipped >= 0, count >= 0, skipped + count + total_spread(windows) <= cells.size
+  claim smoothed(windows, cells[skipped..skipped + count + total_spread(windows)])
     == smoothed(windows, cells)[skipped..skipped + count]
 
   if windows.last() is some(last) {
     earlier = windows[..windows.size - 1]
-    smoothing_a_cut(earlier, cells, skipped, count + last.before + last.after)
+    smoothing_a_cut(earlier, cells, skipped, count + spread_of(last))
   }
 }
 

@@ -1,12 +1,11 @@
 // Turns the words of a command line into a query.
 import cli
 import zone { Zone }
-import ./averages { Window }
+import ./averages { Window, spread_of, total_spread }
 import ./conditions { Comparison, Condition }
 import ./filling { Fill }
 import ./grid { points_between }
 import ./notation { Mistake, parse_name, parse_length, parse_time, parse_value }
-import ./planner { spread }
 import ./query { Column, Count, Filter, PlainQuery, Query, Sheet, SummaryQuery }
 import ./readings { Length, Time }
 import ./spans { Unit, spans_between }
@@ -41,7 +40,7 @@ pub Request is cli.Cli {
 
 // Whether the points that each column needs fit in a Size.
 spec fn is_countable(sheet: Sheet) -> Bool {
-  every column in sheet.columns { sheet.points.count + spread(column.windows) <= 1 << 56 }
+  every column in sheet.columns { sheet.points.count + total_spread(column.windows) <= 1 << 56 }
 }
 
 pub fn parse_query(request: Request, local: Zone? = none) -> Query {
@@ -50,7 +49,7 @@ pub fn parse_query(request: Request, local: Zone? = none) -> Query {
   // No single point can pass for an average.
   claim if succeeds {
     every column in result.sheet().columns {
-      every window in column.windows { window.before + window.after > 0 }
+      every window in column.windows { spread_of(window) > 0 }
     }
   }
 
@@ -131,12 +130,15 @@ fn only_with_by(option: Str) -> Mistake {
 }
 
 fn sheet_between(start: Int, end: Int, step: Length, take columns: List<Column>) -> Sheet {
-  claim if succeeds { is_countable(result) }
+  claim if succeeds { result.columns == columns and is_countable(result) }
+  claim if succeeds {
+    result.points.step == step
+      and result.points.first == start.ceil_div(step)
+      and result.points.first + result.points.count == end.ceil_div(step)
+  }
 
   count = end.ceil_div(step) - start.ceil_div(step)
-  for column in columns {
-    check_point_count(count + column.windows.sum(window => window.before + window.after))
-  }
+  for column in columns { check_point_count(count + column.spread()) }
 
   Sheet { points: points_between(start, end, step), columns }
 }
@@ -175,7 +177,7 @@ fn parse_count(text: Str, columns: [Column]) -> Count {
 // Reads `[NAME =] SERIES | OPERATOR | ...`.
 fn parse_column(text: Str, step: Length) -> Column {
   claim if succeeds {
-    every window in result.windows { window.before + window.after > 0 }
+    every window in result.windows { spread_of(window) > 0 }
   }
 
   parts = text.split('|').list()
@@ -201,7 +203,7 @@ fn parse_column(text: Str, step: Length) -> Column {
     }
   }
 
-  if column.windows.any(window => window.before + window.after == 0) {
+  if column.windows.any(window => window.spread() == 0) {
     fail Mistake {
       message: "an avg would cover just one point of the grid. Use a smaller --every, or summarize with --by in its place",
     }
@@ -209,7 +211,7 @@ fn parse_column(text: Str, step: Length) -> Column {
 
   // This keeps every time in the plan within an Int.
   for window in column.windows {
-    reach += (window.before + window.after) * step
+    reach += window.spread() * step
     if reach > 0 and Length.of(reach) is none {
       fail Mistake { message: "the averages cover more than 10,000 years" }
     }

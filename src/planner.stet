@@ -1,6 +1,6 @@
 // Works backward through a column's operators to find the data that it needs, and then forward to
 // turn that data into cells.
-import ./averages { Window, averaged }
+import ./averages { Window, averaged, total_spread }
 import ./cells { Cell }
 import ./conditions { Condition }
 import ./filling { Fill, Neighbors, cell_for }
@@ -54,12 +54,12 @@ pub fn push_down(column: Column, condition: Condition) -> Column {
 pub fn points_needed(windows: [Window], wanted: Points) -> Points {
   claim result.step == wanted.step
   claim result.first == wanted.first - windows.sum(window => window.before)
-  claim result.count == wanted.count + windows.sum(window => window.before + window.after)
+  claim result.count == wanted.count + total_spread(windows)
 
   var points = wanted
   for window in reverse windows {
     points.first -= window.before
-    points.count += window.before + window.after
+    points.count += window.spread()
   }
 
   points
@@ -90,11 +90,9 @@ pub fn needs(column: Column, wanted: Points) -> Needs {
   }
 }
 
-pub spec fn spread(windows: [Window]) -> Int { windows.sum(window => window.before + window.after) }
-
 // The cells that are left after each of these averages in turn.
 pub spec fn smoothed(windows: [Window], cells: [Cell]) -> [Cell] {
-  claim result.size == max(cells.size - spread(windows), 0)
+  claim result.size == max(cells.size - total_spread(windows), 0)
 
   last = windows.last() else return cells
   averaged(last, smoothed(windows[..windows.size - 1], cells))

@@ -23,6 +23,9 @@ pub fn Column.keeps(self, value: Value) -> Bool { @keep.all(condition => conditi
 // Whether the column's cells are just its readings, with nothing filled or averaged.
 pub fn Column.is_raw(self) -> Bool { @fill is :exact and @windows.is_empty() }
 
+// How many more points go into the column's averages than come out of them.
+pub fn Column.spread(self) -> Int { @windows.sum(window => window.spread()) }
+
 // The cells that a query works from, which are those of each column at each point.
 pub data Sheet { points: Points, columns: List<Column> }
 

@@ -3,7 +3,7 @@
 // period would.
 import ./cells { Cell }
 import ./grid { Points }
-import ./guarantees { a_plan_gives_each_point_its_cell }
+import ./proofs/guarantees { a_plan_gives_each_point_its_cell }
 import ./meaning { Stored, cell_of, row_of, series_of }
 import ./notation { Mistake }
 import ./planner { earliest_needed, latest_needed }

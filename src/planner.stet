@@ -5,7 +5,7 @@ import ./cells { Cell }
 import ./conditions { Condition }
 import ./filling { Fill, Neighbors, cell_for }
 import ./grid { Points, Times }
-import ./guarantees { added_conditions_alter_no_row }
+import ./proofs/guarantees { added_conditions_alter_no_row }
 import ./meaning { mean_the_same }
 import ./query { Column, Filter, PlainQuery }
 

@@ -1,18 +1,18 @@
 // The rules that tie the planner to what a query means, or compare two runs of it. Nothing here is
 // built into the program.
-import ./averages { Window, spread_of, total_spread }
-import ./cells { Cell }
-import ./conditions { Condition }
-import ./filling { Neighbors, cell_for }
-import ./grid { Points }
-import ./meaning {
+import ../averages { Window, spread_of, total_spread }
+import ../cells { Cell }
+import ../conditions { Condition }
+import ../filling { Neighbors, cell_for }
+import ../grid { Points }
+import ../meaning {
   Stored, agree_at, averaged_at, cell_of, filled_at, kept, mean_the_same, nearest, row_of,
   series_of,
 }
-import ./planner { evaluated, filled, needs, push_down, smoothed }
-import ./query { Column, Filter, PlainQuery }
-import ./readings { Reading, is_in_order }
-import ./scan { is_scan }
+import ../planner { evaluated, filled, needs, push_down, smoothed }
+import ../query { Column, Filter, PlainQuery }
+import ../readings { Reading, is_in_order }
+import ../scan { is_scan }
 
 // The plan reaches far enough: each point is filled just as if the whole series had been read.
 pub proof fn the_plan_reaches_far_enough(

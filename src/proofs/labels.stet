@@ -1,10 +1,10 @@
 // The rules about a finished cell's label, through any number of averages. Nothing here is built
 // into the program.
-import ./averages { Window, average_of }
-import ./cells { Cell }
-import ./meaning { averaged_at, cell_of, filled_at }
-import ./query { Column }
-import ./readings { Reading }
+import ../averages { Window, average_of }
+import ../cells { Cell }
+import ../meaning { averaged_at, cell_of, filled_at }
+import ../query { Column }
+import ../readings { Reading }
 
 pub spec fn strength(cell: Cell) -> Int {
   match cell {

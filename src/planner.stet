@@ -46,7 +46,7 @@ pub fn optimize(asked: PlainQuery) -> PlainQuery {
 
 // Dropping a reading ahead of a fill would open a gap, which would then be filled from other
 // readings. Ahead of an average, it would make the whole window unknown.
-pub fn push_down(column: Column, condition: Condition) -> Column {
+fn push_down(column: Column, condition: Condition) -> Column {
   if column.is_raw() { Column { ..column, keep: column.keep + [condition] } } else { column }
 }
 

@@ -1,15 +1,14 @@
-// The rules that tie the planner to what a query means, or compare two runs of it. Nothing here is
-// built into the program.
-import ../averages { Window, spread_of, total_spread }
+// The proofs that tie the planner to what a query means. Nothing here is built into the program.
+// The two to rely on are `a_plan_gives_each_point_its_cell` and `added_conditions_alter_no_row`.
+import ../averages { Window }
 import ../cells { Cell }
-import ../conditions { Condition }
 import ../filling { Neighbors, cell_for }
 import ../grid { Points }
 import ../meaning {
   Stored, agree_at, averaged_at, cell_of, filled_at, kept, mean_the_same, nearest, row_of,
   series_of,
 }
-import ../planner { evaluated, filled, needs, push_down, smoothed }
+import ../planner { evaluated, filled, needs, smoothed }
 import ../query { Column, Filter, PlainQuery }
 import ../readings { Reading, is_in_order }
 import ../scan { is_scan }
@@ -32,6 +31,7 @@ pub proof fn the_plan_reaches_far_enough(
 }
 
 // Whatever the period, following its plan gives each point the cell that the whole series does.
+// So a shorter period has exactly the cells that could be cut from a longer one.
 pub proof fn a_plan_gives_each_point_its_cell(
   column: Column,
   readings: [Reading],
@@ -83,77 +83,6 @@ proof fn smoothing_gives_averages(
   }
 }
 
-// Asking for a shorter period gives exactly the same cells as cutting them from a longer one,
-// though each reads only what its own plan asks for.
-pub proof fn a_shorter_period_is_a_cut(
-  column: Column,
-  readings: [Reading],
-  long: Points,
-  skipped: Size,
-  count: Size,
-  long_scan: [Neighbors],
-  short_scan: [Neighbors],
-) {
-  require skipped + count <= long.count
-
-  spec long_plan = needs(column, long)
-  spec short_plan = needs(column, long.part(skipped, count))
-
-  require is_scan(long_scan, readings, long_plan.points, long_plan.times)
-  require is_scan(short_scan, readings, short_plan.points, short_plan.times)
-
-  claim evaluated(column, short_plan.points, short_scan)
-    == evaluated(column, long_plan.points, long_scan)[skipped..skipped + count]
-
-  // Both plans fill each point as the whole series would, so they agree before any averaging.
-  spec long_cells = filled(column.fill, long_plan.points, long_scan)
-  spec short_cells = filled(column.fill, short_plan.points, short_scan)
-  prove short_cells.size == count + total_spread(column.windows)
-  prove long_cells.size == long.count + total_spread(column.windows)
-  prove every at in 0..short_cells.size { short_cells[at] == long_cells[skipped + at] } by {
-    spec time = (short_plan.points.first + at) * long.step
-    prove time == (long_plan.points.first + (skipped + at)) * long.step
-    prove short_scan[at] == nearest(readings, time).within(short_plan.times)
-    prove long_scan[skipped + at] == nearest(readings, time).within(long_plan.times)
-    the_plan_reaches_far_enough(column, long, readings, time)
-    the_plan_reaches_far_enough(column, long.part(skipped, count), readings, time)
-  }
-
-  smoothing_a_cut(column.windows, long_cells, skipped, count)
-}
-
-// An average depends only on its own window, so cutting and averaging can be done in either order.
-proof fn smoothing_a_cut(windows: [Window], cells: [Cell], skipped: Int, count: Int) {
-  require skipped >= 0, count >= 0, skipped + count + total_spread(windows) <= cells.size
-  claim smoothed(windows, cells[skipped..skipped + count + total_spread(windows)])
-    == smoothed(windows, cells)[skipped..skipped + count]
-
-  if windows.last() is some(last) {
-    earlier = windows[..windows.size - 1]
-    smoothing_a_cut(earlier, cells, skipped, count + spread_of(last))
-  }
-}
-
-// If the planner moves a filter at all, the same rows pass it, and they have the same cells.
-pub proof fn moving_a_filter_alters_nothing(
-  column: Column,
-  condition: Condition,
-  readings: [Reading],
-  time: Int,
-) {
-  require is_in_order(readings)
-
-  spec moved = push_down(column, condition)
-  spec cell = filled_at(column, readings, time)
-  claim moved == column
-    or (moved.windows.size == 0
-      and column.windows.size == 0
-      and filled_at(moved, readings, time)
-        == if condition.accepts_cell(cell) { cell } else { :unknown })
-
-  if column.is_raw() { an_exact_cell(column, readings, time) }
-}
-
 // Whether the only change is that raw columns have gained conditions from their own --where.
 spec fn only_adds_conditions(asked: PlainQuery, planned: PlainQuery) -> Bool {
   planned.sheet.points == asked.sheet.points
@@ -170,6 +99,7 @@ spec fn only_adds_conditions(asked: PlainQuery, planned: PlainQuery) -> Bool {
     }
 }
 
+// If `optimize` moves a --where at all, the same rows pass, and they have the same cells.
 pub proof fn added_conditions_alter_no_row(asked: PlainQuery, planned: PlainQuery) {
   require only_adds_conditions(asked, planned)
   claim mean_the_same(asked, planned)

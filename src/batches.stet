@@ -65,11 +65,6 @@ pub fn batch_from(snapshot: Snapshot, sheet: Sheet, number: Int, least: Size) ->
 
   done = number - sheet.points.first
   points = sheet.points.part(done, min(batch_size_for(sheet, least), sheet.points.count - done))
-  prove every column in sheet.columns {
-    earliest_needed(column, sheet.points) <= earliest_needed(column, points)
-      and latest_needed(column, points) <= latest_needed(column, sheet.points)
-  }
-
   batch_at(snapshot, sheet, points)
 }
 

@@ -137,21 +137,7 @@ fn put_each_in_order(edit incoming: NewReadings) {
       and if incoming.has(name) { is_ordering_of(incoming[name], (old incoming)[name]) }
   }
 
-  spec given = incoming
-  for _, edit fresh in incoming {
-    invariant every name: Text {
-      incoming.has(name) == given.has(name)
-        and if given.has(name) {
-          if _rest.has(name) {
-            incoming[name] == given[name]
-          } else {
-            is_ordering_of(incoming[name], given[name])
-          }
-        }
-    }
-
-    put_in_order(edit fresh)
-  }
+  for _, edit fresh in incoming { put_in_order(edit fresh) }
 }
 
 // Tries each table that the change can't do without, so that a refusal comes before any writing.

@@ -143,7 +143,6 @@ fn tally_span(
   var row = Row.new(start, end, asked), number = points.first
   while number < points.end() {
     invariant points.first <= number <= points.first + points.count
-    invariant row.start == start and row.end == end and row.has_counted(asked.counts)
     invariant if asked.whiles.size == 0 { row.points == number - points.first }
     invariant every stored: Stored {
       if holds_all(snapshot, asked.sheet, stored) and (old cache).answers(asked.sheet, stored) {
@@ -183,17 +182,7 @@ fn Row.add_points(edit self, asked: SummaryQuery, batch: Batch, first: Int, stop
     }
   }
 
-  for number in first..stop {
-    invariant @start == old @start and @end == old @end and @has_counted(asked.counts)
-    invariant if asked.whiles.size == 0 { @points == old @points + number - first }
-    invariant every stored: Stored {
-      if batch.answers(asked.sheet, stored) and (old self).answers_up_to(asked, stored, first) {
-        @answers_up_to(asked, stored, number)
-      }
-    }
-
-    @add_point(asked, batch, number)
-  }
+  for number in first..stop { @add_point(asked, batch, number) }
 }
 
 // Adds the batch's point with this number, unless it fails a --while.

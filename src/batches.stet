@@ -3,10 +3,10 @@
 // period would.
 import ./cells { Cell }
 import ./grid { Points }
-import ./proofs/guarantees { a_plan_gives_each_point_its_cell }
 import ./meaning { Stored, cell_of, row_of, series_of }
 import ./notation { Mistake }
 import ./planner { earliest_needed, latest_needed }
+import ./proofs/guarantees { a_plan_gives_each_point_its_cell }
 import ./query { Column, Sheet }
 import ./readings { Reading }
 import ./scan

@@ -1,7 +1,7 @@
 // Works out the value at a point of the grid from the readings on each side of it.
 import ./cells { Cell }
 import ./grid { Times }
-import ./readings { Reading, Length, Value }
+import ./readings { Length, Reading, Value }
 
 pub type Fill =
   | exact           // Use only a reading that's exactly on the point.

@@ -5,7 +5,7 @@ import ./averages { Window, spread_of, total_spread }
 import ./conditions { Comparison, Condition }
 import ./filling { Fill }
 import ./grid { points_between }
-import ./notation { Mistake, parse_name, parse_length, parse_time, parse_value }
+import ./notation { Mistake, parse_length, parse_name, parse_time, parse_value }
 import ./query { Column, Count, Filter, PlainQuery, Query, Sheet, SummaryQuery }
 import ./readings { Length, Time }
 import ./spans { Unit, spans_between }

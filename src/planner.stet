@@ -5,8 +5,8 @@ import ./cells { Cell }
 import ./conditions { Condition }
 import ./filling { Fill, Neighbors, cell_for }
 import ./grid { Points, Times }
-import ./proofs/guarantees { added_conditions_alter_no_row }
 import ./meaning { mean_the_same }
+import ./proofs/guarantees { added_conditions_alter_no_row }
 import ./query { Column, Filter, PlainQuery }
 
 // The points that have to be filled, and the times at which readings can affect them.

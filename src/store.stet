@@ -12,7 +12,7 @@ part table_writer, proofs/store
 
 import file_trees
 import io
-import ./catalog { Catalog, are_in_order, is_sound_series }
+import ./catalog { Catalog, is_sound_series }
 import ./readings { Reading, is_in_order, latest_at, merge, put_in_order }
 import ./tables { TableInfo }
 

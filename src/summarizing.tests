@@ -3,7 +3,7 @@
 import system { FakeDisk }
 import ./conditions { Comparison }
 import ./execution
-import ./notation { parse_time, parse_value, parse_zone }
+import ./notation { parse_value, parse_zone }
 import ./parsing { Request, parse_query }
 import ./readings { Reading }
 import ./sample_stores { damage_table, store_of }

@@ -1,11 +1,11 @@
 // A plan reaches no further than it has to: a reading at either end of its times can change the
 // result, so no shorter reach would do. Nothing here is built into the program.
 import ../grid { Points }
-import ./labels { a_cell_has_the_weakest_label, strength }
 import ../meaning { cell_of, filled_at, kept, nearest }
 import ../planner { needs }
 import ../query { Column }
 import ../readings { Reading, Time, Value, is_in_order }
+import ./labels { a_cell_has_the_weakest_label, strength }
 
 // A sensor that logs the same value every microsecond, from `first` to `last`.
 spec fn steady(first: Time, last: Time, value: Value) -> [Reading] {

@@ -53,12 +53,9 @@
 - A line break is LF or CR LF. A last row that needs one is refused for that, whatever else is wrong
   with it, and even if its value is blank.
 - If one file has the same series and time twice, both rows count in "added".
-- A local time that comes twice or never, as the clocks change, is refused unless it has an offset.
 - A query for a series that the store doesn't have is an error.
-- `keep` after `hold`, `linear` or `avg` is refused, and so is filling after `avg`.
 - Only `init` makes a store, and running it again changes nothing.
-- A query sees the store as it was when it began. If it meets a damaged table, it stops with exit
-  code 3, and the rows that it has already printed are right but incomplete.
+- A query sees the store as it was when it began.
 - An `add` that finds the disk full fails, and removes the tables that aren't in use, unless another
   command is reading the store. So the next one may fit.
 - An `add` that exits with 2 may still have added its whole file, as when it can't print its count.

@@ -1,10 +1,19 @@
 # gapfill
 
-Stores sensor readings that were logged at irregular moments, and puts them on a common time grid.
-Every value is labeled `measured`, `filled` or `unknown`. A query reads just far enough outside its
-period to get the edges right, so a short period always agrees with a long one.
+gapfill is a command for comparing sensors that log at different moments, such as the humidity,
+temperature and vent setting in a mushroom farm. It keeps their readings in a folder, called a
+store, and prints them side by side at regular times, which are the points of a grid. You say how
+long a gap it may fill, and it labels every value `measured`, `filled` or `unknown`. A query reads
+just far enough outside its period to get the edges right, so a short period always agrees with a
+long one.
 
-Build it with `stet build -o gapfill`, and put it on your PATH.
+## Getting started
+In this folder, build the command and put it on your PATH:
+
+    $ stet build -o gapfill
+    $ export PATH="$PWD:$PATH"
+
+Then make a store named farm, add a file of readings to it, and ask for a row every five minutes:
 
     $ gapfill init farm
     $ gapfill add farm examples/morning.csv --zone Europe/Warsaw
@@ -21,7 +30,13 @@ Build it with `stet build -o gapfill`, and put it on your PATH.
     2027-01-07T06:15:00+01:00,,unknown,17.825,filled,60,filled
     2027-01-07T06:20:00+01:00,,unknown,17.575,filled,60,filled
 
-`explain` takes the same arguments as `query`, and shows the plan from the output back to the tables:
+Each quoted argument is a column. The first drops humidity readings of 0 or less, which are
+glitches, and draws a line across gaps of up to 10 minutes. The next humidity reading after 06:10 is
+half an hour later, so the last two rows say that it's unknown. The second column also takes a
+moving average, and the third repeats the vent's last setting for up to 6 hours.
+
+`explain` takes the same arguments as `query`, and shows its plan, from the output back to the files
+of readings, which are called tables:
 
     $ gapfill explain farm --zone Europe/Warsaw \
         --from 2027-01-07T06:00 --to 2027-01-07T06:25 --every 5m \
@@ -36,10 +51,17 @@ Build it with `stet build -o gapfill`, and put it on your PATH.
 `gapfill list farm` shows what each series covers, and `gapfill check farm` looks for damage.
 
 ## Adding readings
-`add` reads a UTF-8 file, or standard input, with the columns `time`, `series` and `value`, in any
-order of time. It may use semicolons and decimal commas. A reading replaces an earlier one of the
-same series and time, so it's safe to add a file twice. Times need an offset, such as `Z` or
-`+01:00`, unless you give `--zone`. Loggers can add while others add or query.
+`add` reads a UTF-8 CSV file, or standard input, with the columns `time`, `series` and `value`. A
+series is one sensor's readings. The rows can be in any order, and the file may use semicolons and
+decimal commas. Loggers can add while others add or query.
+
+**A mistaken `add` can't be undone.** No command removes a reading, and a reading replaces any
+earlier one of the same series and time. So adding a file again isn't always safe, since it undoes
+any correction that was made to its readings in between.
+
+**Loggers should write each time with an offset,** such as `Z` or `+01:00`. A time without one is
+read as a local time if you give `--zone`, and is refused if you don't. But a local time in the
+autumn's repeated hour refuses its whole file, and so does one in the hour that the spring skips.
 
 **If the last column is `time` or `series`, the last row needs a line break after it,** or the whole
 file is refused. That row may have been cut short, and could then replace another reading. With any
@@ -64,8 +86,9 @@ in this order, each after a `|`:
 | `avg 30m` | Averages each point with those less than 30 minutes before it |
 | `avg 30m centered` | Averages the points up to 15 minutes on each side |
 
-A column has one `hold` or `linear` at most. With neither, only a reading that's exactly on a point
-counts. An average is unknown if any of its points is, and measured only if they all are.
+Any other order is refused. A column has one `hold` or `linear` at most. With neither, only a
+reading that's exactly on a point counts. An average is unknown if any of its points is, and
+measured only if they all are.
 
 **An `avg` needs more than one point,** so it's refused unless it's longer than `--every`, or at
 least twice as long if it's centered. For each hour's average, use `--every 1m --by hour`.
@@ -127,28 +150,38 @@ A store has checksummed tables of up to 16,384 readings, which are never changed
 that's replaced in one step. src/store.stet describes how. There's no repair, so keep a copy of the
 folder, made while nothing is being added.
 
+**Restore a catalog only with its whole folder.** If just an old catalog is put back, the next `add`
+removes or overwrites the newer tables.
+
 If a table is damaged or missing, `check` names it with its series and its first and last times.
 `add` refuses a file with a reading of that series from the one time to the other, inclusive, and
 stores earlier and later readings as usual. `check`, and any query that needs the table, exit with 3
 until you put back a good copy of that one file. That mends the store, and keeps the new readings.
 
+A query that has stalled, as when it's left open in a pager, keeps every table that's replaced in
+the meantime on the disk. They're removed by the first `add` after it ends.
+
 Ten years of three sensors at 10 seconds is 95 million readings and 720 MB. On that store, adding a
 reading took 8 ms, a day's query 3 ms, and all ten years by the minute 4 s in under 20 MB. Adding
-it all as one file took 14 s and 1.5 GB, since `add` holds its file in memory. An average needs
-about 45 bytes for each point in its window, so `avg 1y` at `--every 1s` takes 1.4 GB. If `keep`
-drops every reading for years, and the fill's limit is years too, the time grows with the square of
-the period: four such years by the minute took 6 s.
+it all as one file took 14 s and 1.5 GB, since `add` holds its file in memory.
+
+An average's memory grows with the points in its window, so `avg 1y` at `--every 1s` takes 2.9 GB
+over a period of a year. A long average also makes the other columns cost more. Over 30 days at that
+step, `avg 30d` took 242 MB alone, and 689 MB beside twelve plain columns.
+
+If `keep` drops every reading for years, and the fill's limit is years too, the time grows with the
+square of the period. Four such years take 6 s at `--every 1m`, and about two minutes at
+`--every 1s`.
 
 A summary's memory doesn't depend on its spans: a month of 535 million points took 11 s in under
-20 MB. A year at 10 seconds took 0.4 s to print and 0.2 s to summarize. A summary's row costs about
-as much as two or three plain ones, so with fewer points than that in a span, it's the slower.
+20 MB. A year at 10 seconds took 0.4 s to print and 0.2 s to summarize. But with up to three points
+in a span, a summary may be slower than printing those points.
 
 ## What's proved
-The proofs start after a query or a file has been parsed, and stop before the results are written as
-CSV. Both of those steps are only tested, apart from refusing an average of one point, and so is
-what each comparison means. The proofs about queries and summaries suppose that the store's files
-hold the series' readings, and that the catalog describes them correctly. No proof says that a
-command succeeds, or rules out a panic.
+`stet prove` proves these rules for every input. Apart from the one about an average of one point,
+they start after a query or a file has been parsed, and stop before the results are written as CSV.
+Those about queries and summaries suppose that the store's files hold the series' readings, and that
+the catalog describes them correctly. No proof says that a command succeeds, or rules out a panic.
 
 **Queries**
 
@@ -156,22 +189,21 @@ A cell is one column's value and label at one point. src/meaning.stet defines it
 - A cell is the same as if its whole series had been read, whatever the period. So a shorter period
   is exactly a cut of a longer one.
 - Without `--by`, a query that succeeds works out every point of its period once, in order, and
-  whether its finished cells pass every `--where`. Printing just those that pass is only tested.
+  whether its finished cells pass every `--where`.
 - If a query fails, the rows before that are still right. A table that can't be read never turns
   into a gap.
 - `linear` fills a point if its whole gap is within the limit, and never otherwise. `hold` fills it
   just if the last reading is no older than the limit, so it does fill the start of a longer gap. A
   point is measured only if there's a reading at that time. A filled value is the held one, or is on
   the line between its two readings to the nearest millionth.
-- No query is accepted that has an average of just one point. That longer averages are accepted is
-  only tested.
+- No query is accepted that has an average of just one point.
 - An average is its window's mean to the nearest millionth. However many averages a column has, a
   cell has the weakest label of the points that they cover.
-- A `--where` is never moved ahead of filling or averaging. In a column that has neither, it's
-  applied early, and that changes no row. A `--while` is never moved at all.
+- A `--where` is never moved ahead of filling or averaging. Applying it early, in a column that has
+  neither, changes no row. A `--while` is never moved at all.
 - A query opens no table that's wholly outside the times which its columns need. Those times are no
   wider than they have to be, since a reading at either end could change the result. That last part
-  isn't proved at the ends of the calendar, or for a `keep` that no value can pass.
+  leaves out the ends of the calendar, and a `keep` that no value can pass.
 
 **Summaries**
 - Spans start where the rules above say, going by the offsets in the zone's data, and nowhere else.
@@ -185,18 +217,15 @@ A cell is one column's value and label at one point. src/meaning.stet defines it
   tests, is unknown there. The lowest, the highest and the mean, to the nearest millionth, are those
   of its known points, and a count is the number of them that pass.
 - A column has figures just if the row has points and the needed share of them is known. They're
-  measured just if every point is. That the printed row uses the share from `--need`, and shows
-  these figures and labels, is only tested.
+  measured just if every point is.
 - A summary opens no table that's wholly outside the times which its spans' points need.
 
 **The store**
 
-These rules are about the steps that one command takes. That they keep the files right through a
-crash, or while other commands run, is only tested.
+These rules are about the steps that one command takes.
 - `add` puts each reading that it's given into a table that the new catalog lists, with the later
   row winning, and keeps each stored reading that isn't replaced. A table's bytes decode to the
-  readings that they were made from. That those bytes reach the disk, in a file that no other table
-  uses, is only tested.
+  readings that they were made from.
 - A table that `add` couldn't read stays in the catalog, unchanged.
 - In every catalog that's saved, a series' tables are in time order and never overlap, and each
   table's id is one that has been given out.
@@ -212,19 +241,41 @@ crash, or while other commands run, is only tested.
   out of order or overlap, if a series has none, or if an id hasn't been given out yet.
 
 ## What's only tested
-- Whole queries, from their text to their CSV, are compared with a plain model on generated data.
-  Only tests cover parsing, what each comparison means, writing the CSV, `explain` and `list`.
-- Summaries are compared with a model that works from the rows printed without `--by`. Only tests
-  cover reading `--by`, `--need`, `--count` and `--while`, and writing a row, which includes giving
-  a count its column's label and blanking it. A summary's time and memory were measured by hand.
-- That what's added is what's read later, with nothing made up, is compared with a plain map.
-- That a file is added whole or not at all, and stays once it's acknowledged, is tested with a
-  simulated kill, power cut and failing disk at each file operation, and with two commands at once.
-- That a full disk is cleared of unused tables is tested, and so is the locking.
-- That a changed, emptied or missing file is noticed is tested, and so is that a query isn't
-  disturbed by damage beyond its reach.
-- Which files a damaged table keeps out, that they change nothing, and that a good copy mends the
-  store are tested on generated histories. Adding beside such a table is also tested with crashes.
-- That a query skips the tables within its reach that it can do without is tested by examples.
-- The catalog's format, time zones and CSV input are tested, including files that are cut short and
-  points that could be thousands marks.
+`stet test --scripts` runs the tests. Nothing in this list is proved.
+
+**Reading and writing text**
+- Tests cover reading a query and its options, what each comparison means, and that an average of
+  more than one point is accepted.
+- They cover time zones and CSV input, including files that are cut short and points that could be
+  thousands marks.
+- They cover writing the CSV, and printing just the rows that pass `--where`. Whole queries, from
+  their text to their CSV, are compared with a plain model on generated data.
+- They check that a summary's printed row uses the share from `--need`, shows its figures and
+  labels, and gives each count its column's label, with a blank if that's `unknown`. Summaries are
+  compared with a model that works from the rows printed without `--by`.
+- Examples check what `explain` and `list` print.
+
+**The files on the disk**
+- A comparison with a plain map checks that what's added is what's read later, with nothing made up.
+  That includes a table's bytes reaching the disk, in a file that no other table uses. The catalog's
+  format has tests of its own.
+- A file is added whole or not at all, and stays once it's acknowledged. That's tried with a
+  simulated kill, power cut and failing disk at each file operation. The locking is tried with
+  several commands at once.
+- Tests check that a full disk is cleared of unused tables.
+- They check that a changed, emptied or missing file is noticed, and that a query isn't disturbed by
+  damage beyond its reach.
+- Generated histories check which files a damaged table keeps out, that those change nothing, and
+  that a good copy mends the store. Adding beside such a table is also tried with crashes.
+- Examples check that a query skips the tables within its reach that it can do without.
+
+The figures for time and memory were measured by hand.
+
+## Finding your way in the code
+src/main.stet is the command. A query goes through parsing.stet, and is run by execution.stet, or by
+summarizing.stet if it has `--by`. Both get their cells from batches.stet, which asks planner.stet
+what to read and scan.stet to find it. A file of readings goes through importing.stet to store.stet,
+where `commit` has the order of steps that makes a change safe.
+
+Each claim stands beside the code that it's about, and the files that hold only proofs are in
+src/proofs/. A module's tests are beside it, and the tests of whole commands are in src/commands/.
